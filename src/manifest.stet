@@ -1,0 +1,61 @@
+// The manifest: the JSON file in which a build records each artifact of its cache.
+import json { Json }
+
+pub const file_name = "manifest.json"
+
+// `inputs` has no default, so that a misspelled field can't hide an artifact's dependencies.
+pub data Entry { name: Text, size: Size, last_used: Moment, inputs: List<Text> }
+Entry is Json
+
+data Document { artifacts: List<Entry> }
+Document is Json
+
+pub data Invalid { reason: Text }
+
+// Returns the entries by name, in the manifest's order. Each input is among them, and none is
+// inside another.
+pub fn parse(source: [u8]) -> Map<Text, Entry> {
+  document = json.decode_strict<Document>(source, ignores_unknown_names: true) catch e {
+    fail Invalid { reason: "{e}" }
+  }
+
+  var entries = Map<Text, Entry>()
+  for entry in document.artifacts {
+    if not is_plain_path(entry.name) { fail invalid(entry, "isn't a plain path inside the cache") }
+    if entry.name.lower_ascii() == file_name { fail invalid(entry, "is the manifest itself") }
+    if entries.has(entry.name) { fail invalid(entry, "is listed twice") }
+    entries[entry.name] = entry
+  }
+
+  for _, entry in entries {
+    if entry.inputs.first_where(input => not entries.has(input)) is some(input) {
+      fail invalid(entry, "has the input {json.quote(input)}, which isn't listed")
+    }
+
+    // Deleting the outer one would take the inner one with it, whatever the plan said.
+    if folders_above(entry.name).first_where(folder => entries.has(folder)) is some(outer) {
+      fail invalid(entry, "is inside the artifact {json.quote(outer)}")
+    }
+  }
+
+  entries
+}
+
+fn invalid(entry: Entry, problem: Str) -> Invalid {
+  Invalid { reason: "{json.quote(entry.name)} {problem}" }
+}
+
+// A plain path can't leave the cache, and is the only way to spell its file.
+fn is_plain_path(name: Str) -> Bool {
+  not name.has('\0') and name.split('/').all(part => part is not "" | "." | "..")
+}
+
+// Returns "a" and "a/b" for "a/b/c".
+pub fn folders_above(name: Str) -> List<Text> {
+  var folders = List<Text>()
+  for at, byte in name.bytes {
+    if byte == '/' { folders.push(name[..at]) }
+  }
+
+  folders
+}
