@@ -4,6 +4,7 @@
 import cli
 import io
 import system
+import ./cache { Cache }
 import ./manifest
 
 // Lists the artifacts of a build cache.
@@ -12,8 +13,9 @@ data Options { cache: cli.File }
 Options is cli.Cli { cache as "CACHE" }
 
 fn run(options: Options) {
-  source = io.read("{options.cache.path()}/manifest.json")
-  for name, _ in manifest.parse(source) { Console.print(name) }
+  for name, artifact in Cache.open(options.cache.path()).scan() {
+    Console.print("{name} {artifact.size}")
+  }
 }
 
 // Prints the message on standard error, with any control characters escaped, and returns the code.

@@ -1,0 +1,53 @@
+// Scans a cache: what its manifest records, beside what's really on the disk.
+import io
+import system { FileTime }
+import ./manifest
+
+pub data Artifact {
+  size: Size,           // as measured on the disk, and 0 if it's missing
+  modified: FileTime?,  // the latest change to anything in it, and none if it's missing
+  recorded_size: Size,
+  last_used: Moment,
+  inputs: List<Text>,
+}
+
+pub type Artifacts = Map<Text, Artifact>
+
+pub fn Artifact.is_missing(self) -> Bool { @modified is none }
+
+// Every call on the cache's files goes through `folder`, which follows no link.
+pub type Cache { pub folder: io.Folder }
+
+pub fn Cache.open(path: Path) -> Cache { Cache { folder: io.Folder.open_to_edit(path) } }
+
+pub fn Cache.scan(self) -> Artifacts {
+  var artifacts = Map<Text, Artifact>(), total: Size = 0
+  for name, entry in manifest.parse(@folder.read(manifest.file_name)) {
+    artifact = @measure(entry)
+
+    // Sparse files can be of any size. This check keeps every later sum of sizes in range.
+    total = Size.of(total + artifact.size) else fail @folder.error(name, :too_large)
+    artifacts[name] = artifact
+  }
+
+  artifacts
+}
+
+fn Cache.measure(self, entry: manifest.Entry) -> Artifact {
+  stats = @stats_of_tree(entry.name)
+  bytes = stats.filter(stat => stat.kind != :folder).sum(stat => i128(stat.size))
+  Artifact {
+    size: Size.of(bytes) else fail @folder.error(entry.name, :too_large),
+    modified: stats.map(stat => stat.modified).max(),
+    recorded_size: entry.size,
+    last_used: entry.last_used,
+    inputs: entry.inputs,
+  }
+}
+
+// Describes what's at `name` and, if that's a folder, everything below it.
+fn Cache.stats_of_tree(self, name: Str) -> List<io.Stat> {
+  top = @folder.stat(name) else return []
+  if top.kind != :folder { return [top] }
+  @folder.walk(name, _ => true).map(entry => entry.stat) + [top]
+}
