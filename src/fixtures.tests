@@ -1,6 +1,8 @@
 // Caches for the other tests.
 import json
+import system { FileTime }
 import time
+import ./cache { Artifact, Artifacts }
 
 // An artifact as a test describes it. `age` is in days.
 pub data Sample { name: Text, size: Size = 1, age: Int = 100, inputs: List<Text> = [] }
@@ -38,3 +40,48 @@ pub fn files_of(samples: [Sample]) -> Map<Text, List<u8>> {
 
   files
 }
+
+// What a scan of those files would find.
+pub fn artifacts_of(samples: [Sample]) -> Artifacts {
+  Map.of(
+    samples,
+    sample => (
+      sample.name,
+      Artifact {
+        size: sample.size,
+        modified: FileTime.from_seconds(0),
+        recorded_size: sample.size,
+        last_used: sample.last_used(),
+        inputs: sample.inputs,
+      },
+    ),
+  )
+}
+
+// Generated caches have few artifacts, so that chains, diamonds and cycles are all common.
+pub type Node = a | b | c | d | e | f
+
+// Each edge is an artifact and one of its inputs. The sizes are powers of two, so that each set of
+// artifacts has a different total.
+pub fn samples_of(edges: [(Node, Node)], recent: [Node] = []) -> List<Sample> {
+  Node.all.map(node => Sample {
+    name: node.name,
+    size: 1 << Int(node),
+    age: if recent.has(node) { 1 } else { 100 },
+    inputs: edges.filter(edge => edge.0 == node).map(edge => copy edge.1.name),
+  })
+}
+
+// A slow and obvious model of dependency: `kept`, and everything that they lead to.
+pub fn with_all_inputs(edges: [(Node, Node)], kept: [Node]) -> Set<Node> {
+  var needed = Set.of(kept)
+  for _ in Node.all {
+    for (user, input) in edges {
+      if needed.has(user) { needed.add(input) }
+    }
+  }
+
+  needed
+}
+
+pub fn names_of(nodes: [Node]) -> Set<Text> { Set.of(nodes.map(node => copy node.name)) }

@@ -1,0 +1,65 @@
+// Works out which deletions would take an input away from an artifact that's kept.
+import ./cache { Artifacts }
+
+// No artifact that's kept has an input that's deleted.
+pub spec fn is_safe(artifacts: Artifacts, deleted: Set<Text>) -> Bool {
+  every name, artifact in artifacts {
+    deleted.has(name) or every input in artifact.inputs { not deleted.has(input) }
+  }
+}
+
+// Each name in `chain` is an input of the one before it.
+pub spec fn is_chain(artifacts: Artifacts, chain: [Text]) -> Bool {
+  every i in 1..chain.size {
+    artifacts.get(chain[i - 1]) is some(user) and user.inputs.has(chain[i])
+  }
+}
+
+// Looking at direct inputs is enough to protect the indirect ones too.
+pub proof fn safe_at_any_depth(artifacts: Artifacts, deleted: Set<Text>, chain: [Text]) {
+  require is_safe(artifacts, deleted), is_chain(artifacts, chain)
+  require chain.size > 0 and not deleted.has(chain[0])
+  claim every name in chain { not deleted.has(name) }
+
+  if chain.size > 1 { safe_at_any_depth(artifacts, deleted, chain[1..]) }
+}
+
+// Why an artifact can't go: it's an input of `user`, which is `kept` itself or is needed by it.
+pub data Need { kept: Text, user: Text }
+
+// Returns each of `deleted` that a kept artifact needs, directly or through others.
+pub fn needs(artifacts: Artifacts, deleted: Set<Text>) -> Map<Text, Need> {
+  claim result.is_empty() == is_safe(artifacts, deleted)
+
+  var found = Map<Text, Need>()
+  for name, artifact in artifacts {
+    invariant found.is_empty() == every user, seen in artifacts {
+      _rest.has(user) or deleted.has(user) or every input in seen.inputs { not deleted.has(input) }
+    }
+
+    if not deleted.has(name) {
+      add_needs(edit found, artifact.inputs, deleted, Need { kept: name, user: name })
+    }
+  }
+
+  // `found` keeps its order, so it's also the queue of a breadth-first search.
+  var next = 0
+  while next < found.size {
+    invariant found.is_empty() == is_safe(artifacts, deleted)
+
+    need = Need { kept: found.value_at(next).kept, user: found.key_at(next) }
+    add_needs(edit found, artifacts[need.user].inputs, deleted, need)
+    next += 1
+  }
+
+  found
+}
+
+fn add_needs(edit found: Map<Text, Need>, inputs: [Text], deleted: Set<Text>, need: Need) {
+  claim found.is_empty()
+    == ((old found).is_empty() and every input in inputs { not deleted.has(input) })
+
+  for input in inputs {
+    if deleted.has(input) and not found.has(input) { found[input] = need }
+  }
+}

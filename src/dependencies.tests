@@ -1,0 +1,24 @@
+import ./fixtures { Node, artifacts_of, names_of, project, samples_of, with_all_inputs }
+
+test "an indirect need names the kept artifact and the direct user" {
+  expect needs(artifacts_of(project), Set.of(["cc", "obj/lib", "obj/old", "bundle"]))
+    == Map.of_pairs([
+      ("obj/lib", Need { kept: "app", user: "app" }),
+      ("cc", Need { kept: "app", user: "obj/lib" }),
+    ])
+}
+
+test "needs match a simple model" (edges: List<(Node, Node)>, kept: List<Node>) {
+  artifacts = artifacts_of(samples_of(edges))
+  deleted = Node.all.filter(node => not kept.has(node))
+  found = needs(artifacts, names_of(deleted))
+
+  needed = with_all_inputs(edges, kept)
+  expect Set.of(found.keys()) == names_of(deleted.filter(node => needed.has(node)))
+  for name, need in found {
+    expect artifacts[need.user].inputs.has(name)
+    expect Node.from_name(need.kept) is some(root)
+      and kept.has(root)
+      and names_of(with_all_inputs(edges, [root]).keys()).has(need.user)
+  }
+}
