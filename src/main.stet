@@ -1,21 +1,24 @@
-// sweep CACHE
+// sweep CACHE [--days N]
 //
-// Lists the artifacts of a build cache.
+// Proposes a cleanup plan for a build cache.
 import cli
 import io
 import system
 import ./cache { Cache }
 import ./manifest
+import ./proposal
 
-// Lists the artifacts of a build cache.
-data Options { cache: cli.File }
+// Proposes a cleanup plan for a build cache.
+data Options {
+  cache: cli.File,  // the folder that holds manifest.json
+  days: Size = 30,  // propose to delete what has been unused for N days
+}
 
 Options is cli.Cli { cache as "CACHE" }
 
 fn run(options: Options) {
-  for name, artifact in Cache.open(options.cache.path()).scan() {
-    Console.print("{name} {artifact.size}")
-  }
+  artifacts = Cache.open(options.cache.path()).scan()
+  Console.print(proposal.propose(artifacts, Clock.now(), options.days))
 }
 
 // Prints the message on standard error, with any control characters escaped, and returns the code.
