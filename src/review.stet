@@ -1,0 +1,59 @@
+// Decides whether an edited plan may be carried out, and explains why if it may not.
+import ./cache { Artifacts }
+import ./dependencies { Need, is_safe }
+import ./plan { Annotation, Line, label }
+
+// Only `review` makes one of these, and nothing can be deleted without one.
+pub type Accepted { pub readonly artifacts: Artifacts, pub readonly deleted: Set<Text> }
+  claim is_safe(@artifacts, @deleted)
+
+pub type Verdict = accepted(Accepted) | refused(List<Annotation>)
+
+// The plan's lines alone decide what's deleted, and an artifact that has no line is kept.
+pub fn review(lines: [Line], artifacts: Artifacts) -> Verdict {
+  Marks { line_of, deleted, problems } = read_marks(lines, artifacts)
+  needs = dependencies.needs(artifacts, deleted)
+  if problems.is_empty() and needs.is_empty() { return :accepted(Accepted { artifacts, deleted }) }
+
+  :refused(
+    problems + needs.map((name, need) => Annotation {
+      at: line_of[name],
+      message: explain(need, has_line: line_of.has(need.kept)),
+    })
+  )
+}
+
+data Marks {
+  line_of: Map<Text, Int> = Map(),
+  deleted: Set<Text> = Set(),
+  problems: List<Annotation> = [],
+}
+
+fn read_marks(lines: [Line], artifacts: Artifacts) -> Marks {
+  var marks = Marks {}
+  for at, line in lines {
+    match line.meaning {
+      :comment => {}
+      :malformed =>
+        marks.refuse(at, `expected "keep NAME" or "delete NAME", and then at most a # comment`)
+      :decision(_, name) if not artifacts.has(name) =>
+        marks.refuse(at, "the manifest has no artifact named {label(name)}")
+      :decision(_, name) if marks.line_of.has(name) =>
+        marks.refuse(at, "{label(name)} already has a line above")
+      :decision(mark, name) => {
+        marks.line_of[name] = at
+        if mark == :delete { marks.deleted.add(name) }
+      }
+    }
+  }
+
+  marks
+}
+
+fn Marks.refuse(edit self, at: Int, message: Str) { @problems.push(Annotation { at, message }) }
+
+fn explain(need: Need, has_line: Bool) -> Text {
+  route = if need.user == need.kept { "" } else { " (as an input of {label(need.user)})" }
+  status = if has_line { "is kept" } else { "has no line, so it's kept" }
+  "can't be deleted: {label(need.kept)} {status}, and needs it{route}"
+}

@@ -1,0 +1,68 @@
+import ./fixtures { Node, artifacts_of, names_of, project, samples_of, with_all_inputs }
+import ./plan { Mark }
+
+// Returns the plan as it would be reopened, or else the names that it deletes.
+fn outcome(text: Str) -> Text {
+  lines = plan.read(text)
+  match review(lines, artifacts_of(project)) {
+    :accepted(accepted) => "deletes {accepted.deleted.keys().join(" ")}"
+    :refused(annotations) => plan.annotate(lines, [], annotations)
+  }
+}
+
+test "a plan deletes what it marks, and keeps what it leaves out" {
+  expect outcome("delete bundle\nkeep cc\n# delete obj/old\ndelete app") == "deletes bundle app"
+  expect outcome("") == "deletes "
+}
+
+test "direct and indirect inputs of a kept artifact are all annotated at once" {
+  expect outcome("delete cc\ndelete obj/lib\nkeep app\ndelete obj/old\ndelete bundle") == """
+    delete cc
+    #! ^ can't be deleted: app is kept, and needs it (as an input of obj/lib)
+    delete obj/lib
+    #! ^ can't be deleted: app is kept, and needs it
+    keep app
+    delete obj/old
+    delete bundle
+
+    """
+}
+
+test "an artifact that has no line still protects its inputs" {
+  expect outcome("delete obj/old")
+    == "delete obj/old\n#! ^ can't be deleted: bundle has no line, so it's kept, and needs it\n"
+}
+
+test "unknown, repeated and malformed lines are refused" {
+  expect outcome("keep ghost\ndelete ../app\nkeep app\ndelete app\ndrop bundle") == """
+    keep ghost
+    #! ^ the manifest has no artifact named ghost
+    delete ../app
+    #! ^ the manifest has no artifact named ../app
+    keep app
+    delete app
+    #! ^ app already has a line above
+    drop bundle
+    #! ^ expected "keep NAME" or "delete NAME", and then at most a # comment
+
+    """
+}
+
+test "verdicts match a simple model" (edges: List<(Node, Node)>, kept: List<Node>) {
+  lines = plan.read(
+    Node.all
+      .map(node => {
+        plan.decision_line(if kept.has(node) { Mark.keep } else { Mark.delete }, node.name, "")
+      })
+      .join("\n")
+  )
+
+  deleted = Node.all.filter(node => not kept.has(node))
+  needed = with_all_inputs(edges, kept)
+  in_the_way = deleted.filter(node => needed.has(node))
+  match review(lines, artifacts_of(samples_of(edges))) {
+    :accepted(accepted) => expect in_the_way.is_empty() and accepted.deleted == names_of(deleted)
+    :refused(annotations) => expect not in_the_way.is_empty()
+      and annotations.map(annotation => annotation.at).sorted() == in_the_way.map(node => Int(node))
+  }
+}
