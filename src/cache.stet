@@ -1,4 +1,5 @@
 // Scans a cache: what its manifest records, beside what's really on the disk.
+import file_changes { Snapshot }
 import io
 import system { FileTime }
 import ./manifest
@@ -15,14 +16,18 @@ pub type Artifacts = Map<Text, Artifact>
 
 pub fn Artifact.is_missing(self) -> Bool { @modified is none }
 
-// Every call on the cache's files goes through `folder`, which follows no link.
-pub type Cache { pub folder: io.Folder }
+// `source` is the manifest as it was read.
+pub data Scan { artifacts: Artifacts, source: List<u8> }
 
-pub fn Cache.open(path: Path) -> Cache { Cache { folder: io.Folder.open_to_edit(path) } }
+// Artifacts are only reached through `folder`, which follows no link.
+pub type Cache { pub folder: io.Folder, path: Path }
 
-pub fn Cache.scan(self) -> Artifacts {
+pub fn Cache.open(path: Path) -> Cache { Cache { folder: io.Folder.open_to_edit(path), path } }
+
+pub fn Cache.scan(self) -> Scan {
+  source = @folder.read(manifest.file_name)
   var artifacts = Map<Text, Artifact>(), total: Size = 0
-  for name, entry in manifest.parse(@folder.read(manifest.file_name)) {
+  for name, entry in manifest.parse(source) {
     artifact = @measure(entry)
 
     // Sparse files can be of any size. This check keeps every later sum of sizes in range.
@@ -30,7 +35,22 @@ pub fn Cache.scan(self) -> Artifacts {
     artifacts[name] = artifact
   }
 
-  artifacts
+  Scan { artifacts, source }
+}
+
+// Drops artifacts that have been removed from the manifest, unless it has changed since `source`
+// was read.
+pub fn Cache.forget(self, source: [u8], names: Set<Text>) {
+  if names.is_empty() { return }
+
+  // Without this, a power cut could bring back files that the manifest no longer lists.
+  parents = Set.of(names.map(name => manifest.folders_above(name).last() else ""))
+  file_changes.sync_reachable(@folder, parents.keys())
+
+  Snapshot { bytes: copy source }.replace_if_unchanged(
+    "{@path}/{manifest.file_name}",
+    manifest.without(source, names),
+  )
 }
 
 fn Cache.measure(self, entry: manifest.Entry) -> Artifact {

@@ -1,4 +1,5 @@
 // Works out which deletions would take an input away from an artifact that's kept.
+import graph { Graph }
 import ./cache { Artifacts }
 
 // No artifact that's kept has an input that's deleted.
@@ -62,4 +63,16 @@ fn add_needs(edit found: Map<Text, Need>, inputs: [Text], deleted: Set<Text>, ne
   for input in inputs {
     if deleted.has(input) and not found.has(input) { found[input] = need }
   }
+}
+
+// Puts each of `names` ahead of its inputs, except within a cycle. So if deleting them in this
+// order stops partway, those that are left still have their inputs.
+pub fn users_first(artifacts: Artifacts, names: Set<Text>) -> List<Text> {
+  inputs = Graph.of_lists(
+    names.map(name => artifacts[name].inputs.filter_map(input => names.position(input)))
+  )
+  components = inputs.strongly_connected_components()
+  names.keys().sorted_by(
+    name => -Int(components.labels[names.position(name) else panic("it's one of `names`")])
+  )
 }

@@ -22,3 +22,14 @@ test "needs match a simple model" (edges: List<(Node, Node)>, kept: List<Node>) 
       and names_of(with_all_inputs(edges, [root]).keys()).has(need.user)
   }
 }
+
+test "a user comes before its input, unless they need each other" (edges: List<(Node, Node)>) {
+  order = users_first(artifacts_of(samples_of(edges)), names_of(Node.all))
+  expect Set.of(order) == names_of(Node.all) and order.size == Node.all.size
+  for (user, input) in edges {
+    if with_all_inputs(edges, [input]).has(user) { continue }
+    expect order.find(user.name) is some(first)
+      and order.find(input.name) is some(second)
+      and first < second
+  }
+}

@@ -16,7 +16,10 @@ pub const project: List<Sample> = [
   Sample { name: "bundle", size: 50, inputs: ["obj/old"] },
 ]
 
-fn Sample.last_used(self) -> Moment { Clock.now() - 24h * @age }
+// Ages count from the top of the hour, so that a test's own waits don't change its fixtures.
+fn Sample.last_used(self) -> Moment {
+  Moment.from_seconds(Clock.now().seconds() / 3600 * 3600) - 24h * @age
+}
 
 pub fn manifest_of(samples: [Sample]) -> Text {
   entries = samples.map(

@@ -1,15 +1,16 @@
 // sweep CACHE [--days N]
 //
-// Opens a cleanup plan for a build cache in your editor.
+// Opens a cleanup plan for a build cache in your editor, and deletes what you accept.
 import cli
 import io
 import system
 import ./cache { Cache }
+import ./deletion { Report }
 import ./editor { Editor, NotSaved, UserEditor }
 import ./manifest
 import ./session
 
-// Opens a cleanup plan for a build cache in your editor.
+// Opens a cleanup plan for a build cache in your editor, and deletes what you accept.
 data Options {
   cache: cli.File,  // the folder that holds manifest.json
   days: Size = 30,  // propose to delete what has been unused for N days
@@ -17,11 +18,9 @@ data Options {
 
 Options is cli.Cli { cache as "CACHE" }
 
-fn run(options: Options) {
+fn run(options: Options) -> Report {
   cache = Cache.open(options.cache.path())
-  with Editor = UserEditor {} {
-    for name in session.run(cache, options.days).deleted { Console.print("would delete {name}") }
-  }
+  with Editor = UserEditor {} { session.run(cache, options.days) }
 }
 
 // Prints the message on standard error, with any control characters escaped, and returns the code.
@@ -31,7 +30,7 @@ fn report_error(exit_code: u8, message: Str) -> u8 {
 
 fn main() -> u8 {
   options = cli.read<Options>("sweep") catch e { return cli.report(e) }
-  run(options) catch failure {
+  report = run(options) catch failure {
     return match failure {
       NotSaved(e) => report_error(1, "nothing was deleted: {e.reason}")
       io.Error(e) => report_error(2, "{e}")
@@ -39,5 +38,7 @@ fn main() -> u8 {
     }
   }
 
-  0
+  Console.print(report.summary())
+  failure = report.failure else return 0
+  report_error(3, "the cleanup is incomplete: {failure}")
 }

@@ -59,3 +59,18 @@ pub fn folders_above(name: Str) -> List<Text> {
 
   folders
 }
+
+// The manifest belongs to the build, so whatever else it records is written back as it was.
+data RawDocument { artifacts: List<json.RawJson>, rest: json.Unknown }
+RawDocument is Json
+
+// Returns a manifest that `parse` has accepted, less the entries for `names`.
+pub fn without(source: [u8], names: Set<Text>) -> Text {
+  {
+    var document = json.decode<RawDocument>(source)
+    document.artifacts.retain(entry => not names.has(entry.decode<Entry>().name))
+    "{json.pretty(json.encode(document))}\n"
+  } catch e {
+    panic("a manifest that was parsed can be read again: {e}")
+  }
+}

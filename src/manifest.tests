@@ -48,8 +48,33 @@ test "a damaged manifest doesn't crash or hang the parser" (position: u16, new_b
   var source = copy listing([entry_json("é/a", ["b"]), entry_json("b")]).bytes
   index = Int(position) % source.size
   if new_byte is some(byte) { source[index] = byte } else { source.truncate(index) }
-  _ = tasks.isolated(
-    limits: tasks.Limits { cpu: :total(1s), memory: 1 << 28 },
-    () => parse(source).size catch _ { 0 },
-  )
+  _ = tasks.isolated(limits: tasks.Limits { cpu: :total(1s), memory: 1 << 28 }, () => {
+    entries = parse(source) catch _ { return 0 }
+    without(source, Set.of(entries.keys())).size
+  })
+}
+
+test "dropping an entry leaves all else as it was recorded" {
+  source = """
+    \{"version": 3, "artifacts": [
+      {entry_json("a", ["b"])},
+      \{ "name": "b", "size": 1, "last_used": "2027-01-01T02:00:00.123456789+02:00",
+        "inputs": [ ], "hash": 12345678901234567890123 }
+    ]}
+    """
+  expect without(source, Set.of(["a"])) == """
+    \{
+      "artifacts": [
+        \{
+          "name": "b",
+          "size": 1,
+          "last_used": "2027-01-01T02:00:00.123456789+02:00",
+          "inputs": [],
+          "hash": 12345678901234567890123
+        }
+      ],
+      "version": 3
+    }
+
+    """
 }

@@ -1,6 +1,8 @@
+import file_details
+import io
 import system { FakeDisk }
 import ./editor { Editor, NotSaved }
-import ./fixtures { files_of, project }
+import ./fixtures { Sample, artifacts_of, files_of, project }
 
 // A turn is what the user does each time that the plan is opened: pairs of old and new text.
 type Turn = List<(Text, Text)>
@@ -29,7 +31,23 @@ const accept: Turn = [("# To accept this plan as it stands, delete this line and
 fn play(turns: [Turn]) -> List<Text> {
   Fs.files = files_of(project)
   Editor.turns = copy turns
-  run(Cache.open("cache"), 30).deleted.keys().sorted()
+  report = run(Cache.open("cache"), 30)
+  expect report.failure is none
+  expect Set.of(report.removed) == gone() and listed() == names(project).difference(gone())
+  expect report.freed == size_of(gone())
+  report.removed.sorted()
+}
+
+fn names(samples: [Sample]) -> Set<Text> { Set.of(samples.map(sample => sample.name)) }
+
+fn gone() -> Set<Text> {
+  names(project).filter(name => not Fs.files.has("cache/{name}"))
+}
+
+fn listed() -> Set<Text> { Set.of(Cache.open("cache").scan().artifacts.keys()) }
+
+fn size_of(chosen: Set<Text>) -> Int {
+  project.filter(sample => chosen.has(sample.name)).sum(sample => sample.size)
 }
 
 fn shown(round: Int) -> Text { Editor.open.calls[round].args.text }
@@ -43,11 +61,14 @@ test "quitting without a change gives up, at first or after a refusal" {
   expect play(each([], [[("keep   cc", "delete cc")]])) fails NotSaved {
     reason: "the plan was left unchanged",
   }
+
+  expect Fs.files == files_of(project)
 }
 
 test "an editor that fails gives up" {
   Editor.open.answer_next(each(:failed("no"), :canceled, :timed_out, :malformed))
   expect play([accept]) fails NotSaved { .. }
+  expect Fs.files == files_of(project)
 }
 
 test "a refused plan reopens as the user left it, with the line annotated" {
@@ -72,4 +93,46 @@ test "removing an annotation doesn't get a plan past the checks" {
   second: Turn = [("#! ^ the manifest has no artifact named ap\n", "")]
   expect play([first, second]) fails NotSaved { .. }
   expect shown(2) == shown(1)
+  expect Fs.files == files_of(project)
+}
+
+// The latest time that the editor closed, it left a changed plan that passes the checks.
+fn has_saved_a_good_plan() -> Bool {
+  call = Editor.open.calls.last() else return false
+  call.result is some(:closed(saved))
+    and saved != call.args.text
+    and review.review(plan.read(saved), artifacts_of(project)) is :accepted(_)
+}
+
+test "no file is removed before a plan is saved that passes the checks" {
+  unsafe: Turn = [("keep   cc", "delete cc")]
+  unknown: Turn = [("delete cc", "keep ccc")]
+  mended: Turn = [("keep ccc", "keep cc")]
+  expect play([unsafe, unknown, mended]) == ["bundle", "obj/old"]
+
+  expect FileControl.remove_in called
+  expect before FileControl.remove_in(_, _) {
+    Editor.open.calls.size == 3 and has_saved_a_good_plan()
+  }
+}
+
+test "a removal that fails spares that artifact's inputs, and isn't counted" {
+  Fs.files = files_of(project)
+  Editor.turns = [[("keep  ", "delete")]]
+  file_details.chmod("cache/obj", 0o555)
+  report = run(Cache.open("cache"), 30)
+
+  expect report.failure is some(io.Error { reason: :denied, .. })
+  expect not gone().is_empty() and not gone().has("cc")
+  expect Set.of(report.removed) == gone() and report.freed == size_of(gone())
+  expect listed() == names(project)
+}
+
+test "an artifact that was already missing frees nothing, and leaves the manifest" {
+  Fs.files = files_of(project)
+  Fs.files.swap_remove("cache/bundle")
+  Editor.turns = [accept]
+  expect run(Cache.open("cache"), 30).summary()
+    == "Deleted 1 artifact and freed 7 bytes. Already missing: 1."
+  expect listed() == Set.of(["cc", "obj/lib", "app"])
 }

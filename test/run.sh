@@ -5,4 +5,4 @@ set -eu
 mkdir cache
 echo '{"artifacts": [{"name": "a", "size": 0, "last_used": "2020-01-01T00:00:00Z", "inputs": []}]}' \
   > cache/manifest.json
-VISUAL='sed -i 1d' "$PROGRAM" cache | grep -q 'would delete a'
+VISUAL='sed -i 1d' "$PROGRAM" cache | grep -q 'Already missing: 1'
