@@ -16,8 +16,27 @@ pub type Artifacts = Map<Text, Artifact>
 
 pub fn Artifact.is_missing(self) -> Bool { @modified is none }
 
+fn Artifact.as_missing(self) -> Artifact { Artifact { ..self, size: 0, modified: none } }
+
 // `source` is the manifest as it was read.
 pub data Scan { artifacts: Artifacts, source: List<u8> }
+
+// Carries over what the manifest has dropped since an earlier scan. The plan still has lines for
+// those, which aren't the user's mistake. They count as missing, so no file is removed for them.
+pub fn Scan.remember(edit self, earlier: Artifacts) {
+  for name, artifact in earlier {
+    if not @artifacts.has(name) { @artifacts[name] = artifact.as_missing() }
+  }
+}
+
+// The artifacts on the disk that have been added, used or rebuilt since an earlier scan.
+pub fn Scan.changed_since(self, earlier: Artifacts) -> Set<Text> {
+  Set.of(
+    @artifacts
+      .filter((name, artifact) => not artifact.is_missing() and earlier.get(name) != artifact)
+      .keys()
+  )
+}
 
 // Artifacts are only reached through `folder`, which follows no link.
 pub type Cache { pub folder: io.Folder, path: Path }

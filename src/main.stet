@@ -34,7 +34,7 @@ fn main() -> u8 {
     return match failure {
       NotSaved(e) => report_error(1, "nothing was deleted: {e.reason}")
       io.Error(e) => report_error(2, "{e}")
-      manifest.Invalid(e) => report_error(2, "{manifest.file_name}: {e.reason}")
+      manifest.Invalid(e) => report_error(2, "{e}")
     }
   }
 

@@ -1,5 +1,64 @@
 // These tests run the real main on a simulated machine.
-import server/scenarios { CommandResult, run_command, write_file }
+import io
+import tasks
+import server/scenarios {
+  CommandResult, read_file, remove_file, run_command, start_command, wait, write_file,
+}
+import ./fixtures { Sample, files_of, manifest_of, project }
+
+// Stands in for the shell that runs the editor. The nth time that a plan is opened, it's copied to
+// the file shown-n, and a minute later it's replaced with the file saved-n, if there is one.
+fn scripted_editor() -> u8 {
+  draft: Path = "{Env.get("APP_FILE") else panic("std/user names the file in APP_FILE")}"
+  user = Env.get("USER") else panic("each command names its user")
+  {
+    var round = 1
+    while io.exists("{user}/shown-{round}") { round += 1 }
+    io.copy_file(draft, "{user}/shown-{round}")
+    _ = tasks.sleep(1m)
+    if io.exists("{user}/saved-{round}") { io.copy_file("{user}/saved-{round}", draft) }
+  } catch e {
+    panic("the scripted editor failed: {e}")
+  }
+
+  0
+}
+
+fn with_project(scene: fn()) {
+  scenarios.run(main, autostart: false, other_programs: _ => scripted_editor(), () => {
+    for path, contents in files_of(project) { write_file(path, contents) }
+    scene()
+  })
+}
+
+// Returns the command line of a user who saves each of `plans` in turn.
+fn saving(plans: [Text], user: Str = "ann") -> Text {
+  write_file("{user}/home", "")
+  for at, text in plans { write_file("{user}/saved-{at + 1}", text) }
+  "USER={user} EDITOR=ed cache"
+}
+
+// Runs the command, and calls `build` while the editor is first open.
+fn run_during(plans: [Text], build: fn()) -> CommandResult {
+  process = start_command(saving(plans))
+  wait(30s)
+  build()
+  exit_code = process.wait_for_exit(10m) else panic("the command ends")
+  CommandResult { exit_code, stdout: process.stdout(), stderr: process.stderr() }
+}
+
+fn shown(round: Int) -> Text { read_file("ann/shown-{round}") else "never shown" }
+
+fn on_disk() -> List<Text> {
+  project.map(sample => sample.name).filter(name => read_file("cache/{name}") is not none)
+}
+
+const everything: List<Text> = ["cc", "obj/lib", "app", "obj/old", "bundle"]
+
+const unchanged = CommandResult {
+  exit_code: 1,
+  stderr: "sweep: nothing was deleted: the plan was left unchanged\n",
+}
 
 test "a cache that can't be read exits with 2" with scenarios {
   scenarios.run(main, autostart: false, files: [("cache/a", "")], () => {
@@ -11,5 +70,97 @@ test "a cache that can't be read exits with 2" with scenarios {
     write_file("cache/manifest.json", "\{}")
     expect run_command("cache")
       == CommandResult { exit_code: 2, stderr: "sweep: manifest.json: \"artifacts\": is needed\n" }
+  })
+}
+
+test "what a build comes to need during the edit is protected" with scenarios {
+  with_project(() => {
+    result = run_during(["delete bundle\n"], () => {
+      write_file(
+        "cache/manifest.json",
+        manifest_of(project + [Sample { name: "new", inputs: ["bundle"] }]),
+      )
+    })
+
+    expect result == unchanged and on_disk() == everything
+    expect shown(2).ends_with(
+      "delete bundle\n#! ^ can't be deleted: new has no line, so it's kept, and needs it\n"
+    )
+  })
+}
+
+test "an artifact that changes during the edit has to be confirmed" with scenarios {
+  with_project(() => {
+    is_rebuilt = each(true, false)
+    result = run_during(["delete bundle\n", "delete bundle\n"], () => {
+      if is_rebuilt {
+        write_file("cache/bundle", "y".repeat(50))
+      } else {
+        write_file(
+          "cache/manifest.json",
+          manifest_of(project[..4] + [Sample { ..project[4], age: 0 }]),
+        )
+      }
+    })
+
+    expect shown(2).contains("delete bundle\n#! ^ was used or changed while you were editing")
+    expect result == CommandResult { stdout: "Deleted 1 artifact and freed 50 bytes.\n" }
+  })
+}
+
+test "a build that doesn't touch the deletions doesn't reopen the plan" with scenarios {
+  with_project(() => {
+    result = run_during(["keep bundle\ndelete app\n"], () => {
+      write_file("cache/cc", "rebuilt")
+      write_file("cache/manifest.json", manifest_of(project[..4] + [Sample { name: "new" }]))
+    })
+
+    expect result == CommandResult { stdout: "Deleted 1 artifact and freed 20 bytes.\n" }
+    expect read_file("cache/manifest.json") is some(text)
+      and text.contains(`"new"`)
+      and not text.contains(`"app"`)
+  })
+}
+
+test "a file that the manifest drops during the edit is left alone" with scenarios {
+  with_project(() => {
+    result = run_during(
+      ["delete bundle\n"],
+      () => write_file("cache/manifest.json", manifest_of(project[..4])),
+    )
+    expect result.stdout == "Deleted 0 artifacts and freed 0 bytes. Already missing: 1.\n"
+    expect on_disk() == everything
+  })
+}
+
+test "a manifest that breaks during the edit doesn't lose the user's edits" with scenarios {
+  with_project(() => {
+    expect run_during(["delete bundle\n"], () => remove_file("cache/manifest.json")) == unchanged
+    expect shown(2) == """
+      #! Nothing has been deleted yet, because the cache couldn't be scanned: "cache/manifest.json": no such file or folder
+      #! To try again, delete this line and save. Quit without changes to give up.
+      delete bundle
+
+      """
+  })
+}
+
+test "two runs at once count each artifact once" with scenarios {
+  with_project(() => {
+    commands = [
+      saving(["delete bundle\ndelete app\n"]),
+      saving(["delete bundle\ndelete obj/old\n"], user: "bob"),
+    ]
+    results = simulate(only: [], () => tasks.map(commands, command => run_command(command)))
+
+    expect results.all(result => result.exit_code == 0) and on_disk() == ["cc", "obj/lib"]
+    expect results.map(result => result.stdout) is [
+      "Deleted 2 artifacts and freed 70 bytes.\n",
+      "Deleted 1 artifact and freed 7 bytes. Already missing: 1.\n",
+    ]
+      | [
+        "Deleted 1 artifact and freed 20 bytes. Already missing: 1.\n",
+        "Deleted 2 artifacts and freed 57 bytes.\n",
+      ]
   })
 }

@@ -1,5 +1,6 @@
 // The manifest: the JSON file in which a build records each artifact of its cache.
 import json { Json }
+import system
 
 pub const file_name = "manifest.json"
 
@@ -11,6 +12,10 @@ data Document { artifacts: List<Entry> }
 Document is Json
 
 pub data Invalid { reason: Text }
+
+pub Invalid is Shown {
+  fn text(self) -> LogLine { "manifest.json: {system.unquoted_line(@reason)}" }
+}
 
 // Returns the entries by name, in the manifest's order. Each input is among them, and none is
 // inside another.

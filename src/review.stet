@@ -10,17 +10,25 @@ pub type Accepted { pub readonly artifacts: Artifacts, pub readonly deleted: Set
 pub type Verdict = accepted(Accepted) | refused(List<Annotation>)
 
 // The plan's lines alone decide what's deleted, and an artifact that has no line is kept.
-pub fn review(lines: [Line], artifacts: Artifacts) -> Verdict {
+// `changed` are the artifacts that are no longer as they were when the plan was shown.
+pub fn review(lines: [Line], artifacts: Artifacts, changed: Set<Text>) -> Verdict {
   Marks { line_of, deleted, problems } = read_marks(lines, artifacts)
   needs = dependencies.needs(artifacts, deleted)
-  if problems.is_empty() and needs.is_empty() { return :accepted(Accepted { artifacts, deleted }) }
+  if problems.is_empty() and needs.is_empty() and not deleted.has_any(changed) {
+    return :accepted(Accepted { artifacts, deleted })
+  }
 
-  :refused(
-    problems + needs.map((name, need) => Annotation {
-      at: line_of[name],
-      message: explain(need, has_line: line_of.has(need.kept)),
-    })
-  )
+  conflicts = needs.map((name, need) => Annotation {
+    at: line_of[name],
+    message: explain(need, has_line: line_of.has(need.kept)),
+  })
+
+  warnings = deleted.intersection(changed).map(name => Annotation {
+    at: line_of[name],
+    message: "was used or changed while you were editing. To delete it anyway, remove this note",
+  })
+
+  :refused(problems + conflicts + warnings)
 }
 
 data Marks {

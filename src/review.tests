@@ -4,7 +4,7 @@ import ./plan { Mark }
 // Returns the plan as it would be reopened, or else the names that it deletes.
 fn outcome(text: Str) -> Text {
   lines = plan.read(text)
-  match review(lines, artifacts_of(project)) {
+  match review(lines, artifacts_of(project), Set()) {
     :accepted(accepted) => "deletes {accepted.deleted.keys().join(" ")}"
     :refused(annotations) => plan.annotate(lines, [], annotations)
   }
@@ -60,7 +60,7 @@ test "verdicts match a simple model" (edges: List<(Node, Node)>, kept: List<Node
   deleted = Node.all.filter(node => not kept.has(node))
   needed = with_all_inputs(edges, kept)
   in_the_way = deleted.filter(node => needed.has(node))
-  match review(lines, artifacts_of(samples_of(edges))) {
+  match review(lines, artifacts_of(samples_of(edges)), Set()) {
     :accepted(accepted) => expect in_the_way.is_empty() and accepted.deleted == names_of(deleted)
     :refused(annotations) => expect not in_the_way.is_empty()
       and annotations.map(annotation => annotation.at).sorted() == in_the_way.map(node => Int(node))

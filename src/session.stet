@@ -1,5 +1,5 @@
 // One run of the command: propose a plan, reopen it until it's accepted, and carry it out.
-import ./cache { Cache, Scan }
+import ./cache { Artifacts, Cache }
 import ./deletion { Report }
 import ./editor
 import ./plan
@@ -7,17 +7,35 @@ import ./proposal
 import ./review { Accepted }
 
 pub fn run(cache: Cache, days: Size) -> Report {
-  Scan { artifacts, source } = cache.scan()
-  if artifacts.is_empty() { return Report {} }
+  var shown = first_scan(cache)
+  if shown.is_empty() { return Report {} }
 
-  var text = proposal.propose(artifacts, Clock.now(), days)
+  var text = proposal.propose(shown, Clock.now(), days)
   loop {
     lines = plan.read(editor.saved_version(text))
-    match review.review(lines, artifacts) {
-      :accepted(accepted) => return carry_out(cache, accepted, source)
-      :refused(annotations) => text = plan.annotate(lines, heading(annotations.size), annotations)
+
+    // Builds go on while the editor is open, so the plan is checked against a new scan. The lock
+    // lasts until the files are removed, and is released before the editor opens again.
+    _lock = cache.folder.lock()
+    var scan = cache.scan() catch e {
+      text = plan.annotate(lines, scan_failure_heading("{e}"), [])
+      continue
     }
+
+    scan.remember(shown)
+    match review.review(lines, scan.artifacts, scan.changed_since(shown)) {
+      :accepted(accepted) => return carry_out(cache, accepted, scan.source)
+      :refused(annotations) =>
+        text = plan.annotate(lines, refusal_heading(annotations.size), annotations)
+    }
+
+    shown = scan.artifacts
   }
+}
+
+fn first_scan(cache: Cache) -> Artifacts {
+  _lock = cache.folder.lock()
+  cache.scan().artifacts
 }
 
 // If this stops partway, the manifest is left as it was, and the next run finds what's missing.
@@ -30,9 +48,17 @@ fn carry_out(cache: Cache, accepted: Accepted, source: [u8]) -> Report {
   report
 }
 
-fn heading(problem_count: Size) -> List<Text> {
+fn refusal_heading(problem_count: Size) -> List<Text> {
+  notes = problem_count.with_noun("note", "notes")
   [
-    "Nothing has been deleted yet. See the {problem_count.with_noun("note", "notes")} marked \"#! ^\" below.",
+    "Nothing has been deleted yet. See the {notes} marked \"#! ^\" below.",
     "Change the plan and save it again, or quit without changes to give up.",
+  ]
+}
+
+fn scan_failure_heading(reason: Str) -> List<Text> {
+  [
+    "Nothing has been deleted yet, because the cache couldn't be scanned: {reason}",
+    "To try again, delete this line and save. Quit without changes to give up.",
   ]
 }

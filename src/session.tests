@@ -101,7 +101,7 @@ fn has_saved_a_good_plan() -> Bool {
   call = Editor.open.calls.last() else return false
   call.result is some(:closed(saved))
     and saved != call.args.text
-    and review.review(plan.read(saved), artifacts_of(project)) is :accepted(_)
+    and review.review(plan.read(saved), artifacts_of(project), Set()) is :accepted(_)
 }
 
 test "no file is removed before a plan is saved that passes the checks" {
