@@ -28,3 +28,18 @@ test "a link is measured by itself, and never followed" {
   io.save("cache/manifest.json", fixtures.manifest_of([Sample { name: "link/a" }]))
   expect scan() fails io.Error { reason: :link, .. }
 }
+
+test "names that differ in case are refused only where they overlap" {
+  ignores_case = each(true, false)
+  (stale, kept) = each(("Foo.o", "foo.o"), ("Tools", "tools/cc"))
+  Fs.ignores_case = ignores_case
+  folder = io.Folder.open_or_create("cache")
+  for name in ["Tools", "tools"] { folder.make_folders(name) }
+  for name in ["Foo.o", "foo.o", "tools/cc"] { folder.save(name, "x") }
+  folder.save("manifest.json", fixtures.manifest_of([
+    Sample { name: stale },
+    Sample { name: kept },
+  ]))
+
+  if ignores_case { expect scan() fails manifest.Invalid { .. } } else { expect scan().size == 2 }
+}
