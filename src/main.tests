@@ -2,7 +2,7 @@
 import io
 import tasks
 import server/scenarios {
-  CommandResult, read_file, remove_file, run_command, start_command, wait, write_file,
+  CommandResult, power_loss, read_file, remove_file, run_command, start_command, wait, write_file,
 }
 import ./fixtures { Sample, files_of, manifest_of, project }
 
@@ -18,7 +18,7 @@ fn scripted_editor() -> u8 {
     _ = tasks.sleep(1m)
     if io.exists("{user}/saved-{round}") { io.copy_file("{user}/saved-{round}", draft) }
   } catch e {
-    panic("the scripted editor failed: {e}")
+    return io.report(1, "ed: {e}")  // A simulated disk fails under the editor too.
   }
 
   0
@@ -162,5 +162,33 @@ test "two runs at once count each artifact once" with scenarios {
         "Deleted 1 artifact and freed 20 bytes. Already missing: 1.\n",
         "Deleted 2 artifacts and freed 57 bytes.\n",
       ]
+  })
+}
+
+fn listed() -> List<Text> {
+  source = read_file("cache/manifest.json") else panic("the manifest is never removed")
+  manifest.parse(source).keys()
+}
+
+test "whatever fails, what's kept survives and a second run finishes the job" with scenarios {
+  with_project(() => {
+    text = "delete obj/old\ndelete bundle\n"
+    command = saving([text])
+    first = simulate(() => run_command(command))
+    power_loss()
+
+    expect on_disk().starts_with(["cc", "obj/lib", "app"])
+    expect on_disk().all(name => listed().has(name))
+    if first.exit_code == 0 {
+      expect first.stdout == "Deleted 2 artifacts and freed 57 bytes.\n"
+      expect listed() == on_disk()
+    }
+
+    if listed() == everything {
+      expect run_command(saving([text], user: "bob")).exit_code == 0
+    }
+
+    power_loss()
+    expect on_disk() == ["cc", "obj/lib", "app"] and listed() == on_disk()
   })
 }

@@ -136,3 +136,17 @@ test "an artifact that was already missing frees nothing, and leaves the manifes
     == "Deleted 1 artifact and freed 7 bytes. Already missing: 1."
   expect listed() == Set.of(["cc", "obj/lib", "app"])
 }
+
+test "a manifest that a build changes during the deletions isn't overwritten" {
+  Fs.files = files_of(project)
+  cache = Cache.open("cache")
+  source = cache.scan().source
+  newer = fixtures.manifest_of(project + [Sample { name: "new" }])
+  io.save("cache/manifest.json", newer)
+
+  :accepted(accepted) = review.review(plan.read("delete bundle"), artifacts_of(project), Set())
+    else panic("nothing needs bundle")
+  report = carry_out(cache, accepted, source)
+  expect report.freed == 50 and report.failure is some(io.Error { reason: :changed, .. })
+  expect io.read_text("cache/manifest.json") == newer
+}

@@ -1,8 +1,84 @@
 #!/bin/sh
-# Runs the built program, $PROGRAM, on a real cache. It starts in an empty folder.
+# Runs the built program, $PROGRAM, on a real cache, with scripts for editors. It starts in an empty
+# folder.
 set -eu
+unset VISUAL EDITOR
+mkdir drafts
+export TMPDIR="$PWD/drafts"
 
-mkdir cache
-echo '{"artifacts": [{"name": "a", "size": 0, "last_used": "2020-01-01T00:00:00Z", "inputs": []}]}' \
-  > cache/manifest.json
-VISUAL='sed -i 1d' "$PROGRAM" cache | grep -q 'Already missing: 1'
+# Runs the program with the given editor, saves what it prints in out and err, and checks its exit
+# code.
+sweep() {
+  expected_code=$1
+  editor=$2
+  shift 2
+  code=0
+  EDITOR=$editor "$PROGRAM" "$@" > out 2> err || code=$?
+  if [ "$code" != "$expected_code" ]; then
+    echo "with '$editor': expected exit code $expected_code, but got $code: $(cat err)"
+    exit 1
+  fi
+}
+
+expect_text() {
+  grep -qF -- "$2" "$1" || { echo "expected '$2' in $1, but got: $(cat "$1")"; exit 1; }
+}
+
+mkdir -p cache/gcc/bin cache/clang/bin cache/obj outside
+printf 12345 > cache/gcc/bin/cc
+printf 1234567 > cache/clang/bin/cc
+ln -s ../../outside cache/clang/link
+printf 123 > 'cache/obj/a #1.o'
+printf 1 > cache/app
+touch cache/unlisted outside/precious
+cat > cache/manifest.json <<END
+{"artifacts": [
+  {"name": "gcc", "size": 5, "last_used": "2020-01-01T00:00:00Z", "inputs": []},
+  {"name": "clang", "size": 20, "last_used": "2020-01-01T00:00:00Z", "inputs": []},
+  {"name": "obj/a #1.o", "size": 3, "last_used": "2020-01-01T00:00:00Z", "inputs": ["gcc"]},
+  {"name": "app", "size": 1, "last_used": "$(date -u +%FT%TZ)", "inputs": ["obj/a #1.o"]}
+]}
+END
+cp -R cache original
+
+# None of these saves a plan, so none of them deletes anything.
+sweep 1 '' cache
+expect_text err 'neither VISUAL nor EDITOR names an editor'
+sweep 1 true cache
+expect_text err 'the plan was left unchanged'
+sweep 1 false cache
+expect_text err 'the editor exited with 1'
+echo 'echo "delete app" > "$1"; exit 1' > aborts.sh
+sweep 1 'sh aborts.sh' cache
+expect_text err "left your edits in $TMPDIR"
+rm drafts/*
+sweep 2 true nowhere
+sweep 2 true cache --days -1
+diff -r original cache
+
+# This user first tries to delete gcc, which app needs, and takes that back when it's annotated.
+cat > reconsiders.sh <<'END'
+cp "$1" shown
+if grep -q '^#!' shown; then
+  sed 's/^delete gcc/keep gcc/' shown > "$1"
+else
+  sed 's/^keep   gcc/delete gcc/' shown > "$1"
+fi
+END
+sweep 0 'sh reconsiders.sh' cache
+expect_text shown "#! ^ can't be deleted: \"obj/a #1.o\" is kept, and needs it"
+expect_text out 'Deleted 1 artifact and freed 20 bytes.'
+test ! -e cache/clang
+test -e cache/gcc/bin/cc
+test -e outside/precious
+
+# With --days 0 everything is proposed, and removing the first line accepts that.
+echo 'sed 1d "$1" > accepted; cp accepted "$1"' > accepts.sh
+sweep 0 'sh accepts.sh' cache --days 0
+expect_text out 'Deleted 3 artifacts and freed 9 bytes.'
+test "$(find cache -type f | sort | tr '\n' ' ')" = 'cache/manifest.json cache/unlisted '
+
+# An empty cache needs no plan.
+sweep 0 false cache
+expect_text out 'Deleted 0 artifacts and freed 0 bytes.'
+test -z "$(ls -A drafts)"
