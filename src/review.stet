@@ -12,6 +12,13 @@ pub type Verdict = accepted(Accepted) | refused(List<Annotation>)
 // The plan's lines alone decide what's deleted, and an artifact that has no line is kept.
 // `changed` are the artifacts that are no longer as they were when the plan was shown.
 pub fn review(lines: [Line], artifacts: Artifacts, changed: Set<Text>) -> Verdict {
+  claim if result is :accepted(accepted) {
+    identical(accepted.artifacts, artifacts)
+      and follows(lines, artifacts, accepted.deleted)
+      and is_asked_for(lines, accepted.deleted)
+      and not accepted.deleted.has_any(changed)
+  }
+
   Marks { line_of, deleted, problems } = read_marks(lines, artifacts)
   needs = dependencies.needs(artifacts, deleted)
   if problems.is_empty() and needs.is_empty() and not deleted.has_any(changed) {
@@ -31,6 +38,25 @@ pub fn review(lines: [Line], artifacts: Artifacts, changed: Set<Text>) -> Verdic
   :refused(problems + conflicts + warnings)
 }
 
+// Each line is well formed and names a known artifact, which is deleted if the line says so, and
+// only then.
+pub spec fn follows(lines: [Line], artifacts: Artifacts, deleted: Set<Text>) -> Bool {
+  every line in lines {
+    match line.meaning {
+      :decision(mark, name) => artifacts.has(name) and deleted.has(name) == (mark == :delete)
+      :comment => true
+      :malformed => false
+    }
+  }
+}
+
+// Nothing is deleted without a line that says so.
+pub spec fn is_asked_for(lines: [Line], deleted: Set<Text>) -> Bool {
+  every name in deleted {
+    any line in lines { line.meaning == :decision(:delete, name) }
+  }
+}
+
 data Marks {
   line_of: Map<Text, Int> = Map(),
   deleted: Set<Text> = Set(),
@@ -38,8 +64,20 @@ data Marks {
 }
 
 fn read_marks(lines: [Line], artifacts: Artifacts) -> Marks {
+  claim is_asked_for(lines, result.deleted)
+  claim if result.problems.is_empty() { follows(lines, artifacts, result.deleted) }
+
   var marks = Marks {}
   for at, line in lines {
+    invariant is_asked_for(lines, marks.deleted)
+    invariant if marks.problems.is_empty() { follows(lines[..at], artifacts, marks.deleted) }
+    invariant every name in marks.deleted { marks.line_of.has(name) }
+    invariant every earlier in lines[..at] {
+      if marks.problems.is_empty() and earlier.meaning is :decision(_, name) {
+        marks.line_of.has(name)
+      }
+    }
+
     match line.meaning {
       :comment => {}
       :malformed =>
