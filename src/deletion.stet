@@ -16,8 +16,23 @@ pub data Report {
 // This stops at the first failure, since the artifact that's left may need those that come after
 // it.
 pub fn remove_files(cache: Cache, accepted: Accepted) -> Report {
+  claim before io.Folder.remove_tree(_, name, _) { accepted.deleted.has(name) }
+  claim result.freed == result.removed.sum(name => size_of(accepted, name))
+  claim every name in result.removed { io.Folder.remove_tree(_, name, _) returned _ }
+  claim every io.Folder.remove_tree(_, name, _) returned _ { result.removed.has(name) }
+  claim result.removed.all_distinct(name => name)
+  claim if result.failure is none {
+    every name in accepted.deleted {
+      result.removed.has(name) or accepted.artifacts[name].is_missing()
+    }
+  }
+
   var report = Report {}
-  for name in dependencies.users_first(accepted.artifacts, accepted.deleted) {
+  order = dependencies.users_first(accepted.artifacts, accepted.deleted)
+  for at, name in order {
+    invariant report.removed.all_distinct(done => done)
+    invariant every done in report.removed { order[..at].has(done) }
+
     artifact = accepted.artifacts[name]
     if artifact.is_missing() {
       report.absent += 1
@@ -35,6 +50,10 @@ pub fn remove_files(cache: Cache, accepted: Accepted) -> Report {
   }
 
   report
+}
+
+spec fn size_of(accepted: Accepted, name: Text) -> Int {
+  if accepted.artifacts.get(name) is some(artifact) { artifact.size } else { 0 }
 }
 
 pub fn Report.summary(self) -> Text {

@@ -68,6 +68,9 @@ fn add_needs(edit found: Map<Text, Need>, inputs: [Text], deleted: Set<Text>, ne
 // Puts each of `names` ahead of its inputs, except within a cycle. So if deleting them in this
 // order stops partway, those that are left still have their inputs.
 pub fn users_first(artifacts: Artifacts, names: Set<Text>) -> List<Text> {
+  claim is_permutation(result, names.keys())
+  claim result.all_distinct(name => name)
+
   inputs = Graph.of_lists(
     names.map(name => artifacts[name].inputs.filter_map(input => names.position(input)))
   )
