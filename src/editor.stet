@@ -40,6 +40,10 @@ pub data NotSaved { reason: Text }
 // Returns the user's version of `text`. An editor exits in the same way whether or not they saved,
 // so a change is the only evidence that they did.
 pub fn saved_version(text: Str) -> Text {
+  claim if succeeds {
+    result != text and last Editor.open returned :closed(edited) and result == edited
+  }
+
   match Editor.open(text) {
     :closed(edited) if edited != text => edited
     :closed(_) => fail NotSaved { reason: "the plan was left unchanged" }

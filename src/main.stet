@@ -4,10 +4,13 @@
 import cli
 import io
 import system
+import user
 import ./cache { Cache }
 import ./deletion { Report }
 import ./editor { Editor, NotSaved, UserEditor }
 import ./manifest
+import ./plan
+import ./review
 import ./session
 
 // Opens a cleanup plan for a build cache in your editor, and deletes what you accept.
@@ -17,6 +20,28 @@ data Options {
 }
 
 Options is cli.Cli { cache as "CACHE" }
+
+// These rules follow a deletion back to the user. What's removed is in the latest plan to be
+// reviewed, which was accepted, and was read from the latest text that the user saved.
+claim before io.Folder.remove_tree(_, name, _) {
+  last review.review returned :accepted(accepted) and accepted.deleted.has(name)
+}
+
+claim before review.review(lines, _, _) {
+  last plan.read returned read_lines and lines == read_lines
+}
+
+claim before plan.read(text) { last editor.saved_version returned saved and text == saved }
+
+// Nothing else changes a file, apart from saving the manifest and the editor's draft.
+claim never uses files except [
+  files.read,
+  Cache.open,
+  io.Folder.lock,
+  io.Folder.remove_tree,
+  Cache.forget,
+  user.any_editor,
+]
 
 fn run(options: Options) -> Report {
   cache = Cache.open(options.cache.path())
