@@ -1,8 +1,10 @@
 // These tests run the real main on a simulated machine.
+import file_details
 import io
 import tasks
 import server/scenarios {
-  CommandResult, power_loss, read_file, remove_file, run_command, start_command, wait, write_file,
+  CommandResult, main_host, power_loss, read_file, remove_file, run_command, start_command, wait,
+  write_file,
 }
 import ./fixtures { Sample, files_of, manifest_of, project }
 
@@ -190,5 +192,27 @@ test "whatever fails, what's kept survives and a second run finishes the job" wi
 
     power_loss()
     expect on_disk() == ["cc", "obj/lib", "app"] and listed() == on_disk()
+  })
+}
+
+test "a reopened plan doesn't hold up another run" with scenarios {
+  with_project(() => {
+    waiting = start_command(saving(["delete cc\n"]))
+    wait(90s)
+    expect shown(2).contains("#! ^ can't be deleted")
+    expect run_command("cache").stderr
+      == "sweep: nothing was deleted: neither VISUAL nor EDITOR names an editor\n"
+    expect waiting.exit_code() is none and waiting.wait_for_exit(1m) == 1
+  })
+}
+
+test "a removal that fails exits with 3, and reports what was freed before it" with scenarios {
+  with_project(() => {
+    main_host().run_function(() => file_details.chmod("cache/obj", 0o555))
+    expect run_command(saving(["delete obj/old\ndelete bundle\n"])) == CommandResult {
+      exit_code: 3,
+      stdout: "Deleted 1 artifact and freed 50 bytes.\n",
+      stderr: "sweep: the cleanup is incomplete: \"cache/obj/old\": access is denied\n",
+    }
   })
 }
