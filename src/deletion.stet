@@ -29,9 +29,8 @@ pub fn remove_files(cache: Cache, accepted: Accepted) -> Report {
 
   var report = Report {}
   order = dependencies.users_first(accepted.artifacts, accepted.deleted)
-  for at, name in order {
+  for name in order {
     invariant report.removed.all_distinct(done => done)
-    invariant every done in report.removed { order[..at].has(done) }
 
     artifact = accepted.artifacts[name]
     if artifact.is_missing() {

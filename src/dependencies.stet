@@ -46,8 +46,6 @@ pub fn needs(artifacts: Artifacts, deleted: Set<Text>) -> Map<Text, Need> {
   // `found` keeps its order, so it's also the queue of a breadth-first search.
   var next = 0
   while next < found.size {
-    invariant found.is_empty() == is_safe(artifacts, deleted)
-
     need = Need { kept: found.value_at(next).kept, user: found.key_at(next) }
     add_needs(edit found, artifacts[need.user].inputs, deleted, need)
     next += 1

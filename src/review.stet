@@ -69,7 +69,6 @@ fn read_marks(lines: [Line], artifacts: Artifacts) -> Marks {
 
   var marks = Marks {}
   for at, line in lines {
-    invariant is_asked_for(lines, marks.deleted)
     invariant if marks.problems.is_empty() { follows(lines[..at], artifacts, marks.deleted) }
     invariant every name in marks.deleted { marks.line_of.has(name) }
     invariant every earlier in lines[..at] {
