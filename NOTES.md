@@ -1,8 +1,8 @@
 # Notes
 
 ## Open questions
-- **Which size counts when the manifest and the disk disagree?** The disk's, so that the space that's
-  reported is never more than the files that really went. The plan shows both.
+- **Which size counts when the manifest and the disk disagree?** The disk's, so that the space
+  that's reported is never more than the files that really went. The plan shows both.
 - **What counts as saving?** An editor that exits doesn't say whether it saved, so only a changed
   text counts. To accept the proposal as it stands, the user deletes its first line.
 - **What about an input that the manifest doesn't list?** The manifest is refused, since the input
@@ -19,3 +19,38 @@
 4. Annotations never change what my plan means, and never pile up.
 5. A plan with a line that names an unknown artifact is refused.
 6. The space that's reported as freed is the sum of the sizes of the artifacts that were deleted.
+
+## Other rules
+The manifest
+- All four fields of an entry are required. Other fields are ignored, and survive a cleanup.
+- It's refused if a name isn't a plain relative path, leads through a link, is listed twice, is the
+  manifest itself or is inside another artifact, even by another spelling on a disk that ignores
+  case.
+- Inputs may form a cycle. Only the manifest says what depends on what, so a link between two
+  artifacts protects nothing unless it's recorded as an input.
+- Files that it doesn't list are left alone, unless they're inside a folder that's an artifact.
+- An artifact's size is the length of its files. A link counts as itself, and is never followed.
+  Sparse files and hard links count in full, so the disk may gain less than is reported.
+
+The plan
+- Deletions are listed first, and the largest first. A last use in the future counts as recent.
+- A name with a space, `#`, `"` or a control character is written as a JSON string.
+- A malformed line, or a second line for one artifact, reopens the plan with that line annotated.
+- A cache with no artifacts opens no editor.
+- If the editor exits with an error, nothing is deleted, and the message says where any saved edits
+  are.
+
+While the editor is open
+- The cache is scanned again after each save. If that fails, the plan reopens and says why.
+- An artifact that has been added is kept, along with what it needs.
+- One that's marked `delete` and has been used or changed reopens the plan once, for confirmation.
+- One that the manifest has dropped counts as missing, and its line isn't refused.
+
+Deleting
+- An artifact goes before its inputs, except within a cycle, and the first failure stops the run. A
+  folder that was only partly removed isn't counted as freed.
+- An artifact that was already missing frees nothing, and is counted separately.
+- The deleted entries leave the manifest once all have been removed, unless it has changed
+  meanwhile. After a run that stopped early, the next plan shows them as missing.
+- Runs take turns by an flock on the cache folder, which isn't held while the editor is open. A
+  build that doesn't take that lock isn't noticed between the last scan and the removals.
