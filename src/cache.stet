@@ -87,6 +87,8 @@ fn Cache.is_same_file(self, name: Str, other: Str) -> Bool {
 // Drops artifacts that have been removed from the manifest, unless it has changed since `source`
 // was read.
 pub fn Cache.forget(self, source: [u8], names: Set<Text>) {
+  claim never uses files except [file_changes.sync_reachable, Snapshot.replace_if_unchanged]
+
   if names.is_empty() { return }
 
   // Without this, a power cut could bring back files that the manifest no longer lists.

@@ -28,10 +28,11 @@ claim before io.Folder.remove_tree(_, name, _) {
 }
 
 claim before review.review(lines, _, _) {
-  last plan.read returned read_lines and lines == read_lines
+  last editor.saved_version returned saved
+    and last plan.read(text) returned read_lines
+    and text == saved
+    and lines == read_lines
 }
-
-claim before plan.read(text) { last editor.saved_version returned saved and text == saved }
 
 // Nothing else changes a file, apart from saving the manifest and the editor's draft.
 claim never uses files except [
