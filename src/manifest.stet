@@ -65,17 +65,28 @@ pub fn folders_above(name: Str) -> List<Text> {
   folders
 }
 
-// The manifest belongs to the build, so whatever else it records is written back as it was.
-data RawDocument { artifacts: List<json.RawJson>, rest: json.Unknown }
-RawDocument is Json
-
-// Returns a manifest that `parse` has accepted, less the entries for `names`.
+// Returns a manifest that `parse` has accepted, less the entries for `names`. It belongs to the
+// build, so whatever else it records is written back as it was. This runs after the removals, and
+// so mustn't be stricter than `parse` about the fields that it skips.
 pub fn without(source: [u8], names: Set<Text>) -> Text {
-  {
-    var document = json.decode<RawDocument>(source)
-    document.artifacts.retain(entry => not names.has(entry.decode<Entry>().name))
-    "{json.pretty(json.encode(document))}\n"
-  } catch e {
-    panic("a manifest that was parsed can be read again: {e}")
+  text = (source.utf8() else panic("a manifest that was parsed is UTF-8")).trim_prefix("\u{feff}")
+  var members = json.Parts.of(text)
+  while members.next_member() is some((field, value)) {
+    if field != "artifacts" { continue }
+    end = text.size - members.bytes_left()
+    edited = "{text[..end - value.size]}{entries_without(value, names)}{text[end..]}"
+    return "{json.pretty(edited)}\n"
   }
+
+  panic("a manifest that was parsed lists its artifacts")
+}
+
+fn entries_without(list: Str, names: Set<Text>) -> Text {
+  var entries = json.Parts.of(list), kept = List<Str>()
+  while entries.next_item() is some(written) {
+    entry = json.decode<Entry>(written) catch e { panic("it was parsed before: {e}") }
+    if not names.has(entry.name) { kept.push(written) }
+  }
+
+  "[{kept.join(",")}]"
 }

@@ -64,6 +64,7 @@ test "dropping an entry leaves all else as it was recorded" {
     """
   expect without(source, Set.of(["a"])) == """
     \{
+      "version": 3,
       "artifacts": [
         \{
           "name": "b",
@@ -72,9 +73,27 @@ test "dropping an entry leaves all else as it was recorded" {
           "inputs": [],
           "hash": 12345678901234567890123
         }
-      ],
-      "version": 3
+      ]
     }
 
     """
+}
+
+test "a field that's ignored survives, even if it's repeated or looks like the list" {
+  field = each(`"x":1,"x":2`, `"\ud800":1e999`, `"x":{"artifacts":[],"artifacts":1}`)
+  (start, gap) = each(("", ""), ("\u{feff} ", " \r\n"))
+  list = "[{gap}{entry_json("a")}{gap},{entry_json("b")}{gap}]"
+  source = "{start}\{{field},{gap}\"artifacts\"{gap}:{gap}{list}{gap},{gap}{field}}{gap}"
+
+  expect parse(source).keys() == ["a", "b"]
+  expect without(source, Set.of(["a"])).words().list().join("")
+    == "\{{field},\"artifacts\":[{entry_json("b")}],{field}}"
+}
+
+test "just the named entries are dropped" (names: List<Text>, dropped: List<u8>) {
+  listed = Set.of(names.map(name => "{name.replace("/", "").replace("\0", "")}.o")).keys()
+  gone = Set.of(dropped.filter_map(at => listed.get(at)))
+  source = listing(listed.map(name => entry_json(name, [name])))
+  expect parse(without(source, gone)).entry_list()
+    == parse(source).entry_list().filter(entry => not gone.has(entry.key))
 }
