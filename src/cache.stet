@@ -23,9 +23,20 @@ fn Artifact.as_missing(self) -> Artifact { Artifact { ..self, size: 0, modified:
 // `source` is the manifest as it was read.
 pub data Scan { artifacts: Artifacts, source: List<u8> }
 
+// `artifacts` has all that was scanned, just as it was found, and counts any others as missing.
+pub spec fn agrees_with(artifacts: Artifacts, scanned: Artifacts) -> Bool {
+  (every name, artifact in scanned { artifacts.get(name) == artifact })
+    and every name, artifact in artifacts { scanned.has(name) or artifact.modified is none }
+}
+
 // Carries over what the manifest has dropped since an earlier scan. The plan still has lines for
 // those, which aren't the user's mistake. They count as missing, so no file is removed for them.
 pub fn Scan.remember(edit self, earlier: Artifacts) {
+  claim agrees_with(@artifacts, old @artifacts) and @source == old @source
+  claim every name: Text {
+    @artifacts.has(name) == ((old @artifacts).has(name) or earlier.has(name))
+  }
+
   for name, artifact in earlier {
     if not @artifacts.has(name) { @artifacts[name] = artifact.as_missing() }
   }
@@ -41,22 +52,27 @@ pub fn Scan.changed_since(self, earlier: Artifacts) -> Set<Text> {
 }
 
 // Artifacts are only reached through `folder`, which follows no link.
-pub type Cache { pub folder: io.Folder, path: Path }
+pub type Cache { folder: io.Folder, path: Path }
 
 pub fn Cache.open(path: Path) -> Cache { Cache { folder: io.Folder.open_to_edit(path), path } }
 
-pub fn Cache.scan(self) -> Scan {
-  source = @folder.read(manifest.file_name)
+// A cache whose lock is held, until this is dropped. Nothing can be scanned or changed without one.
+pub type Locked { cache: read Cache, lock: io.Lock }
+
+pub fn Cache.lock(self) -> Locked { Locked { cache: self, lock: @folder.lock() } }
+
+pub fn Locked.scan(self) -> Scan {
+  source = @cache.folder.read(manifest.file_name)
   var artifacts = Map<Text, Artifact>(), total: Size = 0
   for name, entry in manifest.parse(source) {
-    artifact = @measure(entry)
+    artifact = @cache.measure(entry)
 
     // Sparse files can be of any size. This check keeps every later sum of sizes in range.
-    total = Size.of(total + artifact.size) else fail @folder.error(name, :too_large)
+    total = Size.of(total + artifact.size) else fail @cache.folder.error(name, :too_large)
     artifacts[name] = artifact
   }
 
-  @refuse_aliases(artifacts)
+  @cache.refuse_aliases(artifacts)
   Scan { artifacts, source }
 }
 
@@ -84,19 +100,22 @@ fn Cache.is_same_file(self, name: Str, other: Str) -> Bool {
     and first.is_same_file(second)
 }
 
+// `forget` syncs all the removals at once.
+pub fn Locked.remove(self, name: Str) { @cache.folder.remove_tree(name, durable: false) }
+
 // Drops artifacts that have been removed from the manifest, unless it has changed since `source`
 // was read.
-pub fn Cache.forget(self, source: [u8], names: Set<Text>) {
+pub fn Locked.forget(self, source: [u8], names: Set<Text>) {
   claim never uses files except [file_changes.sync_reachable, Snapshot.replace_if_unchanged]
 
   if names.is_empty() { return }
 
   // Without this, a power cut could bring back files that the manifest no longer lists.
   parents = Set.of(names.map(name => manifest.folders_above(name).last() else ""))
-  file_changes.sync_reachable(@folder, parents.keys())
+  file_changes.sync_reachable(@cache.folder, parents.keys())
 
   Snapshot { bytes: copy source }.replace_if_unchanged(
-    "{@path}/{manifest.file_name}",
+    "{@cache.path}/{manifest.file_name}",
     manifest.without(source, names),
   )
 }

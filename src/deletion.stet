@@ -1,7 +1,7 @@
 // Carries out an accepted plan.
 import io
 import printf
-import ./cache { Cache }
+import ./cache { Locked }
 import ./dependencies
 import ./review { Accepted }
 
@@ -15,7 +15,7 @@ pub data Report {
 
 // This stops at the first failure, since the artifact that's left may need those that come after
 // it.
-pub fn remove_files(cache: Cache, accepted: Accepted) -> Report {
+pub fn remove_files(cache: Locked, accepted: Accepted) -> Report {
   claim before io.Folder.remove_tree(_, name, _) { accepted.deleted.has(name) }
   claim result.freed == result.removed.sum(name => size_of(accepted, name))
   claim every name in result.removed { io.Folder.remove_tree(_, name, _) returned _ }
@@ -38,8 +38,7 @@ pub fn remove_files(cache: Cache, accepted: Accepted) -> Report {
       continue
     }
 
-    // `Cache.forget` syncs all the removals at once.
-    cache.folder.remove_tree(name, durable: false) catch e {
+    cache.remove(name) catch e {
       report.failure = e
       return report
     }

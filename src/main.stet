@@ -5,7 +5,7 @@ import cli
 import io
 import system
 import user
-import ./cache { Cache }
+import ./cache { Cache, Locked }
 import ./deletion { Report }
 import ./editor { Editor, NotSaved, UserEditor }
 import ./manifest
@@ -34,13 +34,33 @@ claim before review.review(lines, _, _) {
     and lines == read_lines
 }
 
+// A plan is checked against the latest scan, which began after the latest save.
+claim before review.review(_, artifacts, _) {
+  (after editor.saved_version returned _ { Locked.scan returned _ })
+    and last Locked.scan returned scan
+    and cache.agrees_with(artifacts, scan.artifacts)
+}
+
+// The lock has been held since that scan began. A removal takes a `Locked`, so some lock is held,
+// and that's the one cache's exclusive lock. Each time that it was taken, a scan and then a review
+// followed, so it hasn't been released and taken again.
+claim never uses io.Folder.remove_tree except [Locked.remove]
+claim before Cache.open(_) { Cache.open never called }
+claim before io.Folder.lock(_, _, shared) { not shared }
+
+claim before Locked.remove(_, _) {
+  (after io.Folder.lock returned _ { Locked.scan returned _ })
+    and (after Locked.scan returned _ { review.review returned _ })
+    and after editor.saved_version returned _ { review.review returned _ }
+}
+
 // Nothing else changes a file, apart from saving the manifest and the editor's draft.
 claim never uses files except [
   files.read,
   Cache.open,
   io.Folder.lock,
   io.Folder.remove_tree,
-  Cache.forget,
+  Locked.forget,
   user.any_editor,
 ]
 

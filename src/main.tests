@@ -195,6 +195,25 @@ test "whatever fails, what's kept survives and a second run finishes the job" wi
   })
 }
 
+// A build that holds the cache's lock while it adds an artifact that needs bundle. Under
+// `run_during`, it ends 5 seconds after the user saves.
+fn build_on_bundle() {
+  _lock = io.lock("cache/")
+  _ = tasks.sleep(35s)
+  built = Sample { name: "new", inputs: ["bundle"] }
+  io.save("cache/manifest.json", manifest_of(project + [built]))
+}
+
+test "a plan that's saved during a build waits for the build's lock" with scenarios {
+  with_project(() => {
+    result =
+      run_during(["delete bundle\n"], () => { main_host().run_function(() => build_on_bundle()) })
+
+    expect result == unchanged and on_disk() == everything
+    expect shown(2).contains("can't be deleted: new has no line")
+  })
+}
+
 test "a reopened plan doesn't hold up another run" with scenarios {
   with_project(() => {
     waiting = start_command(saving(["delete cc\n"]))

@@ -1,5 +1,5 @@
 // One run of the command: propose a plan, reopen it until it's accepted, and carry it out.
-import ./cache { Artifacts, Cache }
+import ./cache { Artifacts, Cache, Locked }
 import ./deletion { Report }
 import ./editor
 import ./plan
@@ -16,15 +16,15 @@ pub fn run(cache: Cache, days: Size) -> Report {
 
     // Builds go on while the editor is open, so the plan is checked against a new scan. The lock
     // lasts until the files are removed, and is released before the editor opens again.
-    _lock = cache.folder.lock()
-    var scan = cache.scan() catch e {
+    locked = cache.lock()
+    var scan = locked.scan() catch e {
       text = plan.annotate(lines, scan_failure_heading("{e}"), [])
       continue
     }
 
     scan.remember(shown)
     match review.review(lines, scan.artifacts, scan.changed_since(shown)) {
-      :accepted(accepted) => return carry_out(cache, accepted, scan.source)
+      :accepted(accepted) => return carry_out(locked, accepted, scan.source)
       :refused(annotations) =>
         text = plan.annotate(lines, refusal_heading(annotations.size), annotations)
     }
@@ -34,12 +34,12 @@ pub fn run(cache: Cache, days: Size) -> Report {
 }
 
 fn first_scan(cache: Cache) -> Artifacts {
-  _lock = cache.folder.lock()
-  cache.scan().artifacts
+  locked = cache.lock()
+  locked.scan().artifacts
 }
 
 // If this stops partway, the manifest is left as it was, and the next run finds what's missing.
-fn carry_out(cache: Cache, accepted: Accepted, source: [u8]) -> Report {
+fn carry_out(cache: Locked, accepted: Accepted, source: [u8]) -> Report {
   var report = deletion.remove_files(cache, accepted)
   if report.failure is none {
     cache.forget(source, accepted.deleted) catch e { report.failure = e }

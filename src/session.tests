@@ -44,7 +44,7 @@ fn gone() -> Set<Text> {
   names(project).filter(name => not Fs.files.has("cache/{name}"))
 }
 
-fn listed() -> Set<Text> { Set.of(Cache.open("cache").scan().artifacts.keys()) }
+fn listed() -> Set<Text> { Set.of(Cache.open("cache").lock().scan().artifacts.keys()) }
 
 fn size_of(chosen: Set<Text>) -> Int {
   project.filter(sample => chosen.has(sample.name)).sum(sample => sample.size)
@@ -140,13 +140,14 @@ test "an artifact that was already missing frees nothing, and leaves the manifes
 test "a manifest that a build changes during the deletions isn't overwritten" {
   Fs.files = files_of(project)
   cache = Cache.open("cache")
-  source = cache.scan().source
+  locked = cache.lock()
+  source = locked.scan().source
   newer = fixtures.manifest_of(project + [Sample { name: "new" }])
   io.save("cache/manifest.json", newer)
 
   :accepted(accepted) = review.review(plan.read("delete bundle"), artifacts_of(project), Set())
     else panic("nothing needs bundle")
-  report = carry_out(cache, accepted, source)
+  report = carry_out(locked, accepted, source)
   expect report.freed == 50 and report.failure is some(io.Error { reason: :changed, .. })
   expect io.read_text("cache/manifest.json") == newer
 }
