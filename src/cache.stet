@@ -42,13 +42,23 @@ pub fn Scan.remember(edit self, earlier: Artifacts) {
   }
 }
 
-// The artifacts on the disk that have been added, used or rebuilt since an earlier scan.
-pub fn Scan.changed_since(self, earlier: Artifacts) -> Set<Text> {
-  Set.of(
-    @artifacts
-      .filter((name, artifact) => not artifact.is_missing() and earlier.get(name) != artifact)
-      .keys()
-  )
+// The artifacts on the disk that have been added, used or rebuilt since an earlier scan, or are
+// among those that had `already` changed by then.
+pub fn Scan.changed_since(self, earlier: Artifacts, already: Set<Text>) -> Set<Text> {
+  claim every name: Text {
+    result.has(name)
+      == (@artifacts.get(name) is some(artifact)
+        and artifact.modified is not none
+        and (already.has(name) or earlier.get(name) != artifact))
+  }
+
+  var changed = Set<Text>()
+  for name, artifact in @artifacts {
+    if artifact.is_missing() { continue }
+    if already.has(name) or earlier.get(name) != artifact { changed.add(name) }
+  }
+
+  changed
 }
 
 // Artifacts are only reached through `folder`, which follows no link.

@@ -110,6 +110,19 @@ test "an artifact that changes during the edit has to be confirmed" with scenari
   })
 }
 
+test "a change is confirmed even if its line only says delete after a reopening" with scenarios {
+  with_project(() => {
+    first = each("delte bundle\n", "keep bundle\ndelete cc\n", "keep bundle\ndelete bundle\n")
+    result = run_during(
+      [first, "delete bundle\n", "delete bundle\n"],
+      () => write_file("cache/bundle", "rebuilt"),
+    )
+
+    expect shown(3).contains("delete bundle\n#! ^ was used or changed while you were editing")
+    expect result == CommandResult { stdout: "Deleted 1 artifact and freed 7 bytes.\n" }
+  })
+}
+
 test "a build that doesn't touch the deletions doesn't reopen the plan" with scenarios {
   with_project(() => {
     result = run_during(["keep bundle\ndelete app\n"], () => {

@@ -7,10 +7,11 @@ import ./plan { Annotation, Line, label }
 pub type Accepted { pub readonly artifacts: Artifacts, pub readonly deleted: Set<Text> }
   claim is_safe(@artifacts, @deleted)
 
-pub type Verdict = accepted(Accepted) | refused(List<Annotation>)
+// `warned` are the changed artifacts whose deletion the annotations ask the user to confirm.
+pub type Verdict = accepted(Accepted) | refused(List<Annotation>, warned: Set<Text>)
 
 // The plan's lines alone decide what's deleted, and an artifact that has no line is kept.
-// `changed` are the artifacts that are no longer as they were when the plan was shown.
+// `changed` are the artifacts that have changed during the edit, with no warning so far.
 pub fn review(lines: [Line], artifacts: Artifacts, changed: Set<Text>) -> Verdict {
   claim if result is :accepted(accepted) {
     identical(accepted.artifacts, artifacts)
@@ -30,12 +31,13 @@ pub fn review(lines: [Line], artifacts: Artifacts, changed: Set<Text>) -> Verdic
     message: explain(need, has_line: line_of.has(need.kept)),
   })
 
-  warnings = deleted.intersection(changed).map(name => Annotation {
+  warned = deleted.intersection(changed)
+  warnings = warned.map(name => Annotation {
     at: line_of[name],
     message: "was used or changed while you were editing. To delete it anyway, remove this note",
   })
 
-  :refused(problems + conflicts + warnings)
+  :refused(problems + conflicts + warnings, warned)
 }
 
 // Each line is well formed and names a known artifact, which is deleted if the line says so, and

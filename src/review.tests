@@ -6,7 +6,7 @@ fn outcome(text: Str) -> Text {
   lines = plan.read(text)
   match review(lines, artifacts_of(project), Set()) {
     :accepted(accepted) => "deletes {accepted.deleted.keys().join(" ")}"
-    :refused(annotations) => plan.annotate(lines, [], annotations)
+    :refused(annotations, _) => plan.annotate(lines, [], annotations)
   }
 }
 
@@ -62,7 +62,7 @@ test "verdicts match a simple model" (edges: List<(Node, Node)>, kept: List<Node
   in_the_way = deleted.filter(node => needed.has(node))
   match review(lines, artifacts_of(samples_of(edges)), Set()) {
     :accepted(accepted) => expect in_the_way.is_empty() and accepted.deleted == names_of(deleted)
-    :refused(annotations) => expect not in_the_way.is_empty()
+    :refused(annotations, _) => expect not in_the_way.is_empty()
       and annotations.map(annotation => annotation.at).sorted() == in_the_way.map(node => Int(node))
   }
 }

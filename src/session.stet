@@ -11,6 +11,7 @@ pub fn run(cache: Cache, days: Size) -> Report {
   if shown.is_empty() { return Report {} }
 
   var text = proposal.propose(shown, Clock.now(), days)
+  var unwarned = Set<Text>()  // what has changed during the edit, and the user hasn't been told of
   loop {
     lines = plan.read(editor.saved_version(text))
 
@@ -23,10 +24,13 @@ pub fn run(cache: Cache, days: Size) -> Report {
     }
 
     scan.remember(shown)
-    match review.review(lines, scan.artifacts, scan.changed_since(shown)) {
+    changed = scan.changed_since(shown, already: unwarned)
+    match review.review(lines, scan.artifacts, changed) {
       :accepted(accepted) => return carry_out(locked, accepted, scan.source)
-      :refused(annotations) =>
+      :refused(annotations, warned) => {
         text = plan.annotate(lines, refusal_heading(annotations.size), annotations)
+        unwarned = changed.difference(warned)
+      }
     }
 
     shown = scan.artifacts
