@@ -16,7 +16,12 @@ pub data Report {
 // This stops at the first failure, since the artifact that's left may need those that come after
 // it.
 pub fn remove_files(cache: Locked, accepted: Accepted) -> Report {
-  claim before io.Folder.remove_tree(_, name, _) { accepted.deleted.has(name) }
+  claim before io.Folder.remove_tree(_, name, _) {
+    accepted.deleted.has(name)
+      and accepted.artifacts.get(name) is some(artifact)
+      and artifact.modified is not none
+  }
+
   claim result.freed == result.removed.sum(name => size_of(accepted, name))
   claim every name in result.removed { io.Folder.remove_tree(_, name, _) returned _ }
   claim every io.Folder.remove_tree(_, name, _) returned _ { result.removed.has(name) }

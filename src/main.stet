@@ -41,6 +41,14 @@ claim before review.review(_, artifacts, _) {
     and cache.agrees_with(artifacts, scan.artifacts)
 }
 
+// An artifact is only removed if it's as it was when the plan was proposed, or as it was when a
+// review warned that it had changed.
+claim before Locked.remove(_, name) {
+  last Locked.scan returned scan
+    and scan.artifacts.get(name) is some(artifact)
+    and session.was_shown(name, artifact)
+}
+
 // The lock has been held since that scan began. A removal takes a `Locked`, so some lock is held,
 // and that's the one cache's exclusive lock. Each time that it was taken, a scan and then a review
 // followed, so it hasn't been released and taken again.

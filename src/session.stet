@@ -1,5 +1,5 @@
 // One run of the command: propose a plan, reopen it until it's accepted, and carry it out.
-import ./cache { Artifacts, Cache, Locked }
+import ./cache { Artifact, Artifacts, Cache, Locked }
 import ./deletion { Report }
 import ./editor
 import ./plan
@@ -13,6 +13,10 @@ pub fn run(cache: Cache, days: Size) -> Report {
   var text = proposal.propose(shown, Clock.now(), days)
   var unwarned = Set<Text>()  // what has changed during the edit, and the user hasn't been told of
   loop {
+    invariant every name, artifact in shown {
+      artifact.modified is none or unwarned.has(name) or was_shown(name, artifact)
+    }
+
     lines = plan.read(editor.saved_version(text))
 
     // Builds go on while the editor is open, so the plan is checked against a new scan. The lock
@@ -25,8 +29,19 @@ pub fn run(cache: Cache, days: Size) -> Report {
 
     scan.remember(shown)
     changed = scan.changed_since(shown, already: unwarned)
+    prove every name, artifact in scan.artifacts {
+      artifact.modified is none or changed.has(name) or was_shown(name, artifact)
+    }
+
     match review.review(lines, scan.artifacts, changed) {
-      :accepted(accepted) => return carry_out(locked, accepted, scan.source)
+      :accepted(accepted) => {
+        prove every name in accepted.deleted {
+          accepted.artifacts.get(name) is some(artifact)
+            and (artifact.modified is none or was_shown(name, artifact))
+        }
+
+        return carry_out(locked, accepted, scan.source)
+      }
       :refused(annotations, warned) => {
         text = plan.annotate(lines, refusal_heading(annotations.size), annotations)
         unwarned = changed.difference(warned)
@@ -35,6 +50,14 @@ pub fn run(cache: Cache, days: Size) -> Report {
 
     shown = scan.artifacts
   }
+}
+
+// The user has seen the artifact in this state: in the proposal, or in a warning that it changed.
+pub spec fn was_shown(name: Text, artifact: Artifact) -> Bool {
+  (any first_scan(_) returned proposed { proposed.get(name) == artifact })
+    or any review.review(_, artifacts, _) returned :refused(_, warned) {
+      warned.has(name) and artifacts.get(name) == artifact
+    }
 }
 
 fn first_scan(cache: Cache) -> Artifacts {
