@@ -59,7 +59,21 @@ spec fn size_of(accepted: Accepted, name: Text) -> Int {
   if accepted.artifacts.get(name) is some(artifact) { artifact.size } else { 0 }
 }
 
+// `text` begins by saying that `count` artifacts went, and gives `freed` to the byte.
+pub spec fn reports(text: [u8], count: Int, freed: Int) -> Bool {
+  start = "Deleted " + counted(count, "artifact") + " and freed "
+  exact = counted(freed, "byte")
+  text.starts_with(start + exact + ".")
+    or any rounded: Text { text.starts_with(start + rounded + " (" + exact + ").") }
+}
+
+spec fn counted(count: Int, noun: [u8]) -> [u8] {
+  decimal_with_commas(count) + " " + noun + if count == 1 { "" } else { "s" }
+}
+
 pub fn Report.summary(self) -> Text {
+  claim reports(result, @removed.size, @freed)
+
   count = @removed.size.with_noun("artifact", "artifacts")
   exact = @freed.with_noun("byte", "bytes")
   freed = if @freed < 1000 { exact } else { "{printf.format_size(@freed, :decimal)} ({exact})" }

@@ -62,6 +62,15 @@ claim before Locked.remove(_, _) {
     and after editor.saved_version returned _ { review.review returned _ }
 }
 
+// All the removals are made by one call, so its report covers them all.
+claim never uses Locked.remove except [deletion.remove_files]
+
+claim before deletion.remove_files(_, carried_out) {
+  deletion.remove_files never called
+    and last review.review returned :accepted(accepted)
+    and identical(carried_out, accepted)
+}
+
 // Nothing else changes a file, apart from saving the manifest and the editor's draft.
 claim never uses files except [
   files.read,
@@ -83,6 +92,20 @@ fn report_error(exit_code: u8, message: Str) -> u8 {
 }
 
 fn main() -> u8 {
+  // Once the removals have begun, their report is printed, and nothing else is.
+  claim if deletion.remove_files called {
+    last deletion.remove_files returned done
+      and io.printed() is some(output)
+      and deletion.reports(output, done.removed.size, done.freed)
+      and Console.print.calls.size == 1
+  }
+
+  // The exit code is then 0 if they all succeeded and the manifest was updated, and otherwise 3.
+  claim if deletion.remove_files called {
+    last deletion.remove_files returned done
+      and result == if done.failure is none and Locked.forget returned _ { 0 } else { 3 }
+  }
+
   options = cli.read<Options>("sweep") catch e { return cli.report(e) }
   report = run(options) catch failure {
     return match failure {

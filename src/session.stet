@@ -7,12 +7,15 @@ import ./proposal
 import ./review { Accepted }
 
 pub fn run(cache: Cache, days: Size) -> Report {
+  claim if deletion.remove_files called { succeeds and is_report_of_removals(result) }
+
   var shown = first_scan(cache)
   if shown.is_empty() { return Report {} }
 
   var text = proposal.propose(shown, Clock.now(), days)
   var unwarned = Set<Text>()  // what has changed during the edit, and the user hasn't been told of
   loop {
+    invariant deletion.remove_files never called
     invariant every name, artifact in shown {
       artifact.modified is none or unwarned.has(name) or was_shown(name, artifact)
     }
@@ -52,6 +55,14 @@ pub fn run(cache: Cache, days: Size) -> Report {
   }
 }
 
+// `report` is that of the removals, and has a failure unless the manifest was then updated.
+pub spec fn is_report_of_removals(report: Report) -> Bool {
+  last deletion.remove_files returned done
+    and report.removed == done.removed
+    and report.freed == done.freed
+    and (report.failure is none) == (done.failure is none and Locked.forget returned _)
+}
+
 // The user has seen the artifact in this state: in the proposal, or in a warning that it changed.
 pub spec fn was_shown(name: Text, artifact: Artifact) -> Bool {
   (any first_scan(_) returned proposed { proposed.get(name) == artifact })
@@ -67,6 +78,8 @@ fn first_scan(cache: Cache) -> Artifacts {
 
 // If this stops partway, the manifest is left as it was, and the next run finds what's missing.
 fn carry_out(cache: Locked, accepted: Accepted, source: [u8]) -> Report {
+  claim is_report_of_removals(result)
+
   var report = deletion.remove_files(cache, accepted)
   if report.failure is none {
     cache.forget(source, accepted.deleted) catch e { report.failure = e }

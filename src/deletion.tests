@@ -1,0 +1,11 @@
+fn summary(count: Size, freed: Int, absent: Int) -> Text {
+  Report { removed: List.filled_by(count, at => "{at}"), freed, absent }.summary()
+}
+
+test summary {
+  0, 0, 0       => "Deleted 0 artifacts and freed 0 bytes."
+  1, 1, 0       => "Deleted 1 artifact and freed 1 byte."
+  2, 999, 1     => "Deleted 2 artifacts and freed 999 bytes. Already missing: 1."
+  2, 1000, 0    => "Deleted 2 artifacts and freed 1.0 kB (1,000 bytes)."
+  2, 1 << 56, 0 => "Deleted 2 artifacts and freed 72.1 PB (72,057,594,037,927,936 bytes)."
+}
