@@ -117,6 +117,16 @@ pub fn Locked.remove(self, name: Str) { @cache.folder.remove_tree(name, durable:
 // was read.
 pub fn Locked.forget(self, source: [u8], names: Set<Text>) {
   claim never uses files except [file_changes.sync_reachable, Snapshot.replace_if_unchanged]
+  claim before Snapshot.replace_if_unchanged(seen, _, saved, _) {
+    seen.bytes is some(expected)
+      and expected == source
+      and last manifest.without(original, dropped) returned text
+      and original == source
+      and dropped == names
+      and saved == text
+  }
+
+  claim if succeeds { names.is_empty() or Snapshot.replace_if_unchanged returned _ }
 
   if names.is_empty() { return }
 

@@ -71,6 +71,21 @@ claim before deletion.remove_files(_, carried_out) {
     and identical(carried_out, accepted)
 }
 
+// The entries that leave the manifest are those of the artifacts that were removed, and of those
+// that the plan deletes and were already missing. They're dropped from the manifest that the plan
+// was checked against, once all the removals have succeeded.
+claim before Locked.forget(_, source, names) {
+  last Locked.scan returned scan
+    and source == scan.source
+    and last review.review returned :accepted(accepted)
+    and names == accepted.deleted
+    and (every io.Folder.remove_tree(_, name, _) returned _ { names.has(name) })
+    and every name in names {
+      io.Folder.remove_tree(_, name, _) returned _
+        or accepted.artifacts.get(name) is some(artifact) and artifact.modified is none
+    }
+}
+
 // Nothing else changes a file, apart from saving the manifest and the editor's draft.
 claim never uses files except [
   files.read,

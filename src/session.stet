@@ -1,4 +1,5 @@
 // One run of the command: propose a plan, reopen it until it's accepted, and carry it out.
+import io
 import ./cache { Artifact, Artifacts, Cache, Locked }
 import ./deletion { Report }
 import ./editor
@@ -15,7 +16,7 @@ pub fn run(cache: Cache, days: Size) -> Report {
   var text = proposal.propose(shown, Clock.now(), days)
   var unwarned = Set<Text>()  // what has changed during the edit, and the user hasn't been told of
   loop {
-    invariant deletion.remove_files never called
+    invariant deletion.remove_files never called and io.Folder.remove_tree never called
     invariant every name, artifact in shown {
       artifact.modified is none or unwarned.has(name) or was_shown(name, artifact)
     }

@@ -137,6 +137,11 @@ test "an artifact that was already missing frees nothing, and leaves the manifes
   expect listed() == Set.of(["cc", "obj/lib", "app"])
 }
 
+test "a plan that deletes nothing leaves the manifest's bytes alone" {
+  expect play([[("delete", "keep")]]) == []
+  expect Fs.files == files_of(project)
+}
+
 test "a manifest that a build changes during the deletions isn't overwritten" {
   Fs.files = files_of(project)
   cache = Cache.open("cache")
