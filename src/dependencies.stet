@@ -1,4 +1,6 @@
 // Works out which deletions would take an input away from an artifact that's kept.
+part proofs/dependencies
+
 import graph { Graph }
 import ./cache { Artifacts }
 
@@ -25,12 +27,43 @@ pub proof fn safe_at_any_depth(artifacts: Artifacts, deleted: Set<Text>, chain: 
   if chain.size > 1 { safe_at_any_depth(artifacts, deleted, chain[1..]) }
 }
 
+pub spec data Chain { names: List<Text> }
+
+// `name` is `first` itself, or is one of its inputs, directly or through others.
+pub spec fn leads_to(artifacts: Artifacts, first: Text, name: Text) -> Bool {
+  any chain: Chain { links(artifacts, chain, first, name) }
+}
+
+pub spec fn links(artifacts: Artifacts, chain: Chain, first: Text, name: Text) -> Bool {
+  chain.names.size > 0
+    and chain.names[0] == first
+    and chain.names[chain.names.size - 1] == name
+    and is_chain(artifacts, chain.names)
+}
+
+// `name` is to be deleted, and an artifact that's kept leads to it.
+pub spec fn is_needed(artifacts: Artifacts, deleted: Set<Text>, name: Text) -> Bool {
+  deleted.has(name)
+    and any kept, _ in artifacts { not deleted.has(kept) and leads_to(artifacts, kept, name) }
+}
+
 // Why an artifact can't go: it's an input of `user`, which is `kept` itself or is needed by it.
 pub data Need { kept: Text, user: Text }
+
+// `need` is a true reason why `name` can't go.
+pub spec fn is_reason(artifacts: Artifacts, deleted: Set<Text>, name: Text, need: Need) -> Bool {
+  artifacts.has(need.kept)
+    and not deleted.has(need.kept)
+    and leads_to(artifacts, need.kept, need.user)
+    and artifacts.get(need.user) is some(user)
+    and user.inputs.has(name)
+}
 
 // Returns each of `deleted` that a kept artifact needs, directly or through others.
 pub fn needs(artifacts: Artifacts, deleted: Set<Text>) -> Map<Text, Need> {
   claim result.is_empty() == is_safe(artifacts, deleted)
+  claim every name: Text { result.has(name) == is_needed(artifacts, deleted, name) }
+  claim every name, need in result { is_reason(artifacts, deleted, name, need) }
 
   var found = Map<Text, Need>()
   for name, artifact in artifacts {
@@ -38,7 +71,13 @@ pub fn needs(artifacts: Artifacts, deleted: Set<Text>) -> Map<Text, Need> {
       _rest.has(user) or deleted.has(user) or every input in seen.inputs { not deleted.has(input) }
     }
 
+    invariant are_reasons(artifacts, deleted, found)
+    invariant every user, seen in artifacts {
+      _rest.has(user) or deleted.has(user) or has_needs(found, seen.inputs, deleted)
+    }
+
     if not deleted.has(name) {
+      proof leads_to_itself(artifacts, name)
       add_needs(edit found, artifact.inputs, deleted, Need { kept: name, user: name })
     }
   }
@@ -46,17 +85,37 @@ pub fn needs(artifacts: Artifacts, deleted: Set<Text>) -> Map<Text, Need> {
   // `found` keeps its order, so it's also the queue of a breadth-first search.
   var next = 0
   while next < found.size {
+    invariant 0 <= next <= found.size
+    invariant found.is_empty() == is_safe(artifacts, deleted)
+    invariant are_reasons(artifacts, deleted, found)
+    invariant every user, seen in artifacts {
+      deleted.has(user) or has_needs(found, seen.inputs, deleted)
+    }
+
+    invariant every at in 0..next {
+      artifacts.get(found.key_at(at)) is some(seen) and has_needs(found, seen.inputs, deleted)
+    }
+
     need = Need { kept: found.value_at(next).kept, user: found.key_at(next) }
+    proof reason_leads_to(artifacts, deleted, need.user, found.value_at(next))
     add_needs(edit found, artifacts[need.user].inputs, deleted, need)
     next += 1
   }
 
+  proof search_is_exact(artifacts, deleted, found)
   found
 }
 
 fn add_needs(edit found: Map<Text, Need>, inputs: [Text], deleted: Set<Text>, need: Need) {
   claim found.is_empty()
     == ((old found).is_empty() and every input in inputs { not deleted.has(input) })
+  claim has_needs(found, inputs, deleted)
+  claim (old found).size <= found.size
+  claim every at in 0..(old found).size { found.key_at(at) == (old found).key_at(at) }
+  claim every name, _ in old found { found.has(name) }
+  claim every name, reason in found {
+    (old found).get(name) == reason or (reason == need and inputs.has(name) and deleted.has(name))
+  }
 
   for input in inputs {
     if deleted.has(input) and not found.has(input) { found[input] = need }

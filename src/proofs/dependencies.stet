@@ -1,0 +1,70 @@
+// Why the search in `needs` finds all that a kept artifact leads to, and nothing else.
+part of dependencies
+
+// `found` has each of `inputs` that's to be deleted.
+spec fn has_needs(found: Map<Text, Need>, inputs: [Text], deleted: Set<Text>) -> Bool {
+  every input in inputs { not deleted.has(input) or found.has(input) }
+}
+
+spec fn are_reasons(artifacts: Artifacts, deleted: Set<Text>, found: Map<Text, Need>) -> Bool {
+  every name, need in found {
+    deleted.has(name) and is_reason(artifacts, deleted, name, need)
+  }
+}
+
+// The search has followed the inputs of all that's kept, and of all that it has found.
+spec fn is_finished(artifacts: Artifacts, deleted: Set<Text>, found: Map<Text, Need>) -> Bool {
+  every name, artifact in artifacts {
+    if not deleted.has(name) or found.has(name) { has_needs(found, artifact.inputs, deleted) }
+  }
+}
+
+proof fn leads_to_itself(artifacts: Artifacts, name: Text) {
+  claim leads_to(artifacts, name, name)
+
+  prove links(artifacts, Chain { names: [name] }, name, name)
+}
+
+proof fn reason_leads_to(artifacts: Artifacts, deleted: Set<Text>, name: Text, need: Need) {
+  require is_reason(artifacts, deleted, name, need)
+  claim leads_to(artifacts, need.kept, name)
+
+  prove every chain: Chain {
+    if links(artifacts, chain, need.kept, need.user) { leads_to(artifacts, need.kept, name) }
+  } by {
+    prove links(artifacts, Chain { names: chain.names + [name] }, need.kept, name)
+  }
+}
+
+proof fn chain_is_found(
+  artifacts: Artifacts,
+  deleted: Set<Text>,
+  found: Map<Text, Need>,
+  chain: [Text],
+) {
+  require is_finished(artifacts, deleted, found), is_chain(artifacts, chain)
+  require chain.size > 0 and (not deleted.has(chain[0]) or found.has(chain[0]))
+  claim not deleted.has(chain[chain.size - 1]) or found.has(chain[chain.size - 1])
+
+  if chain.size > 1 { chain_is_found(artifacts, deleted, found, chain[1..]) }
+}
+
+proof fn search_is_exact(artifacts: Artifacts, deleted: Set<Text>, found: Map<Text, Need>) {
+  require are_reasons(artifacts, deleted, found), is_finished(artifacts, deleted, found)
+  claim every name: Text { found.has(name) == is_needed(artifacts, deleted, name) }
+
+  prove every name, need in found { leads_to(artifacts, need.kept, name) } by {
+    reason_leads_to(artifacts, deleted, name, need)
+  }
+
+  prove every chain: Chain {
+    if chain.names.size > 0
+        and is_chain(artifacts, chain.names)
+        and not deleted.has(chain.names[0]) {
+      not deleted.has(chain.names[chain.names.size - 1])
+        or found.has(chain.names[chain.names.size - 1])
+    }
+  } by {
+    chain_is_found(artifacts, deleted, found, chain.names)
+  }
+}
