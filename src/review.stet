@@ -1,7 +1,7 @@
 // Decides whether an edited plan may be carried out, and explains why if it may not.
 import ./cache { Artifacts }
-import ./dependencies { Need, is_safe }
-import ./plan { Annotation, Line, label }
+import ./dependencies { Need, is_safe, leads_to }
+import ./plan { Annotation, Line, Mark, label }
 
 // Only `review` makes one of these, and nothing can be deleted without one.
 pub type Accepted { pub readonly artifacts: Artifacts, pub readonly deleted: Set<Text> }
@@ -9,6 +9,9 @@ pub type Accepted { pub readonly artifacts: Artifacts, pub readonly deleted: Set
 
 // `warned` are the changed artifacts whose deletion the annotations ask the user to confirm.
 pub type Verdict = accepted(Accepted) | refused(List<Annotation>, warned: Set<Text>)
+
+const change_warning =
+  "was used or changed while you were editing. To delete it anyway, remove this note"
 
 // The plan's lines alone decide what's deleted, and an artifact that has no line is kept.
 // `changed` are the artifacts that have changed during the edit, with no warning so far.
@@ -20,24 +23,76 @@ pub fn review(lines: [Line], artifacts: Artifacts, changed: Set<Text>) -> Verdic
       and not accepted.deleted.has_any(changed)
   }
 
-  Marks { line_of, deleted, problems } = read_marks(lines, artifacts)
-  needs = dependencies.needs(artifacts, deleted)
-  if problems.is_empty() and needs.is_empty() and not deleted.has_any(changed) {
-    return :accepted(Accepted { artifacts, deleted })
+  // A plan is accepted unless a line is at fault, and then just those lines are annotated.
+  claim (result is :accepted(_))
+    == every at in 0..lines.size { not is_at_fault(lines, at, artifacts, changed) }
+  claim if result is :refused(annotations, _) {
+    every at in 0..lines.size {
+      is_annotated(annotations, at) == is_at_fault(lines, at, artifacts, changed)
+    }
   }
 
+  claim if result is :refused(annotations, warned) {
+    every name in warned {
+      any note in annotations {
+        note.message == change_warning and says(lines, note.at, :delete, name)
+      }
+    }
+  }
+
+  Marks { line_of, deleted, problems } = read_marks(lines, artifacts)
+  needs = dependencies.needs(artifacts, deleted)
+  warned = deleted.intersection(changed)
   conflicts = needs.map((name, need) => Annotation {
     at: line_of[name],
     message: explain(need, has_line: line_of.has(need.kept)),
   })
 
-  warned = deleted.intersection(changed)
-  warnings = warned.map(name => Annotation {
-    at: line_of[name],
-    message: "was used or changed while you were editing. To delete it anyway, remove this note",
-  })
+  warnings = warned.map(name => Annotation { at: line_of[name], message: change_warning })
 
-  :refused(problems + conflicts + warnings, warned)
+  prove every name in deleted {
+    line_of.get(name) is some(at)
+      and says(lines, at, :delete, name)
+      and not is_unusable(lines, at, artifacts)
+  }
+
+  prove every name, _ in needs { is_at_fault(lines, line_of[name], artifacts, changed) }
+  prove every name in warned { is_at_fault(lines, line_of[name], artifacts, changed) }
+  prove every note in conflicts { is_at_fault(lines, note.at, artifacts, changed) }
+  prove every note in warnings { is_at_fault(lines, note.at, artifacts, changed) }
+  prove every name, _ in needs { is_annotated(conflicts, line_of[name]) }
+  prove every name in warned { is_annotated(warnings, line_of[name]) }
+  prove every at in 0..lines.size {
+    if is_at_fault(lines, at, artifacts, changed) {
+      is_annotated(problems, at)
+        or lines[at].meaning is :decision(_, name)
+          and line_of.get(name) == at
+          and (warned.has(name) or needs.has(name))
+    }
+  }
+
+  prove every at in 0..lines.size {
+    if is_at_fault(lines, at, artifacts, changed) {
+      is_annotated(problems, at) or is_annotated(conflicts, at) or is_annotated(warnings, at)
+    }
+  }
+
+  annotations = problems + conflicts + warnings
+  prove every note in annotations {
+    0 <= note.at < lines.size and is_at_fault(lines, note.at, artifacts, changed)
+  }
+
+  prove every at in 0..lines.size {
+    if is_at_fault(lines, at, artifacts, changed) { is_annotated(annotations, at) }
+  }
+
+  prove annotations.is_empty() or is_at_fault(lines, annotations[0].at, artifacts, changed)
+
+  if annotations.is_empty() {
+    :accepted(Accepted { artifacts, deleted })
+  } else {
+    :refused(annotations, warned)
+  }
 }
 
 // Each line is well formed and names a known artifact, which is deleted if the line says so, and
@@ -59,18 +114,84 @@ pub spec fn is_asked_for(lines: [Line], deleted: Set<Text>) -> Bool {
   }
 }
 
+// The line is unusable, or deletes an artifact that has changed or that a kept one needs.
+pub spec fn is_at_fault(lines: [Line], at: Int, artifacts: Artifacts, changed: Set<Text>) -> Bool {
+  if is_unusable(lines, at, artifacts) { return true }
+  some(Line { meaning: :decision(:delete, name), .. }) = lines.get(at) else return false
+  changed.has(name) or any kept, _ in artifacts {
+    not is_marked_delete(lines, kept) and leads_to(artifacts, kept, name)
+  }
+}
+
+// The line is malformed, or names an artifact that's unknown or has a line above.
+pub spec fn is_unusable(lines: [Line], at: Int, artifacts: Artifacts) -> Bool {
+  line = lines.get(at) else return false
+  match line.meaning {
+    :decision(_, name) => not artifacts.has(name) or has_line_above(lines, at, name)
+    :comment => false
+    :malformed => true
+  }
+}
+
+// The artifact's first line says to delete it.
+pub spec fn is_marked_delete(lines: [Line], name: Text) -> Bool {
+  any at in 0..lines.size {
+    says(lines, at, :delete, name) and not has_line_above(lines, at, name)
+  }
+}
+
+pub spec fn has_line_above(lines: [Line], at: Int, name: Text) -> Bool {
+  any above in 0..at {
+    says(lines, above, :keep, name) or says(lines, above, :delete, name)
+  }
+}
+
+pub spec fn says(lines: [Line], at: Int, mark: Mark, name: Text) -> Bool {
+  0 <= at < lines.size and lines[at].meaning == :decision(mark, name)
+}
+
+pub spec fn is_annotated(annotations: [Annotation], at: Int) -> Bool {
+  any note in annotations { note.at == at }
+}
+
 data Marks {
   line_of: Map<Text, Int> = Map(),
   deleted: Set<Text> = Set(),
   problems: List<Annotation> = [],
 }
 
+// These are the marks of the first `count` lines.
+spec fn Marks.covers(self, lines: [Line], count: Int, artifacts: Artifacts) -> Bool {
+  (every note in @problems {
+    0 <= note.at < count and is_unusable(lines, note.at, artifacts)
+  })
+    and (every at in 0..count {
+      not is_unusable(lines, at, artifacts) or is_annotated(@problems, at)
+    })
+    and (every name in @deleted { @line_of.has(name) })
+    and (every name, at in @line_of {
+      at < count
+        and not is_unusable(lines, at, artifacts)
+        and says(lines, at, if @deleted.has(name) { :delete } else { :keep }, name)
+    })
+    and every at in 0..count {
+      if lines.get(at) is some(line)
+          and line.meaning is :decision(_, name)
+          and artifacts.has(name) {
+        @line_of.get(name) is some(first) and first <= at
+      }
+    }
+}
+
 fn read_marks(lines: [Line], artifacts: Artifacts) -> Marks {
   claim is_asked_for(lines, result.deleted)
   claim if result.problems.is_empty() { follows(lines, artifacts, result.deleted) }
+  claim result.covers(lines, lines.size, artifacts)
+  claim every name, _ in artifacts { result.deleted.has(name) == is_marked_delete(lines, name) }
 
   var marks = Marks {}
   for at, line in lines {
+    invariant marks.covers(lines, at, artifacts)
     invariant if marks.problems.is_empty() { follows(lines[..at], artifacts, marks.deleted) }
     invariant every name in marks.deleted { marks.line_of.has(name) }
     invariant every earlier in lines[..at] {
