@@ -7,7 +7,10 @@ pub type Mark = keep | delete
 // What a line says. That never depends on any other line.
 pub type Meaning = decision(mark: Mark, name: Text) | comment | malformed
 
-pub data Line { text: Text, meaning: Meaning }
+// One of the user's own lines, as `read` found it. Its text alone decides what it means.
+pub type Line { pub readonly text: Text, pub readonly meaning: Meaning }
+  claim not @text.has('\n') and not is_annotation(@text)
+  claim @meaning == meaning_of(@text)
 
 // A message for the user about the line whose index is `at`.
 pub data Annotation { at: Int, message: Text }
@@ -25,14 +28,34 @@ pub fn decision_line(mark: Mark, name: Str, reason: Str) -> Text {
   "{mark.name.pad_end(6)} {label(name).pad_end(32)} # {printf.replace_control_chars(reason)}"
 }
 
+pub spec fn is_annotation(line: [u8]) -> Bool { line.trim_start().starts_with("#!") }
+
 // Strips the annotations, and reads the lines that are left.
 pub fn read(text: Str) -> List<Line> {
+  claim result.map(line => line.text) == text.lines().filter(line => not is_annotation(line))
+
   text.lines()
     .filter(line => not line.trim_start().starts_with(annotation_prefix))
     .map(line => Line { text: line, meaning: meaning_of(line) })
 }
 
+// A line is read in the same way in any text that has it.
+pub proof fn line_is_read(text: Str, line: Line) {
+  require text.lines().has(line.text)
+  claim if read(text) returns lines { lines.has(line) }
+}
+
+// Two texts that differ only in their annotations are read as the same plan.
+pub proof fn annotations_are_ignored(text: Str, other: Str) {
+  require text.lines().filter(line => not is_annotation(line))
+    == other.lines().filter(line => not is_annotation(line))
+  claim if read(text) returns lines and read(other) returns others { lines == others }
+}
+
 fn meaning_of(line: Str) -> Meaning {
+  claim never panics
+  claim terminates
+
   if is_comment(line) { return :comment }
   (word, after_mark) = split_word(line.trim())
   mark = Mark.from_name(word) else return :malformed

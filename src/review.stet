@@ -95,6 +95,23 @@ pub fn review(lines: [Line], artifacts: Artifacts, changed: Set<Text>) -> Verdic
   }
 }
 
+// Any line that's still in the saved text keeps its decision, whatever else the user has changed.
+pub proof fn untouched_line_keeps_its_decision(
+  line: Line,
+  saved: Str,
+  artifacts: Artifacts,
+  changed: Set<Text>,
+) {
+  require saved.lines().has(line.text)
+  claim if line.meaning is :decision(mark, name)
+      and plan.read(saved) returns lines
+      and review(lines, artifacts, changed) returns :accepted(accepted) {
+    accepted.deleted.has(name) == (mark == :delete)
+  }
+
+  plan.line_is_read(saved, line)
+}
+
 // Each line is well formed and names a known artifact, which is deleted if the line says so, and
 // only then.
 pub spec fn follows(lines: [Line], artifacts: Artifacts, deleted: Set<Text>) -> Bool {
@@ -117,7 +134,7 @@ pub spec fn is_asked_for(lines: [Line], deleted: Set<Text>) -> Bool {
 // The line is unusable, or deletes an artifact that has changed or that a kept one needs.
 pub spec fn is_at_fault(lines: [Line], at: Int, artifacts: Artifacts, changed: Set<Text>) -> Bool {
   if is_unusable(lines, at, artifacts) { return true }
-  some(Line { meaning: :decision(:delete, name), .. }) = lines.get(at) else return false
+  some(:decision(:delete, name)) = lines.get(at)?.meaning else return false
   changed.has(name) or any kept, _ in artifacts {
     not is_marked_delete(lines, kept) and leads_to(artifacts, kept, name)
   }
