@@ -1,4 +1,6 @@
 // The text of a plan, with a line such as `delete obj/a.o  # why` for each artifact.
+part proofs/plan
+
 import json
 import printf
 
@@ -30,10 +32,15 @@ pub fn decision_line(mark: Mark, name: Str, reason: Str) -> Text {
 
 pub spec fn is_annotation(line: [u8]) -> Bool { line.trim_start().starts_with("#!") }
 
+pub spec fn stripped(lines: [List<u8>]) -> List<List<u8>> {
+  lines.filter(line => not is_annotation(line))
+}
+
 // Strips the annotations, and reads the lines that are left.
 pub fn read(text: Str) -> List<Line> {
-  claim result.map(line => line.text) == text.lines().filter(line => not is_annotation(line))
+  claim result.map(line => line.text) == stripped(text.lines())
 
+  proof stripped_text(text.lines())
   text.lines()
     .filter(line => not line.trim_start().starts_with(annotation_prefix))
     .map(line => Line { text: line, meaning: meaning_of(line) })
@@ -43,12 +50,13 @@ pub fn read(text: Str) -> List<Line> {
 pub proof fn line_is_read(text: Str, line: Line) {
   require text.lines().has(line.text)
   claim if read(text) returns lines { lines.has(line) }
+
+  prove stripped(text.lines()).has(line.text)
 }
 
 // Two texts that differ only in their annotations are read as the same plan.
 pub proof fn annotations_are_ignored(text: Str, other: Str) {
-  require text.lines().filter(line => not is_annotation(line))
-    == other.lines().filter(line => not is_annotation(line))
+  require stripped(text.lines()) == stripped(other.lines())
   claim if read(text) returns lines and read(other) returns others { lines == others }
 }
 
@@ -86,21 +94,99 @@ fn split_name(text: Str) -> (Text, Str)? {
   (try json.try_decode<Text>(text[..at + 1]), text[at + 1..])
 }
 
+// Below a heading, `text` has just `lines`, each with an annotation below it for each of its own.
+pub spec fn is_reopening(text: [u8], lines: [Line], annotations: [Annotation]) -> Bool {
+  rows = outline(text)
+  body = layout(lines, annotations)
+  text.starts_with("#") and rows.size >= body.size and rows == notes(rows.size - body.size) + body
+}
+
+// A reopened plan reads as the very lines that were saved, so annotations never pile up.
+pub proof fn reopened_plan_reads_back(text: Str, lines: [Line], annotations: [Annotation]) {
+  require is_reopening(text, lines, annotations)
+  claim if read(text) returns again { again == lines }
+
+  prove text.lines() == text.bytes.line_list()
+
+  reopening_strips_to(text, lines, annotations)
+  prove stripped(text.lines()) == lines.map(line => line.text)
+}
+
+// The lines of a text, with none in place of each annotation.
+pub spec fn outline(text: [u8]) -> List<List<u8>?> {
+  text.line_list().map(line => if is_annotation(line) { none } else { some(line) })
+}
+
+pub spec fn layout(lines: [Line], annotations: [Annotation]) -> List<List<u8>?> {
+  last = lines.last() else return []
+  at = lines.size - 1
+  layout(lines[..at], annotations)
+    + [some(last.text.bytes)]
+    + notes(annotations.count(note => note.at == at))
+}
+
+pub spec fn notes(count: Int) -> List<List<u8>?> {
+  claim result.size == max(count, 0) and every row in result { row is none }
+
+  if count <= 0 { [] } else { notes(count - 1) + [none] }
+}
+
 // Puts `heading` above the user's own lines, and each annotation below the line that it's about.
 pub fn annotate(lines: [Line], heading: [Text], annotations: [Annotation]) -> Text {
+  // Without a heading, a byte order mark on the first line would be dropped when it's read.
+  claim if not heading.is_empty() { is_reopening(result, lines, annotations) }
+
   by_line = annotations.group_by(annotation => annotation.at)
   var text = ""
-  for message in heading { text.add(annotation_line(message)) }
+  for done, message in heading {
+    invariant is_whole(text) and outline(text) == notes(done)
+    invariant done == 0 or text.starts_with("#")
+
+    add_annotation(edit text, message)
+  }
+
   for at, line in lines {
-    text.add("{line.text}\n")
+    invariant is_whole(text)
+      and outline(text) == notes(heading.size) + layout(lines[..at], annotations)
+    invariant heading.is_empty() or text.starts_with("#")
+
+    add_line(edit text, line.text)
+    spec count = annotations.count(note => note.at == at)
+    prove lines[..at + 1][..at] == lines[..at]
+    prove layout(lines[..at + 1], annotations)
+      == layout(lines[..at], annotations) + [some(line.text.bytes)] + notes(count)
+    prove count == if by_line.get(at) is some(group) { group.size } else { 0 }
     below = by_line.get(at) else continue
-    for annotation in below { text.add(annotation_line("^ {annotation.message}")) }
+    spec above = outline(text)
+    for done, annotation in below {
+      invariant is_whole(text) and outline(text) == above + notes(done)
+      invariant heading.is_empty() or text.starts_with("#")
+
+      add_annotation(edit text, "^ {annotation.message}")
+    }
   }
 
   text
 }
 
 // A line break in a message would otherwise start a line that isn't stripped.
-fn annotation_line(message: Str) -> Text {
-  "{annotation_prefix} {printf.replace_control_chars(message)}\n"
+fn add_annotation(edit text: Text, message: Str) {
+  proved require is_whole(text)
+  claim is_whole(text) and outline(text) == outline(old text) + [none]
+  claim text.starts_with(old text + "#")
+
+  add_line(edit text, "{annotation_prefix} {printf.replace_control_chars(message)}")
+}
+
+fn add_line(edit text: Text, line: Str) {
+  proved require is_whole(text) and not line.has('\n')
+  claim is_whole(text) and text.bytes.line_list() == (old text).bytes.line_list() + [line.bytes]
+  claim outline(text)
+    == outline(old text) + [if is_annotation(line) { none } else { some(line.bytes) }]
+  claim text.starts_with(old text + line)
+
+  // A line's own last CR would be taken for part of a plain LF after it.
+  ending = if line.ends_with("\r") { "\r\n" } else { "\n" }
+  proof lines_join(text, line + ending)
+  text.add("{line}{ending}")
 }

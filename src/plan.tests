@@ -39,6 +39,11 @@ test "new annotations replace the old ones, and leave the user's lines as they w
     == "#! top\nkeep  a # mine\n#! ^ one\u{fffd}delete a\ndelete b\n"
 }
 
+test "a line comes back exactly, whatever it starts or ends with" {
+  lines = read("#! old\n{each("", "\u{feff}", " ")}keep a{each("", "\r", "\r\r", "\r\r\n")}")
+  expect lines.size == 1 and read(annotate(lines, ["top"], [])) == lines
+}
+
 type Piece = written(Mark, Text) | typed(Text)
 
 test "annotations never change what a plan means" (
