@@ -62,6 +62,7 @@ spec fn size_of(accepted: Accepted, name: Text) -> Int {
 
 // `text` begins by saying that `count` artifacts went, and gives `freed` to the byte.
 pub spec fn reports(text: [u8], count: Int, freed: Int) -> Bool {
+  opaque
   start = "Deleted " + counted(count, "artifact") + " and freed "
   exact = counted(freed, "byte")
   text.starts_with(start + exact + ".")

@@ -13,6 +13,10 @@ pub data UserEditor {}
 
 pub UserEditor is Editor {
   fn open(self, text: Str) -> Editor.open {
+    claim if result is :closed(edited) {
+      last user.any_editor(shown, _, _) returned :saved(saved) and shown == text and edited == saved
+    }
+
     outcome = user.any_editor(text, io.temp_folder(), ".plan") catch e {
       return :failed("couldn't pass the plan to the editor: {e}")
     }
@@ -41,7 +45,7 @@ pub data NotSaved { reason: Text }
 // so a change is the only evidence that they did.
 pub fn saved_version(text: Str) -> Text {
   claim if succeeds {
-    result != text and last Editor.open returned :closed(edited) and result == edited
+    result != text and last Editor.open(text) returned :closed(edited) and result == edited
   }
 
   match Editor.open(text) {

@@ -34,6 +34,9 @@ claim before review.review(lines, _, _) {
     and lines == read_lines
 }
 
+// The editor gets the proposal, and after that the user's own lines, annotated.
+claim before editor.saved_version(text) { session.is_next_to_show(text) }
+
 // A plan is checked against the latest scan, which began after the latest save.
 claim before review.review(_, artifacts, _) {
   (after editor.saved_version returned _ { Locked.scan returned _ })
@@ -108,12 +111,15 @@ fn report_error(exit_code: u8, message: Str) -> u8 {
 
 fn main() -> u8 {
   // Once the removals have begun, their report is printed, and nothing else is.
-  claim if deletion.remove_files called {
-    last deletion.remove_files returned done
-      and io.printed() is some(output)
-      and deletion.reports(output, done.removed.size, done.freed)
-      and Console.print.calls.size == 1
+  claim after deletion.remove_files returned _ { Console.print called }
+  claim before Console.print(line) {
+    if last deletion.remove_files returned done {
+      deletion.reports(line, done.removed.size, done.freed)
+    }
   }
+
+  claim deletion.remove_files never called
+    or io.printed() is not none and Console.print.calls.size == 1
 
   // The exit code is then 0 if they all succeeded and the manifest was updated, and otherwise 3.
   claim if deletion.remove_files called {

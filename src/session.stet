@@ -10,6 +10,10 @@ import ./review { Accepted }
 pub fn run(cache: Cache, days: Size) -> Report {
   claim if deletion.remove_files called { succeeds and is_report_of_removals(result) }
 
+  // A plan that's refused is reopened, and one that's accepted is carried out.
+  claim after review.review returned :refused(_, _) { editor.saved_version called }
+  claim after review.review returned :accepted(_) { deletion.remove_files called }
+
   var shown = first_scan(cache)
   if shown.is_empty() { return Report {} }
 
@@ -17,6 +21,8 @@ pub fn run(cache: Cache, days: Size) -> Report {
   var unwarned = Set<Text>()  // what has changed during the edit, and the user hasn't been told of
   loop {
     invariant deletion.remove_files never called and io.Folder.remove_tree never called
+    invariant review.review never returned :accepted(_)
+    invariant is_next_to_show(text)
     invariant every name, artifact in shown {
       artifact.modified is none or unwarned.has(name) or was_shown(name, artifact)
     }
@@ -62,6 +68,25 @@ pub spec fn is_report_of_removals(report: Report) -> Bool {
     and report.removed == done.removed
     and report.freed == done.freed
     and (report.failure is none) == (done.failure is none and Locked.forget returned _)
+}
+
+// The editor first gets the proposal. After that it gets the lines that were last saved, with the
+// review's annotations below them, or with none if the cache couldn't be scanned.
+pub spec fn is_next_to_show(text: Str) -> Bool {
+  if editor.saved_version called {
+    last editor.saved_version returned saved
+      and last plan.read(read_text) returned lines
+      and read_text == saved
+      and if last Locked.scan returned _ {
+        last review.review(reviewed, _, _) returned :refused(annotations, _)
+          and reviewed == lines
+          and plan.is_reopening(text, lines, annotations)
+      } else {
+        plan.is_reopening(text, lines, [])
+      }
+  } else {
+    last proposal.propose returned proposed and text == proposed
+  }
 }
 
 // The user has seen the artifact in this state: in the proposal, or in a warning that it changed.
