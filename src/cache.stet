@@ -72,9 +72,23 @@ pub type Locked { cache: read Cache, lock: io.Lock }
 pub fn Cache.lock(self) -> Locked { Locked { cache: self, lock: @folder.lock() } }
 
 pub fn Locked.scan(self) -> Scan {
+  // It has just the manifest's entries, each with all of its inputs.
+  claim if succeeds {
+    last manifest.parse(parsed) returned entries
+      and parsed == result.source
+      and (every name, _ in result.artifacts { entries.has(name) })
+      and every name, entry in entries { records(result.artifacts.get(name), entry) }
+  }
+
   source = @cache.folder.read(manifest.file_name)
   var artifacts = Map<Text, Artifact>(), total: Size = 0
-  for name, entry in manifest.parse(source) {
+  entries = manifest.parse(source)
+  for name, entry in entries {
+    invariant every done, _ in artifacts { entries.has(done) }
+    invariant every done, listed in entries {
+      _rest.has(done) or records(artifacts.get(done), listed)
+    }
+
     artifact = @cache.measure(entry)
 
     // Sparse files can be of any size. This check keeps every later sum of sizes in range.
@@ -84,6 +98,12 @@ pub fn Locked.scan(self) -> Scan {
 
   @cache.refuse_aliases(artifacts)
   Scan { artifacts, source }
+}
+
+pub spec fn records(found: Artifact?, entry: manifest.Entry) -> Bool {
+  found is some(artifact)
+    and artifact.inputs == entry.inputs
+    and artifact.last_used == entry.last_used
 }
 
 // On a disk that ignores case, as a Mac's does, a stale "Foo.o" and a kept "foo.o" are one file,

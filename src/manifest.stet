@@ -20,12 +20,25 @@ pub Invalid is Shown {
 // Returns the entries by name, in the manifest's order. Each input is among them, and none is
 // inside another.
 pub fn parse(source: [u8]) -> Map<Text, Entry> {
+  claim if succeeds {
+    every _, entry in result {
+      every input in entry.inputs { result.has(input) }
+    }
+  }
+
+  // Removing one artifact's folder can't take another artifact, as far as their names can tell.
+  claim if succeeds {
+    every name, _ in result { is_outermost(result, name) }
+  }
+
   document = json.decode_strict<Document>(source, ignores_unknown_names: true) catch e {
     fail Invalid { reason: "{e}" }
   }
 
   var entries = Map<Text, Entry>()
   for entry in document.artifacts {
+    invariant every name, listed in entries { listed.name == name }
+
     if not is_plain_path(entry.name) { fail invalid(entry, "isn't a plain path inside the cache") }
     if entry.name.lower_ascii() == file_name { fail invalid(entry, "is the manifest itself") }
     if entries.has(entry.name) { fail invalid(entry, "is listed twice") }
@@ -33,6 +46,8 @@ pub fn parse(source: [u8]) -> Map<Text, Entry> {
   }
 
   for _, entry in entries {
+    invariant every name, _ in entries { _rest.has(name) or is_outermost(entries, name) }
+
     if entry.inputs.first_where(input => not entries.has(input)) is some(input) {
       fail invalid(entry, "has the input {json.quote(input)}, which isn't listed")
     }
@@ -46,6 +61,11 @@ pub fn parse(source: [u8]) -> Map<Text, Entry> {
   entries
 }
 
+// No listed artifact is a folder that has `name` inside it.
+pub spec fn is_outermost(entries: Map<Text, Entry>, name: Text) -> Bool {
+  every outer, _ in entries { not name.bytes.starts_with(outer.bytes + "/") }
+}
+
 fn invalid(entry: Entry, problem: Str) -> Invalid {
   Invalid { reason: "{json.quote(entry.name)} {problem}" }
 }
@@ -57,8 +77,16 @@ fn is_plain_path(name: Str) -> Bool {
 
 // Returns "a" and "a/b" for "a/b/c".
 pub fn folders_above(name: Str) -> List<Text> {
+  claim every outer: Text {
+    if name.bytes.starts_with(outer.bytes + "/") { result.has(outer) }
+  }
+
   var folders = List<Text>()
   for at, byte in name.bytes {
+    invariant every outer: Text {
+      if outer.size < at and name.bytes.starts_with(outer.bytes + "/") { folders.has(outer) }
+    }
+
     if byte == '/' { folders.push(name[..at]) }
   }
 
