@@ -64,6 +64,11 @@ fn meaning_of(line: Str) -> Meaning {
   claim never panics
   claim terminates
 
+  // A line has the mark that it starts with, and only a blank line or a # one is passed over.
+  claim if result is :decision(:keep, _) { line.trim().starts_with("keep") }
+  claim if result is :decision(:delete, _) { line.trim().starts_with("delete") }
+  claim (result is :comment) == (line.is_blank() or line.trim_start().starts_with("#"))
+
   if is_comment(line) { return :comment }
   (word, after_mark) = split_word(line.trim())
   mark = Mark.from_name(word) else return :malformed

@@ -2,7 +2,9 @@ import file_details
 import io
 import system { FakeDisk }
 import ./editor { Editor, NotSaved }
-import ./fixtures { Sample, artifacts_of, files_of, project }
+import ./fixtures {
+  Node, Sample, artifacts_of, files_of, names_of, project, samples_of, with_all_inputs,
+}
 
 // A turn is what the user does each time that the plan is opened: pairs of old and new text.
 type Turn = List<(Text, Text)>
@@ -155,4 +157,68 @@ test "a manifest that a build changes during the deletions isn't overwritten" {
   report = carry_out(locked, accepted, source)
   expect report.freed == 50 and report.failure is some(io.Error { reason: :changed, .. })
   expect io.read_text("cache/manifest.json") == newer
+}
+
+// In each round this user flips the marks of some artifacts, and touches no other decision.
+shared type Flipper { rounds: List<List<Node>> = [] }
+
+Flipper is Editor {
+  fn open(edit self, text: Str) -> Editor.open {
+    if @rounds.is_empty() { return :closed(copy text) }
+    flips = names_of(@rounds.remove(0))
+    var edited = ""
+    for line in text.lines() {
+      words = line.words().list()
+      edited.add(match words {
+        ["keep", name, ..] if flips.has(name) => "delete{line.trim_prefix("keep")}\n"
+        ["delete", name, ..] if flips.has(name) => "keep{line.trim_prefix("delete")}\n"
+        else => "{line}\n"
+      })
+    }
+
+    :closed("{edited}# saved\n")
+  }
+}
+
+// The artifacts whose lines have an annotation below them.
+fn annotated(text: Str) -> Set<Text> {
+  lines = text.lines()
+  var found = Set<Text>()
+  for at, line in lines {
+    if line.starts_with("#! ^") { found.add(lines[at - 1].words().list()[1]) }
+  }
+
+  found
+}
+
+type Rounds = List<List<Node>> where it.size <= 5
+
+test "whole sessions match a simple model" (
+  edges: List<(Node, Node)>,
+  recent: List<Node>,
+  rounds: Rounds,
+) with Editor = Flipper {} {
+  samples = samples_of(edges, recent)
+  Fs.files = files_of(samples)
+  Editor.rounds = copy rounds
+  report = some(run(Cache.open("cache"), 30)) catch NotSaved(_) { none }
+
+  var kept = with_all_inputs(edges, recent)
+  for round, flips in rounds {
+    kept = Set.of(Node.all.filter(node => kept.has(node) != flips.has(node)))
+    in_the_way = with_all_inputs(edges, kept.keys()).difference(kept)
+    if not in_the_way.is_empty() {
+      expect annotated(shown(round + 1)) == names_of(in_the_way.keys())
+      continue
+    }
+
+    deleted = Node.all.filter(node => not kept.has(node))
+    expect Editor.open.calls.size == round + 1
+    expect report?.freed == deleted.sum(node => 1 << Int(node))
+    expect Set.of(Node.all.filter(node => Fs.files.has("cache/{node.name}"))) == kept
+    expect listed() == names_of(kept.keys())
+    return
+  }
+
+  expect report is none and Fs.files == files_of(samples)
 }
