@@ -43,3 +43,21 @@ test "names that differ in case are refused only where they overlap" {
 
   if ignores_case { expect scan() fails manifest.Invalid { .. } } else { expect scan().size == 2 }
 }
+
+test "a folder counts as changed when anything in it does, even at the same size" {
+  Fs.files = files_of([Sample { name: "tools" }, Sample { name: "other" }])
+  Fs.files.swap_remove("cache/tools")
+  io.make_folders("cache/tools/bin")
+  for name in ["bin/cc", "bin/ld", "README"] { Fs.files["cache/tools/{name}"] = "old".bytes }
+  earlier = scan()
+
+  Fs.time += 60_000_000_000
+  match each("rebuild", "rename") {
+    "rebuild" => io.save("cache/tools/bin/cc", "new")
+    else => io.rename("cache/tools/README", "cache/tools/NEWS")
+  }
+
+  later = Scan { artifacts: scan(), source: [] }
+  expect later.artifacts["tools"].size == earlier["tools"].size
+  expect later.changed_since(earlier, already: Set()) == Set.of(["tools"])
+}

@@ -75,6 +75,16 @@ test "a cache that can't be read exits with 2" with scenarios {
   })
 }
 
+test "an artifact is proposed after 30 days, or as many as --days says" with scenarios {
+  with_project(() => {
+    (option, days) = each(("", 30), (" --days 7", 7))
+    samples = [Sample { name: "cc", age: days }, Sample { name: "app", age: days - 1 }]
+    write_file("cache/manifest.json", manifest_of(samples))
+    expect run_command("{saving([])}{option}") == unchanged
+    expect shown(1).contains("\ndelete cc ") and shown(1).contains("\nkeep   app ")
+  })
+}
+
 test "what a build comes to need during the edit is protected" with scenarios {
   with_project(() => {
     result = run_during(["delete bundle\n"], () => {
@@ -145,6 +155,18 @@ test "a file that the manifest drops during the edit is left alone" with scenari
     )
     expect result.stdout == "Deleted 0 artifacts and freed 0 bytes. Already missing: 1.\n"
     expect on_disk() == everything
+  })
+}
+
+test "a kept artifact that the manifest drops during the edit still protects its inputs"
+    with scenarios {
+  with_project(() => {
+    result = run_during(
+      ["keep bundle\ndelete obj/old\n"],
+      () => write_file("cache/manifest.json", manifest_of(project[..4])),
+    )
+    expect result == unchanged and on_disk() == everything
+    expect shown(2).ends_with("#! ^ can't be deleted: bundle is kept, and needs it\n")
   })
 }
 

@@ -130,6 +130,18 @@ test "a removal that fails spares that artifact's inputs, and isn't counted" {
   expect listed() == names(project)
 }
 
+test "a folder that's only partly removed isn't counted, and stays in the manifest" {
+  Fs.files = files_of([Sample { name: "tools" }])
+  Fs.files.swap_remove("cache/tools")
+  for name in ["a", "fixed/b", "z"] { Fs.files["cache/tools/{name}"] = "123".bytes }
+  file_details.chmod("cache/tools/fixed", 0o555)
+  Editor.turns = [accept]
+  report = run(Cache.open("cache"), 30)
+
+  expect report.failure is some(io.Error { reason: :denied, .. })
+  expect report.removed == [] and report.freed == 0 and listed() == Set.of(["tools"])
+}
+
 test "an artifact that was already missing frees nothing, and leaves the manifest" {
   Fs.files = files_of(project)
   Fs.files.swap_remove("cache/bundle")

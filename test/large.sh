@@ -33,3 +33,4 @@ EDITOR='sh editor.sh' "$PROGRAM" cache > out
 test "$(grep -c "^#! ^ can't be deleted: obj/49999 is kept" shown)" = 49999
 test "$(cat out)" = 'Deleted 50,000 artifacts and freed 300.0 GB (300,000,000,000 bytes).'
 test -z "$(ls cache/obj)"
+test "$(tr -d ' \n' < cache/manifest.json)" = '{"artifacts":[]}'
