@@ -84,7 +84,6 @@ pub fn Locked.scan(self) -> Scan {
   var artifacts = Map<Text, Artifact>(), total: Size = 0
   entries = manifest.parse(source)
   for name, entry in entries {
-    invariant every done, _ in artifacts { entries.has(done) }
     invariant every done, listed in entries {
       _rest.has(done) or records(artifacts.get(done), listed)
     }

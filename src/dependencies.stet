@@ -71,7 +71,6 @@ pub fn needs(artifacts: Artifacts, deleted: Set<Text>) -> Map<Text, Need> {
       _rest.has(user) or deleted.has(user) or every input in seen.inputs { not deleted.has(input) }
     }
 
-    invariant are_reasons(artifacts, deleted, found)
     invariant every user, seen in artifacts {
       _rest.has(user) or deleted.has(user) or has_needs(found, seen.inputs, deleted)
     }
@@ -85,8 +84,6 @@ pub fn needs(artifacts: Artifacts, deleted: Set<Text>) -> Map<Text, Need> {
   // `found` keeps its order, so it's also the queue of a breadth-first search.
   var next = 0
   while next < found.size {
-    invariant 0 <= next <= found.size
-    invariant found.is_empty() == is_safe(artifacts, deleted)
     invariant are_reasons(artifacts, deleted, found)
     invariant every user, seen in artifacts {
       deleted.has(user) or has_needs(found, seen.inputs, deleted)

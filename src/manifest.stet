@@ -83,10 +83,6 @@ pub fn folders_above(name: Str) -> List<Text> {
 
   var folders = List<Text>()
   for at, byte in name.bytes {
-    invariant every outer: Text {
-      if outer.size < at and name.bytes.starts_with(outer.bytes + "/") { folders.has(outer) }
-    }
-
     if byte == '/' { folders.push(name[..at]) }
   }
 

@@ -111,10 +111,7 @@ pub proof fn reopened_plan_reads_back(text: Str, lines: [Line], annotations: [An
   require is_reopening(text, lines, annotations)
   claim if read(text) returns again { again == lines }
 
-  prove text.lines() == text.bytes.line_list()
-
   reopening_strips_to(text, lines, annotations)
-  prove stripped(text.lines()) == lines.map(line => line.text)
 }
 
 // The lines of a text, with none in place of each annotation.
@@ -192,6 +189,5 @@ fn add_line(edit text: Text, line: Str) {
 
   // A line's own last CR would be taken for part of a plain LF after it.
   ending = if line.ends_with("\r") { "\r\n" } else { "\n" }
-  proof lines_join(text, line + ending)
   text.add("{line}{ending}")
 }

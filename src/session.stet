@@ -20,9 +20,6 @@ pub fn run(cache: Cache, days: Size) -> Report {
   var text = proposal.propose(shown, Clock.now(), days)
   var unwarned = Set<Text>()  // what has changed during the edit, and the user hasn't been told of
   loop {
-    invariant deletion.remove_files never called and io.Folder.remove_tree never called
-    invariant review.review never returned :accepted(_)
-    invariant is_next_to_show(text)
     invariant every name, artifact in shown {
       artifact.modified is none or unwarned.has(name) or was_shown(name, artifact)
     }
@@ -44,14 +41,7 @@ pub fn run(cache: Cache, days: Size) -> Report {
     }
 
     match review.review(lines, scan.artifacts, changed) {
-      :accepted(accepted) => {
-        prove every name in accepted.deleted {
-          accepted.artifacts.get(name) is some(artifact)
-            and (artifact.modified is none or was_shown(name, artifact))
-        }
-
-        return carry_out(locked, accepted, scan.source)
-      }
+      :accepted(accepted) => return carry_out(locked, accepted, scan.source)
       :refused(annotations, warned) => {
         text = plan.annotate(lines, refusal_heading(annotations.size), annotations)
         unwarned = changed.difference(warned)

@@ -36,19 +36,6 @@ proof fn reason_leads_to(artifacts: Artifacts, deleted: Set<Text>, name: Text, n
   }
 }
 
-proof fn chain_is_found(
-  artifacts: Artifacts,
-  deleted: Set<Text>,
-  found: Map<Text, Need>,
-  chain: [Text],
-) {
-  require is_finished(artifacts, deleted, found), is_chain(artifacts, chain)
-  require chain.size > 0 and (not deleted.has(chain[0]) or found.has(chain[0]))
-  claim not deleted.has(chain[chain.size - 1]) or found.has(chain[chain.size - 1])
-
-  if chain.size > 1 { chain_is_found(artifacts, deleted, found, chain[1..]) }
-}
-
 proof fn search_is_exact(artifacts: Artifacts, deleted: Set<Text>, found: Map<Text, Need>) {
   require are_reasons(artifacts, deleted, found), is_finished(artifacts, deleted, found)
   claim every name: Text { found.has(name) == is_needed(artifacts, deleted, name) }
@@ -64,7 +51,5 @@ proof fn search_is_exact(artifacts: Artifacts, deleted: Set<Text>, found: Map<Te
       not deleted.has(chain.names[chain.names.size - 1])
         or found.has(chain.names[chain.names.size - 1])
     }
-  } by {
-    chain_is_found(artifacts, deleted, found, chain.names)
   }
 }

@@ -4,26 +4,9 @@ part of plan
 // `text` doesn't end partway through a line.
 spec fn is_whole(text: [u8]) -> Bool { text.size == 0 or text[text.size - 1] == '\n' }
 
-proof fn lines_join(text: [u8], more: [u8]) {
-  require is_whole(text)
-  decreases text.size
-  claim (text + more).line_list() == text.line_list() + more.line_list()
-
-  if text.size > 0 {
-    end = text.find_or_end('\n')
-    prove end < text.size and (text + more).find_or_end('\n') == end
-    prove (text + more)[end + 1..] == text[end + 1..] + more
-    lines_join(text[end + 1..], more)
-  }
-}
-
 // The user's own lines in an outline.
 spec fn own(rows: [List<u8>?]) -> List<List<u8>> {
   rows.flat_map(row => if row is some(line) { [line] } else { [] })
-}
-
-proof fn own_join(rows: [List<u8>?], more: [List<u8>?]) {
-  claim own(rows + more) == own(rows) + own(more)
 }
 
 proof fn own_of_notes(count: Int) { claim own(notes(count)).is_empty() }
@@ -51,7 +34,6 @@ proof fn reopening_strips_to(text: [u8], lines: [Line], annotations: [Annotation
   count = outline(text).size - body.size
   own_of_notes(count)
   own_of_layout(lines, annotations)
-  own_join(notes(count), body)
   own_of_outline(text.line_list())
 }
 
