@@ -1,4 +1,6 @@
 // Decides whether an edited plan may be carried out, and explains why if it may not.
+part proofs/review
+
 import ./cache { Artifacts }
 import ./dependencies { Need, is_safe, leads_to }
 import ./plan { Annotation, Line, Mark, label }
@@ -40,56 +42,30 @@ pub fn review(lines: [Line], artifacts: Artifacts, changed: Set<Text>) -> Verdic
     }
   }
 
-  Marks { line_of, deleted, problems } = read_marks(lines, artifacts)
-  needs = dependencies.needs(artifacts, deleted)
-  warned = deleted.intersection(changed)
+  marks = read_marks(lines, artifacts)
+  needs = dependencies.needs(artifacts, marks.deleted)
+  warned = marks.deleted.intersection(changed)
   conflicts = needs.map((name, need) => Annotation {
-    at: line_of[name],
-    message: explain(need, has_line: line_of.has(need.kept)),
+    at: marks.line_of[name],
+    message: explain(need, has_line: marks.line_of.has(need.kept)),
   })
 
-  warnings = warned.map(name => Annotation { at: line_of[name], message: change_warning })
+  warnings = warned.map(name => Annotation { at: marks.line_of[name], message: change_warning })
+  prove marks.places(conflicts, needs.keys()) and marks.places(warnings, warned.keys())
+  proof faults_are_annotated(
+    lines,
+    artifacts,
+    changed,
+    marks,
+    needs.keys(),
+    warned.keys(),
+    conflicts,
+    warnings,
+  )
 
-  prove every name in deleted {
-    line_of.get(name) is some(at)
-      and says(lines, at, :delete, name)
-      and not is_unusable(lines, at, artifacts)
-  }
-
-  prove every name, _ in needs { is_at_fault(lines, line_of[name], artifacts, changed) }
-  prove every name in warned { is_at_fault(lines, line_of[name], artifacts, changed) }
-  prove every note in conflicts { is_at_fault(lines, note.at, artifacts, changed) }
-  prove every note in warnings { is_at_fault(lines, note.at, artifacts, changed) }
-  prove every name, _ in needs { is_annotated(conflicts, line_of[name]) }
-  prove every name in warned { is_annotated(warnings, line_of[name]) }
-  prove every at in 0..lines.size {
-    if is_at_fault(lines, at, artifacts, changed) {
-      is_annotated(problems, at)
-        or lines[at].meaning is :decision(_, name)
-          and line_of.get(name) == at
-          and (warned.has(name) or needs.has(name))
-    }
-  }
-
-  prove every at in 0..lines.size {
-    if is_at_fault(lines, at, artifacts, changed) {
-      is_annotated(problems, at) or is_annotated(conflicts, at) or is_annotated(warnings, at)
-    }
-  }
-
-  annotations = problems + conflicts + warnings
-  prove every note in annotations {
-    0 <= note.at < lines.size and is_at_fault(lines, note.at, artifacts, changed)
-  }
-
-  prove every at in 0..lines.size {
-    if is_at_fault(lines, at, artifacts, changed) { is_annotated(annotations, at) }
-  }
-
-  prove annotations.is_empty() or is_at_fault(lines, annotations[0].at, artifacts, changed)
-
+  annotations = marks.problems + conflicts + warnings
   if annotations.is_empty() {
-    :accepted(Accepted { artifacts, deleted })
+    :accepted(Accepted { artifacts, deleted: marks.deleted })
   } else {
     :refused(annotations, warned)
   }
@@ -175,29 +151,6 @@ data Marks {
   line_of: Map<Text, Int> = Map(),
   deleted: Set<Text> = Set(),
   problems: List<Annotation> = [],
-}
-
-// These are the marks of the first `count` lines.
-spec fn Marks.covers(self, lines: [Line], count: Int, artifacts: Artifacts) -> Bool {
-  (every note in @problems {
-    0 <= note.at < count and is_unusable(lines, note.at, artifacts)
-  })
-    and (every at in 0..count {
-      not is_unusable(lines, at, artifacts) or is_annotated(@problems, at)
-    })
-    and (every name in @deleted { @line_of.has(name) })
-    and (every name, at in @line_of {
-      at < count
-        and not is_unusable(lines, at, artifacts)
-        and says(lines, at, if @deleted.has(name) { :delete } else { :keep }, name)
-    })
-    and every at in 0..count {
-      if lines.get(at) is some(line)
-          and line.meaning is :decision(_, name)
-          and artifacts.has(name) {
-        @line_of.get(name) is some(first) and first <= at
-      }
-    }
 }
 
 fn read_marks(lines: [Line], artifacts: Artifacts) -> Marks {
