@@ -69,7 +69,13 @@ pub fn Cache.open(path: Path) -> Cache { Cache { folder: io.Folder.open_to_edit(
 // A cache whose lock is held, until this is dropped. Nothing can be scanned or changed without one.
 pub type Locked { cache: read Cache, lock: io.Lock }
 
-pub fn Cache.lock(self) -> Locked { Locked { cache: self, lock: @folder.lock() } }
+pub fn Cache.lock(self) -> Locked {
+  claim if succeeds {
+    any io.Folder.lock returned held { identical(result.lock, held) }
+  }
+
+  Locked { cache: self, lock: @folder.lock() }
+}
 
 pub fn Locked.scan(self) -> Scan {
   // It has just the manifest's entries, each with all of its inputs.
