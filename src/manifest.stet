@@ -21,6 +21,11 @@ pub Invalid is Shown {
 // inside another.
 pub fn parse(source: [u8]) -> Map<Text, Entry> {
   claim if succeeds {
+    last json.decode_strict<Document>(_, _, _) returned decoded
+      and every entry in decoded.artifacts { result.get(entry.name) == entry }
+  }
+
+  claim if succeeds {
     every _, entry in result {
       every input in entry.inputs { result.has(input) }
     }
@@ -36,7 +41,8 @@ pub fn parse(source: [u8]) -> Map<Text, Entry> {
   }
 
   var entries = Map<Text, Entry>()
-  for entry in document.artifacts {
+  for at, entry in document.artifacts {
+    invariant every done in document.artifacts[..at] { entries.get(done.name) == done }
     invariant every name, listed in entries { listed.name == name }
 
     if not is_plain_path(entry.name) { fail invalid(entry, "isn't a plain path inside the cache") }
