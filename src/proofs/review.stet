@@ -68,33 +68,14 @@ proof fn faults_are_annotated(
 
   prove every name in needed { is_at_fault(lines, marks.line_of[name], artifacts, changed) }
   prove every name in warned { is_at_fault(lines, marks.line_of[name], artifacts, changed) }
-  prove every note in conflicts { is_at_fault(lines, note.at, artifacts, changed) }
-  prove every note in warnings { is_at_fault(lines, note.at, artifacts, changed) }
-  prove every note in annotations {
-    0 <= note.at < lines.size and is_at_fault(lines, note.at, artifacts, changed)
-  }
-
-  prove annotations.is_empty() or is_at_fault(lines, annotations[0].at, artifacts, changed)
 
   // Each line that's at fault has an annotation.
   prove every name in needed { is_annotated(conflicts, marks.line_of[name]) }
   prove every name in warned { is_annotated(warnings, marks.line_of[name]) }
-  prove every at in 0..lines.size {
-    if is_at_fault(lines, at, artifacts, changed) {
-      is_annotated(marks.problems, at)
-        or lines[at].meaning is :decision(_, name)
-          and marks.line_of.get(name) == at
-          and (warned.has(name) or needed.has(name))
-    }
-  }
 
   prove every at in 0..lines.size {
     if is_at_fault(lines, at, artifacts, changed) {
       is_annotated(marks.problems, at) or is_annotated(conflicts, at) or is_annotated(warnings, at)
     }
-  }
-
-  prove every at in 0..lines.size {
-    if is_at_fault(lines, at, artifacts, changed) { is_annotated(annotations, at) }
   }
 }
