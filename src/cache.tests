@@ -61,3 +61,17 @@ test "a folder counts as changed when anything in it does, even at the same size
   expect later.artifacts["tools"].size == earlier["tools"].size
   expect later.changed_since(earlier, already: Set()) == Set.of(["tools"])
 }
+
+test "two spellings of U+FFFD in a name are one file, on any disk" {
+  Fs.files = files_of([Sample { name: "a\u{fffd}" }])
+  names = ["a\u{fffd}", "a\u{10feef}\u{10febf}\u{10febd}"]
+  io.save("cache/manifest.json", fixtures.manifest_of(names.map(name => Sample { name })))
+  expect scan() fails manifest.Invalid { .. }
+}
+
+test "hard links are separate artifacts, even if their names differ only in case" {
+  Fs.files = files_of([Sample { name: "foo.o" }, Sample { name: "Foo.o" }])
+  io.remove("cache/Foo.o")
+  file_details.make_hard_link("cache/foo.o", "cache/Foo.o")
+  expect scan().size == 2
+}
