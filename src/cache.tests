@@ -75,3 +75,39 @@ test "hard links are separate artifacts, even if their names differ only in case
   file_details.make_hard_link("cache/foo.o", "cache/Foo.o")
   expect scan().size == 2
 }
+
+const spellings: List<Text> = [
+  "foo",
+  "Foo",
+  "bar",
+  "\u{e9}",
+  "\u{c9}",
+  "e\u{301}",
+  "\u{fffd}",
+  "\u{10feef}\u{10febf}\u{10febd}",
+]
+
+test "two artifacts are refused just when removing one would take the other" {
+  Fs.ignores_case = each(true, false)
+  (first, other) = (each(spellings), each(spellings))
+  (stale, kept) = each(
+    (first, other),
+    ("obj/{first}", "obj/{other}"),
+    ("{first}/cc", "{other}/cc"),
+    (first, "{other}/bin/cc"),
+  )
+
+  folder = io.Folder.open_or_create("cache")
+  for name in [kept, stale] {
+    for above in manifest.folders_above(name) { folder.make_folders(above) }
+  }
+
+  // Where the names are different files, they're as alike as two files can be.
+  folder.save(kept, "x")
+  if not folder.exists(stale) { file_details.make_hard_link_in(folder, kept, stale) }
+  folder.save("manifest.json", fixtures.manifest_of([stale, kept].map(name => Sample { name })))
+
+  found = some(scan()) catch manifest.Invalid(_) { none }
+  folder.remove_tree(stale)
+  expect (found is not none) == folder.exists(kept)
+}
