@@ -24,8 +24,9 @@
 The manifest
 - All four fields of an entry are required. Other fields are ignored, and survive a cleanup.
 - It's refused if a name isn't a plain relative path, leads through a link, is listed twice, is the
-  manifest itself or is inside another artifact, even by another spelling on a disk that ignores
-  case.
+  manifest itself or is inside another artifact, even by another spelling, as on a disk that ignores
+  case. Hard links to one file are separate artifacts, but those that share a folder have to be
+  spelled as the disk lists them.
 - Inputs may form a cycle. Only the manifest says what depends on what, so a link between two
   artifacts protects nothing unless it's recorded as an input.
 - Files that it doesn't list are left alone, unless they're inside a folder that's an artifact.

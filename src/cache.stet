@@ -1,9 +1,8 @@
 // Scans a cache: what its manifest records, beside what's really on the disk.
 import file_changes { Snapshot }
 import io
-import json
 import system { FileTime }
-import unicode
+import ./aliases
 import ./manifest
 
 pub data Artifact {
@@ -101,7 +100,7 @@ pub fn Locked.scan(self) -> Scan {
     artifacts[name] = artifact
   }
 
-  @cache.refuse_aliases(artifacts)
+  aliases.refuse(@cache.folder, artifacts.keys())
   Scan { artifacts, source }
 }
 
@@ -109,30 +108,6 @@ pub spec fn records(found: Artifact?, entry: manifest.Entry) -> Bool {
   found is some(artifact)
     and artifact.inputs == entry.inputs
     and artifact.last_used == entry.last_used
-}
-
-// On a disk that ignores case, as a Mac's does, a stale "Foo.o" and a kept "foo.o" are one file,
-// and "tools/cc" is inside "Tools". Only the disk can say so, since elsewhere they're unrelated.
-fn Cache.refuse_aliases(self, artifacts: Artifacts) {
-  spellings = artifacts.keys().group_by(name => unicode.name_key(name))
-  for name, _ in artifacts {
-    for part in manifest.folders_above(name) + [name] {
-      alike = spellings.get(unicode.name_key(part)) else continue
-      for other in alike {
-        if other != part and @is_same_file(other, part) {
-          fail manifest.Invalid {
-            reason: "{json.quote(name)} and {json.quote(other)} overlap on this disk",
-          }
-        }
-      }
-    }
-  }
-}
-
-fn Cache.is_same_file(self, name: Str, other: Str) -> Bool {
-  @folder.stat(name) is some(first)
-    and @folder.stat(other) is some(second)
-    and first.is_same_file(second)
 }
 
 // `forget` syncs all the removals at once.
