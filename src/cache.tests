@@ -111,3 +111,16 @@ test "two artifacts are refused just when removing one would take the other" {
   folder.remove_tree(stale)
   expect (found is not none) == folder.exists(kept)
 }
+
+test "a file that's dated in the future doesn't hide a change beside it" {
+  Fs.files = files_of([Sample { name: "tools" }])
+  Fs.files.swap_remove("cache/tools")
+  for name in ["cc", "ld"] { Fs.files["cache/tools/{name}"] = "old".bytes }
+  future = system.FileTime.from_seconds(4_000_000_000)
+  file_details.set_times("cache/tools/ld", future, future)
+  earlier = scan()
+
+  Fs.time += 60_000_000_000
+  io.save("cache/tools/cc", "new")
+  expect scan() != earlier
+}
