@@ -124,3 +124,37 @@ test "a file that's dated in the future doesn't hide a change beside it" {
   io.save("cache/tools/cc", "new")
   expect scan() != earlier
 }
+
+type Change = nothing | rewritten | resized | replaced | renamed | added | removed
+
+// Archives and reproducible builds set times of their own, so a change can have any date.
+test "an artifact counts as changed just when one of its files has, whatever their dates" {
+  (artifact, file) = each(("tools", "tools/bin/cc"), ("tools/bin/cc", "tools/bin/cc"))
+  Fs.files["cache/manifest.json"] = fixtures.manifest_of([Sample { name: artifact }]).bytes
+  for name in [file, "tools/README"] { Fs.files["cache/{name}"] = "old".bytes }
+  folder = io.Folder.open_to_edit("cache")
+  (past, future) = (system.FileTime.from_seconds(1), system.FileTime.from_seconds(4_000_000_000))
+  dated = each(past, future)
+  file_details.set_metadata(folder, file, modified: dated)
+  file_details.set_metadata(folder, "tools/README", modified: each(past, future))
+  file_details.set_metadata(folder, "tools/bin", modified: past)
+  earlier = scan()
+
+  change = each(Change.all)
+  match change {
+    :nothing => {}
+    :rewritten => folder.open_to_write(file).write_at(0, "new")
+    :resized => folder.open_to_write(file).resize(2)
+    :replaced => folder.save(file, "new")
+    :renamed => folder.rename(file, "{file}2")
+    :added => folder.save("{file}2", "")
+    :removed => folder.remove(file)
+  }
+
+  // All the times are put back, but for the only trace that's left by writing in place.
+  if change is :resized | :replaced { file_details.set_metadata(folder, file, modified: dated) }
+  file_details.set_metadata(folder, "tools/bin", modified: past)
+
+  is_outside = change == :added and artifact == file
+  expect (scan() != earlier) == (change != :nothing and not is_outside)
+}
