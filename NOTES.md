@@ -46,7 +46,8 @@ While the editor is open
 - An artifact that has been added is kept, along with what it needs.
 - One that's marked `delete` and has been added, used or changed reopens the plan once, for
   confirmation. That includes one that's only marked after the plan has reopened.
-- One that the manifest has dropped counts as missing, and its line isn't refused.
+- A file has changed if its name, size, time or inode has. Contents aren't compared.
+- An artifact that the manifest has dropped counts as missing, and its line isn't refused.
 
 Deleting
 - An artifact goes before its inputs, except within a cycle, and the first failure stops the run. A

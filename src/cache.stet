@@ -1,13 +1,13 @@
 // Scans a cache: what its manifest records, beside what's really on the disk.
 import file_changes { Snapshot }
 import io
-import system { FileTime }
+import xxh
 import ./aliases
 import ./manifest
 
 pub data Artifact {
-  size: Size,           // as measured on the disk, and 0 if it's missing
-  modified: FileTime?,  // the latest change to anything in it, and none if it's missing
+  size: Size,         // as measured on the disk, and 0 if it's missing
+  fingerprint: u64?,  // changes when anything in it does, and is none if it's missing
   recorded_size: Size,
   last_used: Moment,
   inputs: List<Text>,
@@ -15,9 +15,9 @@ pub data Artifact {
 
 pub type Artifacts = Map<Text, Artifact>
 
-pub fn Artifact.is_missing(self) -> Bool { @modified is none }
+pub fn Artifact.is_missing(self) -> Bool { @fingerprint is none }
 
-fn Artifact.as_missing(self) -> Artifact { Artifact { ..self, size: 0, modified: none } }
+fn Artifact.as_missing(self) -> Artifact { Artifact { ..self, size: 0, fingerprint: none } }
 
 // `source` is the manifest as it was read.
 pub data Scan { artifacts: Artifacts, source: List<u8> }
@@ -25,7 +25,7 @@ pub data Scan { artifacts: Artifacts, source: List<u8> }
 // `artifacts` has all that was scanned, just as it was found, and counts any others as missing.
 pub spec fn agrees_with(artifacts: Artifacts, scanned: Artifacts) -> Bool {
   (every name, artifact in scanned { artifacts.get(name) == artifact })
-    and every name, artifact in artifacts { scanned.has(name) or artifact.modified is none }
+    and every name, artifact in artifacts { scanned.has(name) or artifact.fingerprint is none }
 }
 
 // Carries over what the manifest has dropped since an earlier scan. The plan still has lines for
@@ -47,7 +47,7 @@ pub fn Scan.changed_since(self, earlier: Artifacts, already: Set<Text>) -> Set<T
   claim every name: Text {
     result.has(name)
       == (@artifacts.get(name) is some(artifact)
-        and artifact.modified is not none
+        and artifact.fingerprint is not none
         and (already.has(name) or earlier.get(name) != artifact))
   }
 
@@ -141,11 +141,11 @@ pub fn Locked.forget(self, source: [u8], names: Set<Text>) {
 }
 
 fn Cache.measure(self, entry: manifest.Entry) -> Artifact {
-  stats = @stats_of_tree(entry.name)
-  bytes = stats.filter(stat => stat.kind != :folder).sum(stat => i128(stat.size))
+  files = @tree(entry.name)
+  bytes = files.filter(file => file.stat.kind != :folder).sum(file => i128(file.stat.size))
   Artifact {
     size: Size.of(bytes) else fail @folder.error(entry.name, :too_large),
-    modified: stats.map(stat => stat.modified).max(),
+    fingerprint: fingerprint_of(files),
     recorded_size: entry.size,
     last_used: entry.last_used,
     inputs: entry.inputs,
@@ -153,8 +153,19 @@ fn Cache.measure(self, entry: manifest.Entry) -> Artifact {
 }
 
 // Describes what's at `name` and, if that's a folder, everything below it.
-fn Cache.stats_of_tree(self, name: Str) -> List<io.Stat> {
-  top = @folder.stat(name) else return []
-  if top.kind != :folder { return [top] }
-  @folder.walk(name, _ => true).map(entry => entry.stat) + [top]
+fn Cache.tree(self, name: Str) -> List<io.Entry> {
+  stat = @folder.stat(name) else return []
+  top = io.Entry { name: "", stat }
+  if stat.kind == :folder { @folder.walk(name, _ => true) + [top] } else { [top] }
+}
+
+// Every file counts, and not just the latest, since archives and builds set dates of their own.
+fn fingerprint_of(files: [io.Entry]) -> u64? {
+  if files.is_empty() { return none }
+  var hash = xxh.Xxh64.new()
+  for file in files {
+    hash.add("{file.name}\0{file.stat.size} {file.stat.modified} {file.stat.inode}\0")
+  }
+
+  hash.digest()
 }

@@ -19,7 +19,7 @@ pub fn remove_files(cache: Locked, accepted: Accepted) -> Report {
   claim before io.Folder.remove_tree(_, name, _) {
     accepted.deleted.has(name)
       and accepted.artifacts.get(name) is some(artifact)
-      and artifact.modified is not none
+      and artifact.fingerprint is not none
   }
 
   claim result.freed == result.removed.sum(name => size_of(accepted, name))

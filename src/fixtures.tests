@@ -1,6 +1,5 @@
 // Caches for the other tests.
 import json
-import system { FileTime }
 import time
 import ./cache { Artifact, Artifacts }
 
@@ -52,7 +51,7 @@ pub fn artifacts_of(samples: [Sample]) -> Artifacts {
       sample.name,
       Artifact {
         size: sample.size,
-        modified: FileTime.from_seconds(0),
+        fingerprint: 0,
         recorded_size: sample.size,
         last_used: sample.last_used(),
         inputs: sample.inputs,

@@ -85,7 +85,7 @@ claim before Locked.forget(_, source, names) {
     and (every io.Folder.remove_tree(_, name, _) returned _ { names.has(name) })
     and every name in names {
       io.Folder.remove_tree(_, name, _) returned _
-        or accepted.artifacts.get(name) is some(artifact) and artifact.modified is none
+        or accepted.artifacts.get(name) is some(artifact) and artifact.fingerprint is none
     }
 }
 

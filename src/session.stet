@@ -21,7 +21,7 @@ pub fn run(cache: Cache, days: Size) -> Report {
   var unwarned = Set<Text>()  // what has changed during the edit, and the user hasn't been told of
   loop {
     invariant every name, artifact in shown {
-      artifact.modified is none or unwarned.has(name) or was_shown(name, artifact)
+      artifact.fingerprint is none or unwarned.has(name) or was_shown(name, artifact)
     }
 
     lines = plan.read(editor.saved_version(text))
@@ -37,7 +37,7 @@ pub fn run(cache: Cache, days: Size) -> Report {
     scan.remember(shown)
     changed = scan.changed_since(shown, already: unwarned)
     prove every name, artifact in scan.artifacts {
-      artifact.modified is none or changed.has(name) or was_shown(name, artifact)
+      artifact.fingerprint is none or changed.has(name) or was_shown(name, artifact)
     }
 
     match review.review(lines, scan.artifacts, changed) {
