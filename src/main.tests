@@ -270,3 +270,20 @@ test "a removal that fails exits with 3, and reports what was freed before it" w
     }
   })
 }
+
+fn has_project(folder: Str) -> Bool {
+  files_of(project).all((path, contents) => {
+    read_file(path.replace("cache/", "{folder}/"))?.bytes == contents[..]
+  })
+}
+
+test "a cache that's moved aside during the edit is left alone" with scenarios {
+  with_project(() => {
+    _ = run_during(["delete bundle\n"], () => {
+      main_host().run_function(() => io.rename("cache", "backup"))
+      for path, contents in files_of(project) { write_file(path, contents) }
+    })
+
+    expect has_project("backup")
+  })
+}
