@@ -44,6 +44,11 @@ claim before review.review(_, artifacts, _) {
     and cache.agrees_with(artifacts, scan.artifacts)
 }
 
+// No folder is kept open across an edit, during which another could take its name.
+claim before Locked.scan(_) {
+  after editor.saved_version returned _ { io.Folder.open_to_edit returned _ }
+}
+
 // An artifact is only removed if it's as it was when the plan was proposed, or as it was when a
 // review warned that it had changed.
 claim before Locked.remove(_, name) {

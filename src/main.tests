@@ -287,3 +287,28 @@ test "a cache that's moved aside during the edit is left alone" with scenarios {
     expect has_project("backup")
   })
 }
+
+test "the cache is whichever folder has its name when the plan is saved" with scenarios {
+  with_project(() => {
+    (is_moved, is_replaced) = (each(true, false), each(true, false))
+    result = run_during(["delete bundle\n", "delete bundle\n"], () => {
+      main_host().run_function(() => {
+        if is_moved { io.rename("cache", "backup") } else { io.remove_tree("cache") }
+      })
+
+      if is_replaced {
+        for path, contents in files_of(project) { write_file(path, contents) }
+      }
+    })
+
+    expect has_project("backup") == is_moved
+    if is_replaced {
+      expect shown(2).contains("delete bundle\n#! ^ was used or changed")
+      expect result == CommandResult { stdout: "Deleted 1 artifact and freed 50 bytes.\n" }
+      expect on_disk() == everything[..4] and listed() == on_disk()
+    } else {
+      expect result == unchanged
+      expect shown(3).contains("couldn't be scanned") and shown(3).ends_with("\ndelete bundle\n")
+    }
+  })
+}
