@@ -42,7 +42,8 @@ The plan
   are.
 
 While the editor is open
-- The cache is scanned again after each save. If that fails, the plan reopens and says why.
+- The cache is scanned again after each save, in whichever folder has its name by then. If that
+  fails, the plan reopens and says why.
 - An artifact that has been added is kept, along with what it needs.
 - One that's marked `delete` and has been added, used or changed reopens the plan once, for
   confirmation. That includes one that's only marked after the plan has reopened.

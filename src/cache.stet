@@ -60,20 +60,23 @@ pub fn Scan.changed_since(self, earlier: Artifacts, already: Set<Text>) -> Set<T
   changed
 }
 
-// Artifacts are only reached through `folder`, which follows no link.
-pub type Cache { folder: io.Folder, path: Path }
+// Whichever folder is at `path` when it's locked.
+pub type Cache { path: Path }
 
-pub fn Cache.open(path: Path) -> Cache { Cache { folder: io.Folder.open_to_edit(path), path } }
+pub fn Cache.new(path: Path) -> Cache { Cache { path } }
 
 // A cache whose lock is held, until this is dropped. Nothing can be scanned or changed without one.
-pub type Locked { cache: read Cache, lock: io.Lock }
+// Artifacts are only reached through `folder`, which follows no link.
+pub type Locked { cache: read Cache, folder: io.Folder, lock: io.Lock }
 
 pub fn Cache.lock(self) -> Locked {
   claim if succeeds {
     any io.Folder.lock returned held { identical(result.lock, held) }
   }
 
-  Locked { cache: self, lock: @folder.lock() }
+  folder = io.Folder.open_to_edit(@path)
+  lock = folder.lock()
+  Locked { cache: self, folder, lock }
 }
 
 pub fn Locked.scan(self) -> Scan {
@@ -85,7 +88,7 @@ pub fn Locked.scan(self) -> Scan {
       and every name, entry in entries { records(result.artifacts.get(name), entry) }
   }
 
-  source = @cache.folder.read(manifest.file_name)
+  source = @folder.read(manifest.file_name)
   var artifacts = Map<Text, Artifact>(), total: Size = 0
   entries = manifest.parse(source)
   for name, entry in entries {
@@ -93,14 +96,14 @@ pub fn Locked.scan(self) -> Scan {
       _rest.has(done) or records(artifacts.get(done), listed)
     }
 
-    artifact = @cache.measure(entry)
+    artifact = @measure(entry)
 
     // Sparse files can be of any size. This check keeps every later sum of sizes in range.
-    total = Size.of(total + artifact.size) else fail @cache.folder.error(name, :too_large)
+    total = Size.of(total + artifact.size) else fail @folder.error(name, :too_large)
     artifacts[name] = artifact
   }
 
-  aliases.refuse(@cache.folder, artifacts.keys())
+  aliases.refuse(@folder, artifacts.keys())
   Scan { artifacts, source }
 }
 
@@ -111,7 +114,7 @@ pub spec fn records(found: Artifact?, entry: manifest.Entry) -> Bool {
 }
 
 // `forget` syncs all the removals at once.
-pub fn Locked.remove(self, name: Str) { @cache.folder.remove_tree(name, durable: false) }
+pub fn Locked.remove(self, name: Str) { @folder.remove_tree(name, durable: false) }
 
 // Drops artifacts that have been removed from the manifest, unless it has changed since `source`
 // was read.
@@ -132,7 +135,7 @@ pub fn Locked.forget(self, source: [u8], names: Set<Text>) {
 
   // Without this, a power cut could bring back files that the manifest no longer lists.
   parents = Set.of(names.map(name => manifest.folders_above(name).last() else ""))
-  file_changes.sync_reachable(@cache.folder, parents.keys())
+  file_changes.sync_reachable(@folder, parents.keys())
 
   Snapshot { bytes: copy source }.replace_if_unchanged(
     "{@cache.path}/{manifest.file_name}",
@@ -140,7 +143,7 @@ pub fn Locked.forget(self, source: [u8], names: Set<Text>) {
   )
 }
 
-fn Cache.measure(self, entry: manifest.Entry) -> Artifact {
+fn Locked.measure(self, entry: manifest.Entry) -> Artifact {
   files = @tree(entry.name)
   bytes = files.filter(file => file.stat.kind != :folder).sum(file => i128(file.stat.size))
   Artifact {
@@ -153,7 +156,7 @@ fn Cache.measure(self, entry: manifest.Entry) -> Artifact {
 }
 
 // Describes what's at `name` and, if that's a folder, everything below it.
-fn Cache.tree(self, name: Str) -> List<io.Entry> {
+fn Locked.tree(self, name: Str) -> List<io.Entry> {
   stat = @folder.stat(name) else return []
   top = io.Entry { name: "", stat }
   if stat.kind == :folder { @folder.walk(name, _ => true) + [top] } else { [top] }

@@ -4,7 +4,7 @@ import ./fixtures { Sample, files_of }
 
 with Fs, Disk, FileInfo, FileControl = FakeDisk.new()
 
-fn scan() -> Artifacts { Cache.open("cache").lock().scan().artifacts }
+fn scan() -> Artifacts { Cache("cache").lock().scan().artifacts }
 
 test "sizes come from the disk" {
   Fs.files = files_of(["grown", "gone", "tools"].map(name => Sample { name, size: 9 }))

@@ -61,7 +61,7 @@ claim before Locked.remove(_, name) {
 // and that's the one cache's exclusive lock. Each time that it was taken, a scan and then a review
 // followed, so it hasn't been released and taken again.
 claim never uses io.Folder.remove_tree except [Locked.remove]
-claim before Cache.open(_) { Cache.open never called }
+claim before Cache.new(_) { Cache.new never called }
 claim before io.Folder.lock(_, _, shared) { not shared }
 
 claim before Locked.remove(_, _) {
@@ -97,7 +97,7 @@ claim before Locked.forget(_, source, names) {
 // Nothing else changes a file, apart from saving the manifest and the editor's draft.
 claim never uses files except [
   files.read,
-  Cache.open,
+  io.Folder.open_to_edit,
   io.Folder.lock,
   io.Folder.remove_tree,
   Locked.forget,
@@ -105,7 +105,7 @@ claim never uses files except [
 ]
 
 fn run(options: Options) -> Report {
-  cache = Cache.open(options.cache.path())
+  cache = Cache(options.cache.path())
   with Editor = UserEditor {} { session.run(cache, options.days) }
 }
 

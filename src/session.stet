@@ -1,6 +1,6 @@
 // One run of the command: propose a plan, reopen it until it's accepted, and carry it out.
 import io
-import ./cache { Artifact, Artifacts, Cache, Locked }
+import ./cache { Artifact, Artifacts, Cache, Locked, Scan }
 import ./deletion { Report }
 import ./editor
 import ./plan
@@ -28,8 +28,7 @@ pub fn run(cache: Cache, days: Size) -> Report {
 
     // Builds go on while the editor is open, so the plan is checked against a new scan. The lock
     // lasts until the files are removed, and is released before the editor opens again.
-    locked = cache.lock()
-    var scan = locked.scan() catch e {
+    var (locked, scan) = scan_again(cache) catch e {
       text = plan.annotate(lines, scan_failure_heading("{e}"), [])
       continue
     }
@@ -67,7 +66,7 @@ pub spec fn is_next_to_show(text: Str) -> Bool {
     last editor.saved_version returned saved
       and last plan.read(read_text) returned lines
       and read_text == saved
-      and if last Locked.scan returned _ {
+      and if last scan_again returned _ {
         last review.review(reviewed, _, _) returned :refused(annotations, _)
           and reviewed == lines
           and plan.is_reopening(text, lines, annotations)
@@ -90,6 +89,12 @@ pub spec fn was_shown(name: Text, artifact: Artifact) -> Bool {
 fn first_scan(cache: Cache) -> Artifacts {
   locked = cache.lock()
   locked.scan().artifacts
+}
+
+fn scan_again(cache: Cache) -> (Locked, Scan) {
+  locked = cache.lock()
+  scan = locked.scan()
+  (locked, scan)
 }
 
 // If this stops partway, the manifest is left as it was, and the next run finds what's missing.

@@ -33,7 +33,7 @@ const accept: Turn = [("# To accept this plan as it stands, delete this line and
 fn play(turns: [Turn]) -> List<Text> {
   Fs.files = files_of(project)
   Editor.turns = copy turns
-  report = run(Cache.open("cache"), 30)
+  report = run(Cache("cache"), 30)
   expect report.failure is none
   expect Set.of(report.removed) == gone() and listed() == names(project).difference(gone())
   expect report.freed == size_of(gone())
@@ -46,7 +46,7 @@ fn gone() -> Set<Text> {
   names(project).filter(name => not Fs.files.has("cache/{name}"))
 }
 
-fn listed() -> Set<Text> { Set.of(Cache.open("cache").lock().scan().artifacts.keys()) }
+fn listed() -> Set<Text> { Set.of(Cache("cache").lock().scan().artifacts.keys()) }
 
 fn size_of(chosen: Set<Text>) -> Int {
   project.filter(sample => chosen.has(sample.name)).sum(sample => sample.size)
@@ -122,7 +122,7 @@ test "a removal that fails spares that artifact's inputs, and isn't counted" {
   Fs.files = files_of(project)
   Editor.turns = [[("keep  ", "delete")]]
   file_details.chmod("cache/obj", 0o555)
-  report = run(Cache.open("cache"), 30)
+  report = run(Cache("cache"), 30)
 
   expect report.failure is some(io.Error { reason: :denied, .. })
   expect not gone().is_empty() and not gone().has("cc")
@@ -136,7 +136,7 @@ test "a folder that's only partly removed isn't counted, and stays in the manife
   for name in ["a", "fixed/b", "z"] { Fs.files["cache/tools/{name}"] = "123".bytes }
   file_details.chmod("cache/tools/fixed", 0o555)
   Editor.turns = [accept]
-  report = run(Cache.open("cache"), 30)
+  report = run(Cache("cache"), 30)
 
   expect report.failure is some(io.Error { reason: :denied, .. })
   expect report.removed == [] and report.freed == 0 and listed() == Set.of(["tools"])
@@ -146,7 +146,7 @@ test "an artifact that was already missing frees nothing, and leaves the manifes
   Fs.files = files_of(project)
   Fs.files.swap_remove("cache/bundle")
   Editor.turns = [accept]
-  expect run(Cache.open("cache"), 30).summary()
+  expect run(Cache("cache"), 30).summary()
     == "Deleted 1 artifact and freed 7 bytes. Already missing: 1."
   expect listed() == Set.of(["cc", "obj/lib", "app"])
 }
@@ -158,7 +158,7 @@ test "a plan that deletes nothing leaves the manifest's bytes alone" {
 
 test "a manifest that a build changes during the deletions isn't overwritten" {
   Fs.files = files_of(project)
-  cache = Cache.open("cache")
+  cache = Cache("cache")
   locked = cache.lock()
   source = locked.scan().source
   newer = fixtures.manifest_of(project + [Sample { name: "new" }])
@@ -213,7 +213,7 @@ test "whole sessions match a simple model" (
   samples = samples_of(edges, recent)
   Fs.files = files_of(samples)
   Editor.rounds = copy rounds
-  report = some(run(Cache.open("cache"), 30)) catch NotSaved(_) { none }
+  report = some(run(Cache("cache"), 30)) catch NotSaved(_) { none }
 
   var kept = with_all_inputs(edges, recent)
   for round, flips in rounds {
