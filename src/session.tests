@@ -234,3 +234,42 @@ test "whole sessions match a simple model" (
 
   expect report is none and Fs.files == files_of(samples)
 }
+
+// A build that takes no lock, and saves `manifest` just after the scan that follows the edit has
+// read the old one.
+type BuildDuringScan { manifest: Text, reads: Int = 0 }
+
+BuildDuringScan is Fs {
+  forward begin,
+    write,
+    list,
+    list_with_stat,
+    stat_path,
+    prefetch,
+    mkdir,
+    mkdir_above,
+    rename,
+    remove
+
+  fn read(edit self, at: system.At, max_bytes: Int) -> Fs.read {
+    answer = Fs.read(at, max_bytes)
+    @reads += 1
+    if @reads == 2 {
+      io.save("cache/manifest.json", @manifest) catch e { panic("{e}") }
+    }
+
+    answer
+  }
+}
+
+test "a build that ends during the last scan keeps its input, and the plan reopens" {
+  Fs.files = files_of(project)
+  Editor.turns = [accept]
+  manifest = fixtures.manifest_of(project + [Sample { name: "new", inputs: ["bundle"] }])
+  with Fs = BuildDuringScan { manifest } {
+    _ = run(Cache("cache"), 30) catch NotSaved(_) {}
+  }
+
+  expect gone().is_empty()
+  expect shown(1).contains("it has changed since it was read")
+}
