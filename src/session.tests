@@ -1,6 +1,7 @@
 import file_details
 import io
 import system { FakeDisk }
+import ./dependencies
 import ./editor { Editor, NotSaved }
 import ./fixtures {
   Node, Sample, artifacts_of, files_of, names_of, project, samples_of, with_all_inputs,
@@ -272,4 +273,72 @@ test "a build that ends during the last scan keeps its input, and the plan reope
 
   expect gone().is_empty()
   expect shown(1).contains("it has changed since it was read")
+}
+
+type Work = needs | uses_it | rebuilds | removes
+
+// A build that takes no lock, and does `work` on `target` just after sweep's nth removal.
+type BuildDuringRemovals { removals_left: Int, work: Work, target: Text }
+
+BuildDuringRemovals is FileControl {
+  forward reopen,
+    check_write_access_in,
+    open_append,
+    append,
+    set_crash_log,
+    set_crash_file,
+    make_pipe_in,
+    remove_folder_in,
+    rename_new_in,
+    swap_in,
+    link_in,
+    symlink_in,
+    any_link_in,
+    chmod_in,
+    chown_in,
+    set_times_in,
+    flock,
+    sync_filesystem,
+    send_to_drive,
+    set_attribute,
+    clone_file
+
+  fn remove_in(edit self, folder: system.OpenFile, name: [u8]) -> FileControl.remove_in {
+    answer = FileControl.remove_in(folder, name)
+    @removals_left -= 1
+    if @removals_left == 0 { build(@work, @target) }
+    answer
+  }
+}
+
+fn build(work: Work, target: Str) {
+  Fs.time += 1_000_000_000
+  needing = project + [Sample { name: "new", inputs: [copy target] }]
+  using = project.map(old_one => Sample {
+    ..old_one,
+    age: if old_one.name == target { 0 } else { old_one.age },
+  })
+
+  match work {
+    :needs => Fs.write_file("cache/manifest.json", fixtures.manifest_of(needing))
+    :uses_it => Fs.write_file("cache/manifest.json", fixtures.manifest_of(using))
+    :rebuilds => Fs.write_file("cache/{target}", "rebuilt")
+    :removes => _ = Fs.files.swap_remove("cache/{target}")
+  }
+}
+
+test "what a build touches between two removals is neither removed nor counted" {
+  Fs.files = files_of(project)
+  Editor.turns = [[("keep  ", "delete")]]
+  order = dependencies.users_first(artifacts_of(project), names(project))
+  done = each(1..project.size)
+  (work, target) = (each(Work.all), each(order[done..]))
+  report = with FileControl = BuildDuringRemovals { removals_left: done, work, target } {
+    run(Cache("cache"), 30)
+  }
+
+  expect report.failure is some(io.Error { reason: :changed, .. })
+  expect not report.removed.has(target) and gone().has(target) == (work == :removes)
+  expect Set.of(report.removed) == gone().filter(name => name != target)
+  expect report.freed == size_of(Set.of(report.removed))
 }
