@@ -56,5 +56,6 @@ Deleting
 - An artifact that was already missing frees nothing, and is counted separately.
 - The deleted entries leave the manifest once all have been removed, unless it has changed
   meanwhile. After a run that stopped early, the next plan shows them as missing.
-- Runs take turns by an flock on the cache folder, which isn't held while the editor is open. A
-  build that doesn't take that lock isn't noticed between the last scan and the removals.
+- Runs take turns by an flock on the cache folder, which isn't held while the editor is open.
+- A build needn't take that lock. If it writes the manifest during the scan that follows a save, the
+  plan reopens. If it does so later, or changes an artifact that's next to go, the removals stop.

@@ -67,7 +67,12 @@ pub fn Cache.new(path: Path) -> Cache { Cache { path } }
 
 // A cache whose lock is held, until this is dropped. Nothing can be scanned or changed without one.
 // Artifacts are only reached through `folder`, which follows no link.
-pub type Locked { cache: read Cache, folder: io.Folder, lock: io.Lock }
+pub type Locked {
+  cache: read Cache,
+  folder: io.Folder,
+  lock: io.Lock,
+  manifest_stat: io.Stat?,  // as it was when the lock was taken, and so before any scan
+}
 
 pub fn Cache.lock(self) -> Locked {
   claim if succeeds {
@@ -76,7 +81,7 @@ pub fn Cache.lock(self) -> Locked {
 
   folder = io.Folder.open_to_edit(@path)
   lock = folder.lock()
-  Locked { cache: self, folder, lock }
+  Locked { cache: self, folder, lock, manifest_stat: folder.stat(manifest.file_name) }
 }
 
 pub fn Locked.scan(self) -> Scan {
@@ -113,8 +118,37 @@ pub spec fn records(found: Artifact?, entry: manifest.Entry) -> Bool {
     and artifact.last_used == entry.last_used
 }
 
-// `forget` syncs all the removals at once.
-pub fn Locked.remove(self, name: Str) { @folder.remove_tree(name, durable: false) }
+// Fails if the manifest has been written since the lock was taken, by a build that doesn't take it.
+pub fn Locked.check_manifest(self) {
+  claim if succeeds { last io.stat returned now and now == @manifest_stat }
+
+  if io.stat("{@cache.path}/{manifest.file_name}") != @manifest_stat {
+    fail @folder.error(manifest.file_name, :changed)
+  }
+}
+
+// Removes an artifact, unless it or the manifest has changed since it was `scanned`.
+pub fn Locked.remove(self, name: Str, scanned: Artifact) {
+  claim before io.Folder.remove_tree(_, removed, _) {
+    removed == name
+      and last Locked.tree(_, walked) returned files
+      and walked == name
+      and last fingerprint_of(hashed) returned fingerprint
+      and hashed == files
+      and fingerprint == scanned.fingerprint
+  }
+
+  // The manifest is checked last, since walking a folder can take a while.
+  claim before io.Folder.remove_tree(_, _, _) {
+    (after Locked.tree returned _ { Locked.check_manifest returned _ })
+      and last io.stat returned now
+      and now == @manifest_stat
+  }
+
+  if fingerprint_of(@tree(name)) != scanned.fingerprint { fail @folder.error(name, :changed) }
+  @check_manifest()
+  @folder.remove_tree(name, durable: false)  // `forget` syncs all the removals at once.
+}
 
 // Drops artifacts that have been removed from the manifest, unless it has changed since `source`
 // was read.

@@ -27,7 +27,7 @@ pub fn remove_files(cache: Locked, accepted: Accepted) -> Report {
   claim every io.Folder.remove_tree(_, name, _) returned _ { result.removed.has(name) }
   claim every name in result.removed { accepted.deleted.has(name) }
   claim result.removed.all_distinct(name => name)
-  claim (result.failure is none) == io.Folder.remove_tree never failed
+  claim (result.failure is none) == Locked.remove never failed
   claim if result.failure is none {
     every name in accepted.deleted {
       result.removed.has(name) or accepted.artifacts[name].is_missing()
@@ -45,7 +45,7 @@ pub fn remove_files(cache: Locked, accepted: Accepted) -> Report {
       continue
     }
 
-    cache.remove(name) catch e {
+    cache.remove(name, artifact) catch e {
       report.failure = e
       return report
     }

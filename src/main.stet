@@ -51,9 +51,9 @@ claim before Locked.scan(_) {
 
 // An artifact is only removed if it's as it was when the plan was proposed, or as it was when a
 // review warned that it had changed.
-claim before Locked.remove(_, name) {
+claim before Locked.remove(_, name, artifact) {
   last Locked.scan returned scan
-    and scan.artifacts.get(name) is some(artifact)
+    and scan.artifacts.get(name) == artifact
     and session.was_shown(name, artifact)
 }
 
@@ -64,7 +64,7 @@ claim never uses io.Folder.remove_tree except [Locked.remove]
 claim before Cache.new(_) { Cache.new never called }
 claim before io.Folder.lock(_, _, shared) { not shared }
 
-claim before Locked.remove(_, _) {
+claim before Locked.remove(_, _, _) {
   (after io.Folder.lock returned _ { Locked.scan returned _ })
     and (after Locked.scan returned _ { review.review returned _ })
     and after editor.saved_version returned _ { review.review returned _ }

@@ -94,6 +94,7 @@ fn first_scan(cache: Cache) -> Artifacts {
 fn scan_again(cache: Cache) -> (Locked, Scan) {
   locked = cache.lock()
   scan = locked.scan()
+  locked.check_manifest()  // Each removal checks too, but by then the plan can't be reopened.
   (locked, scan)
 }
 

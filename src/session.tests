@@ -1,7 +1,6 @@
 import file_details
 import io
 import system { FakeDisk }
-import ./dependencies
 import ./editor { Editor, NotSaved }
 import ./fixtures {
   Node, Sample, artifacts_of, files_of, names_of, project, samples_of, with_all_inputs,
@@ -161,14 +160,15 @@ test "a manifest that a build changes during the deletions isn't overwritten" {
   Fs.files = files_of(project)
   cache = Cache("cache")
   locked = cache.lock()
-  source = locked.scan().source
+  scan = locked.scan()
   newer = fixtures.manifest_of(project + [Sample { name: "new" }])
   io.save("cache/manifest.json", newer)
 
-  :accepted(accepted) = review.review(plan.read("delete bundle"), artifacts_of(project), Set())
+  :accepted(accepted) = review.review(plan.read("delete bundle"), scan.artifacts, Set())
     else panic("nothing needs bundle")
-  report = carry_out(locked, accepted, source)
-  expect report.freed == 50 and report.failure is some(io.Error { reason: :changed, .. })
+  report = carry_out(locked, accepted, scan.source)
+  expect report.freed == 0 and report.failure is some(io.Error { reason: :changed, .. })
+  expect gone().is_empty()
   expect io.read_text("cache/manifest.json") == newer
 }
 
@@ -329,8 +329,10 @@ fn build(work: Work, target: Str) {
 
 test "what a build touches between two removals is neither removed nor counted" {
   Fs.files = files_of(project)
-  Editor.turns = [[("keep  ", "delete")]]
-  order = dependencies.users_first(artifacts_of(project), names(project))
+  Editor.turns = [[("keep  ", "delete")], [("keep  ", "delete")]]
+  order = run(Cache("cache"), 30).removed
+
+  Fs.files = files_of(project)
   done = each(1..project.size)
   (work, target) = (each(Work.all), each(order[done..]))
   report = with FileControl = BuildDuringRemovals { removals_left: done, work, target } {
@@ -341,4 +343,15 @@ test "what a build touches between two removals is neither removed nor counted" 
   expect not report.removed.has(target) and gone().has(target) == (work == :removes)
   expect Set.of(report.removed) == gone().filter(name => name != target)
   expect report.freed == size_of(Set.of(report.removed))
+}
+
+test "a manifest that a build changes after the last removal isn't overwritten" {
+  Fs.files = files_of(project)
+  Editor.turns = [accept]
+  report = with FileControl = BuildDuringRemovals { removals_left: 2, work: :needs, target: "cc" } {
+    run(Cache("cache"), 30)
+  }
+
+  expect report.freed == 57 and report.failure is some(io.Error { reason: :changed, .. })
+  expect listed().has("new")
 }
