@@ -355,3 +355,24 @@ test "a manifest that a build changes after the last removal isn't overwritten" 
   expect report.freed == 57 and report.failure is some(io.Error { reason: :changed, .. })
   expect listed().has("new")
 }
+
+// A user during whose edit a build replaces the manifest. They save `plan`, and confirm whatever
+// has changed, but give up if something is needed.
+type SlowUser { manifest: Text, plan: Text }
+
+SlowUser is Editor {
+  fn open(edit self, text: Str) -> Editor.open {
+    Fs.write_file("cache/manifest.json", @manifest)
+    :closed(if text.contains("can't be deleted") { copy text } else { @plan })
+  }
+}
+
+test "a kept file isn't deleted with a folder that takes its place in the manifest" {
+  Fs.files = files_of([Sample { name: "tools/cc" }])
+  manifest = fixtures.manifest_of([Sample { name: "tools" }])
+  with Editor = SlowUser { manifest, plan: "keep tools/cc\ndelete tools\n" } {
+    _ = run(Cache("cache"), 30) catch NotSaved(_) {}
+  }
+
+  expect Fs.files.has("cache/tools/cc")
+}
