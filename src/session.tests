@@ -376,3 +376,23 @@ test "a kept file isn't deleted with a folder that takes its place in the manife
 
   expect Fs.files.has("cache/tools/cc")
 }
+
+const groupings: List<Text> = ["tools", "tools/bin", "tools/bin/cc", "tools/bin/ld", "tools2"]
+
+test "however the manifest is regrouped, a deletion is refused just if it would take a kept file" {
+  (earlier, later, mark) = (each(groupings), each(groupings), each("keep", "# keep", "delete"))
+  if earlier == later { return }
+  files = ["tools/bin/cc", "tools/bin/ld", "tools2"]
+  for name in files { Fs.files["cache/{name}"] = "x".bytes }
+  Fs.write_file("cache/manifest.json", fixtures.manifest_of([Sample { name: earlier }]))
+
+  manifest = fixtures.manifest_of([Sample { name: later }])
+  with Editor = SlowUser { manifest, plan: "{mark} {earlier}\ndelete {later}\n" } {
+    _ = run(Cache("cache"), 30) catch NotSaved(_) {}
+  }
+
+  kept = Set.of(files.filter(name => mark != "delete" and "{name}/".starts_with("{earlier}/")))
+  marked = Set.of(files.filter(name => "{name}/".starts_with("{later}/")))
+  removed = Set.of(files.filter(name => not Fs.files.has("cache/{name}")))
+  expect removed == if marked.has_any(kept) { Set() } else { marked }
+}
