@@ -48,7 +48,8 @@ While the editor is open
 - One that's marked `delete` and has been added, used or changed reopens the plan once, for
   confirmation. That includes one that's only marked after the plan has reopened.
 - A file has changed if its name, size, time or inode has. Contents aren't compared.
-- An artifact that the manifest has dropped counts as missing, and its line isn't refused.
+- An artifact that the manifest has dropped counts as missing, and its line isn't refused. While
+  it's kept, so are its inputs, and any artifact whose name is inside its own or the other way round.
 
 Deleting
 - An artifact goes before its inputs, except within a cycle, and the first failure stops the run. A

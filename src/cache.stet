@@ -17,8 +17,6 @@ pub type Artifacts = Map<Text, Artifact>
 
 pub fn Artifact.is_missing(self) -> Bool { @fingerprint is none }
 
-fn Artifact.as_missing(self) -> Artifact { Artifact { ..self, size: 0, fingerprint: none } }
-
 // `source` is the manifest as it was read.
 pub data Scan { artifacts: Artifacts, source: List<u8> }
 
@@ -36,9 +34,28 @@ pub fn Scan.remember(edit self, earlier: Artifacts) {
     @artifacts.has(name) == ((old @artifacts).has(name) or earlier.has(name))
   }
 
+  overlaps = overlaps_of(earlier.keys().filter(name => not @artifacts.has(name)), @artifacts)
   for name, artifact in earlier {
-    if not @artifacts.has(name) { @artifacts[name] = artifact.as_missing() }
+    if @artifacts.has(name) { continue }
+
+    // Its files may now be another artifact's, which can't go while this one is kept.
+    inputs = Set.of(artifact.inputs + (overlaps.get(name) else [])).keys()
+    @artifacts[name] = Artifact { ..artifact, size: 0, fingerprint: none, inputs }
   }
+}
+
+// For each of `dropped`, the listed artifacts that it's inside, or that are inside it.
+fn overlaps_of(dropped: [Text], listed: Artifacts) -> Map<Text, List<Text>> {
+  var overlaps =
+    Map.of(dropped, name => (name, manifest.folders_above(name).filter(outer => listed.has(outer))))
+
+  for name, _ in listed {
+    for outer in manifest.folders_above(name) {
+      if edit overlaps.get(outer) is some(inside) { inside.push(name) }
+    }
+  }
+
+  overlaps
 }
 
 // The artifacts on the disk that have been added, used or rebuilt since an earlier scan, or are
