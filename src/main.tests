@@ -9,7 +9,8 @@ import server/scenarios {
 import ./fixtures { Sample, files_of, manifest_of, project }
 
 // Stands in for the shell that runs the editor. The nth time that a plan is opened, it's copied to
-// the file shown-n, and a minute later it's replaced with the file saved-n, if there is one.
+// the file shown-n, and a minute later it's replaced with the file saved-n, if there is one. Then
+// the editor exits, with 9 if there's a file fails-n.
 fn scripted_editor() -> u8 {
   draft: Path = "{Env.get("APP_FILE") else panic("std/user names the file in APP_FILE")}"
   user = Env.get("USER") else panic("each command names its user")
@@ -19,6 +20,7 @@ fn scripted_editor() -> u8 {
     io.copy_file(draft, "{user}/shown-{round}")
     _ = tasks.sleep(1m)
     if io.exists("{user}/saved-{round}") { io.copy_file("{user}/saved-{round}", draft) }
+    if io.exists("{user}/fails-{round}") { return 9 }
   } catch e {
     return io.report(1, "ed: {e}")  // A simulated disk fails under the editor too.
   }
@@ -310,5 +312,19 @@ test "the cache is whichever folder has its name when the plan is saved" with sc
       expect result == unchanged
       expect shown(3).contains("couldn't be scanned") and shown(3).ends_with("\ndelete bundle\n")
     }
+  })
+}
+
+// The plan in the file that a failed run's message names, without its annotations.
+fn rescued(result: CommandResult) -> List<Text>? {
+  path = try result.stderr.cut_text("and left your edits in ").1
+  plan.read(try read_file(path.trim())).map(line => line.text)
+}
+
+test "an editor that fails on a reopened plan doesn't lose the edits" with scenarios {
+  with_project(() => {
+    write_file("ann/fails-2", "")
+    expect rescued(run_command(saving(["delete cc # an hour's work\n"])))
+      == ["delete cc # an hour's work"]
   })
 }
