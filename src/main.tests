@@ -328,3 +328,18 @@ test "an editor that fails on a reopened plan doesn't lose the edits" with scena
       == ["delete cc # an hour's work"]
   })
 }
+
+test "whenever the editor fails, the message leads to the plan that was last saved" with scenarios {
+  with_project(() => {
+    round = each(1..=3)
+    saves = each(round - 1, round)
+    is_scannable = each(true, false)
+    write_file("ann/fails-{round}", "")
+    plans = List.filled_by(saves, at => "delete cc # save {at + 1}\n")
+    result = run_during(plans, () => if not is_scannable { remove_file("cache/manifest.json") })
+
+    expect result.exit_code == 1 and on_disk() == everything
+    expect result.stderr.starts_with("sweep: nothing was deleted: the editor exited with 9")
+    expect rescued(result) == plans.last().map(text => [copy text.trim()])
+  })
+}
