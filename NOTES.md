@@ -39,7 +39,7 @@ The plan
 - A malformed line, or a second line for one artifact, reopens the plan with that line annotated.
 - A cache with no artifacts opens no editor.
 - If the editor exits with an error, nothing is deleted, and the message says where any saved edits
-  are.
+  are. Quitting a reopened plan without a change gives up, and discards them.
 
 While the editor is open
 - The cache is scanned again after each save, in whichever folder has its name by then. If that

@@ -1,5 +1,6 @@
 // The user's editor.
 import exec
+import file_changes
 import io
 import user
 
@@ -9,26 +10,42 @@ pub port Editor {
 }
 
 // The program that VISUAL or EDITOR names.
-pub data UserEditor {}
+pub data UserEditor { has_saved: Bool = false }
 
 pub UserEditor is Editor {
-  fn open(self, text: Str) -> Editor.open {
+  fn open(edit self, text: Str) -> Editor.open {
     claim if result is :closed(edited) {
       last user.any_editor(shown, _, _) returned :saved(saved) and shown == text and edited == saved
     }
 
     outcome = user.any_editor(text, io.temp_folder(), ".plan") catch e {
-      return :failed("couldn't pass the plan to the editor: {e}")
+      return :failed("couldn't pass the plan to the editor: {e}{@rescue(text)}")
     }
 
     match outcome {
-      :saved(edited) => :closed(edited)
+      :saved(edited) => {
+        @has_saved = true
+        :closed(edited)
+      }
       :no_editor => :failed("neither VISUAL nor EDITOR names an editor")
-      :failed(status) => :failed("the editor {describe(status)}")
+      :failed(status) => :failed("the editor {describe(status)}{@rescue(text)}")
       :draft_left(path, status) =>
         :failed("the editor {describe(status)}, and left your edits in {path}")
     }
   }
+}
+
+// A reopened plan is the only copy of the user's edits. This puts it in a file, and says where.
+fn UserEditor.rescue(self, text: Str) -> Text {
+  if not @has_saved { return "" }
+  path = save_draft(text) catch e { return ", and your edits couldn't be saved: {e}" }
+  ", and left your edits in {path}"
+}
+
+fn save_draft(text: Str) -> Path {
+  (name, file) = file_changes.create_temp(io.temp_folder())
+  file.add(text)
+  "{io.temp_folder()}/{name}"
 }
 
 fn describe(status: exec.ExitStatus) -> Text {

@@ -102,6 +102,7 @@ claim never uses files except [
   io.Folder.remove_tree,
   Locked.forget,
   user.any_editor,
+  editor.save_draft,
 ]
 
 fn run(options: Options) -> Report {
