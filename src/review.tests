@@ -66,3 +66,14 @@ test "verdicts match a simple model" (edges: List<(Node, Node)>, kept: List<Node
       and annotations.map(annotation => annotation.at).sorted() == in_the_way.map(node => Int(node))
   }
 }
+
+test "the warning about a change says what really spares the artifact" {
+  lines = plan.read("delete bundle")
+  :refused(annotations, _) =
+    review(lines, artifacts_of(project), Set.of(["bundle"])) else panic("bundle has changed")
+  reopened = plan.annotate(lines, [], annotations)
+
+  expect outcome("{reopened}# The note is still there.") == "deletes bundle"
+  expect outcome(reopened.replace("delete bundle", "keep bundle")) == "deletes "
+  expect annotations[0].message.contains("To spare it, mark it keep. Any other save deletes it")
+}
