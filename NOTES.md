@@ -46,7 +46,8 @@ While the editor is open
   fails, the plan reopens and says why.
 - An artifact that has been added is kept, along with what it needs.
 - One that's marked `delete` and has been added, used or changed reopens the plan once, for
-  confirmation. That includes one that's only marked after the plan has reopened.
+  confirmation. That includes one that's only marked after the plan has reopened. The next save
+  that still marks it `delete` confirms that, whether or not the note was removed.
 - A file has changed if its name, size, time or inode has. Contents aren't compared.
 - An artifact that the manifest has dropped counts as missing, and its line isn't refused. While
   it's kept, so are its inputs, and any artifact whose name is inside its own or the other way round.

@@ -13,7 +13,7 @@ pub type Accepted { pub readonly artifacts: Artifacts, pub readonly deleted: Set
 pub type Verdict = accepted(Accepted) | refused(List<Annotation>, warned: Set<Text>)
 
 const change_warning =
-  "was used or changed while you were editing. To delete it anyway, remove this note"
+  "was used or changed while you were editing. To spare it, mark it keep. Any other save deletes it"
 
 // The plan's lines alone decide what's deleted, and an artifact that has no line is kept.
 // `changed` are the artifacts that have changed during the edit, with no warning so far.
