@@ -61,3 +61,5 @@ test "annotations never change what a plan means" (
   annotations = notes.map(((at, message)) => Annotation { at, message })
   expect meanings(annotate(read(text), [heading], annotations)) == meanings(text)
 }
+
+expect label("a\u{202e}o.exe") == `"a\u202eo.exe"`
