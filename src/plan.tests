@@ -63,3 +63,11 @@ test "annotations never change what a plan means" (
 }
 
 expect label("a\u{202e}o.exe") == `"a\u202eo.exe"`
+
+test "a line has nothing that's unsafe to show, and still reads back" {
+  code = each(0, 0x600, 0x2000, 0x10fe80) + each(0..0x100)
+  name = "a{Char.of(u32(code)) else panic("none of them is a surrogate")}b"
+  line = decision_line(:keep, name, name)
+  expect not line.char_list().any(c => c.is_unsafe_to_print())
+  expect meanings(line) == [:decision(:keep, name)]
+}
