@@ -35,7 +35,8 @@ The manifest
 
 The plan
 - Deletions are listed first, and the largest first. A last use in the future counts as recent.
-- A name with a space, `#`, `"` or a control character is written as a JSON string.
+- A name with a space, `#`, `"` or a control character is written as a JSON string, with its
+  control characters escaped.
 - A malformed line, or a second line for one artifact, reopens the plan with that line annotated.
 - A cache with no artifacts opens no editor.
 - If the editor exits with an error, nothing is deleted, and the message says where any saved edits

@@ -23,7 +23,17 @@ const whitespace = ascii_set(" \t\r\u{c}")
 // Spells a name as a plan does: as a JSON string, if it couldn't be read back as one word.
 pub fn label(name: Str) -> Text {
   is_word = name.char_list().all(c => c is not ' ' | '#' | '"' and not c.is_unsafe_to_print())
-  if is_word { copy name } else { json.quote(name) }
+  if is_word { return copy name }
+
+  // JSON allows some characters that would mislead in an editor, such as those that reverse text.
+  json.quote(name)
+    .char_list()
+    .map(c => if c.is_unsafe_to_print() { escape(c) } else { "{c}" })
+    .join("")
+}
+
+fn escape(c: Char) -> Text {
+  "{c}".to_utf16().map(unit => "\\u{Int(unit).hex(4)}").join("")
 }
 
 pub fn decision_line(mark: Mark, name: Str, reason: Str) -> Text {
