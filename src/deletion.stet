@@ -25,6 +25,7 @@ pub fn remove_files(cache: Locked, accepted: Accepted) -> Report {
   claim result.freed == result.removed.sum(name => size_of(accepted, name))
   claim every name in result.removed { io.Folder.remove_tree(_, name, _) returned _ }
   claim every io.Folder.remove_tree(_, name, _) returned _ { result.removed.has(name) }
+  claim every io.Folder.remove_tree(_, name, _) returned _ { accepted.deleted.has(name) }
   claim every name in result.removed { accepted.deleted.has(name) }
   claim result.removed.all_distinct(name => name)
   claim (result.failure is none) == Locked.remove never failed

@@ -20,6 +20,7 @@ pub fn run(cache: Cache, days: Size) -> Report {
   var text = proposal.propose(shown, Clock.now(), days)
   var unwarned = Set<Text>()  // what has changed during the edit, and the user hasn't been told of
   loop {
+    invariant io.Folder.remove_tree never called
     invariant every name, artifact in shown {
       artifact.fingerprint is none or unwarned.has(name) or was_shown(name, artifact)
     }
