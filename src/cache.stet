@@ -102,6 +102,13 @@ pub fn Cache.lock(self) -> Locked {
 }
 
 pub fn Locked.scan(self) -> Scan {
+  // The manifest is read anew by each scan.
+  claim if succeeds {
+    last io.Folder.read(_, name, _) returned bytes
+      and name == manifest.file_name
+      and bytes == result.source
+  }
+
   // It has just the manifest's entries, each with all of its inputs.
   claim if succeeds {
     last manifest.parse(parsed) returned entries

@@ -31,7 +31,7 @@ pub fn remove_files(cache: Locked, accepted: Accepted) -> Report {
   claim (result.failure is none) == Locked.remove never failed
   claim if result.failure is none {
     every name in accepted.deleted {
-      result.removed.has(name) or accepted.artifacts[name].is_missing()
+      result.removed.has(name) or accepted.artifacts[name].fingerprint is none
     }
   }
 

@@ -5,6 +5,7 @@ import cli
 import io
 import system
 import user
+import ./aliases
 import ./cache { Cache, Locked }
 import ./deletion { Report }
 import ./editor { Editor, NotSaved, UserEditor }
@@ -47,6 +48,13 @@ claim before review.review(_, artifacts, _) {
 // No folder is kept open across an edit, during which another could take its name.
 claim before Locked.scan(_) {
   after editor.saved_version returned _ { io.Folder.open_to_edit returned _ }
+}
+
+// Artifacts that overlap on the disk were looked for, among all that the scan found.
+claim before review.review(_, _, _) {
+  last Locked.scan returned scan
+    and last aliases.refuse(_, names) returned _
+    and names == scan.artifacts.keys()
 }
 
 // An artifact is only removed if it's as it was when the plan was proposed, or as it was when a

@@ -21,7 +21,8 @@ pub Invalid is Shown {
 // inside another.
 pub fn parse(source: [u8]) -> Map<Text, Entry> {
   claim if succeeds {
-    last json.decode_strict<Document>(_, _, _) returned decoded
+    last json.decode_strict<Document>(given, _, _) returned decoded
+      and given == source
       and every entry in decoded.artifacts { result.get(entry.name) == entry }
   }
 
