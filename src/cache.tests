@@ -158,3 +158,27 @@ test "an artifact counts as changed just when one of its files has, whatever the
   is_outside = change == :added and artifact == file
   expect (scan() != earlier) == (change != :nothing and not is_outside)
 }
+
+// Lists each file with the length of a huge sparse one, which a FakeDisk can't hold.
+type Sparse { size: Int }
+
+Sparse is Fs {
+  forward begin, read, write, list, stat_path, prefetch, mkdir, mkdir_above, rename, remove
+
+  fn list_with_stat(self, at: system.At) -> Fs.list_with_stat {
+    answer = Fs.list_with_stat(at)
+    :ok(entries) = answer else return answer
+    :ok(entries.map(entry => io.Entry { ..entry, stat: io.Stat { ..entry.stat, size: @size } }))
+  }
+}
+
+test "sizes may add up to 2^56 bytes and no more, in one artifact or in several" {
+  for name in ["d/a/f", "d/b/f"] { Fs.files["cache/{name}"] = [] }
+  names: List<Text> = each(["d"], ["d/a", "d/b"])
+  io.save("cache/manifest.json", fixtures.manifest_of(names.map(name => Sample { name })))
+
+  with Fs = Sparse { size: 1 << 55 } { expect scan().values().sum(found => found.size) == 1 << 56 }
+  with Fs = Sparse { size: each((1 << 55) + 1, Int.max_value()) } {
+    expect scan() fails io.Error { reason: :too_large, .. }
+  }
+}
