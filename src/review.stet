@@ -12,8 +12,8 @@ pub type Accepted { pub readonly artifacts: Artifacts, pub readonly deleted: Set
 // `warned` are the changed artifacts whose deletion the annotations ask the user to confirm.
 pub type Verdict = accepted(Accepted) | refused(List<Annotation>, warned: Set<Text>)
 
-const change_warning =
-  "was used or changed while you were editing. To spare it, mark it keep. Any other save deletes it"
+const change_warning = "was used or changed while you were editing. To spare it, mark it keep. "
+  + "Any other save deletes it, even one that only removes this note"
 
 // The plan's lines alone decide what's deleted, and an artifact that has no line is kept.
 // `changed` are the artifacts that have changed during the edit, with no warning so far.

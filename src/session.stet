@@ -115,7 +115,7 @@ fn refusal_heading(problem_count: Size) -> List<Text> {
   notes = problem_count.with_noun("note", "notes")
   [
     "Nothing has been deleted yet. See the {notes} marked \"#! ^\" below.",
-    "Change the plan, or just delete this line, and save. Quit without changes to give up.",
+    "Change the plan and save it again, or quit without changes to give up.",
   ]
 }
 
