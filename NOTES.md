@@ -10,6 +10,13 @@
   source files from outside the cache as inputs.
 - **What should be proposed?** The spec doesn't say. It's whatever has been unused for 30 days and
   isn't needed by something used since.
+- **Do builds take the cache's lock?** They needn't, so sweep stops whenever the manifest is written
+  under it. A build that writes more often than a scan takes keeps it from finishing, and one that
+  reads an artifact before recording it is unprotected. Holding an flock on the folder solves both.
+- **Does a link count as a dependency?** No, only the manifest's inputs do. So a kept `gcc` that
+  links to a stale `gcc-12` is left dangling. The alternative is to treat its target as an input.
+- **What about read-only folders,** as in some downloaded toolchains? The first one stops the run,
+  and what went from that artifact isn't reported. The alternative is to make them writable first.
 
 ## Rules that must always hold
 1. Nothing that I keep loses an input, whether it needs that input directly or through others.
@@ -27,8 +34,8 @@ The manifest
   manifest itself or is inside another artifact, even by another spelling, as on a disk that ignores
   case. Hard links to one file are separate artifacts, but those that share a folder have to be
   spelled as the disk lists them.
-- Inputs may form a cycle. Only the manifest says what depends on what, so a link between two
-  artifacts protects nothing unless it's recorded as an input.
+- Inputs may form a cycle.
+- A cache whose artifacts add up to more than 2^56 bytes is refused.
 - Files that it doesn't list are left alone, unless they're inside a folder that's an artifact.
 - An artifact's size is the length of its files. A link counts as itself, and is never followed.
   Sparse files and hard links count in full, so the disk may gain less than is reported.
@@ -51,7 +58,7 @@ While the editor is open
   that still marks it `delete` confirms that, whether or not the note was removed.
 - A file has changed if its name, size, time or inode has. Contents aren't compared.
 - An artifact that the manifest has dropped counts as missing, and its line isn't refused. While
-  it's kept, so are its inputs, and any artifact whose name is inside its own or the other way round.
+  it's kept, so are its inputs, and any artifact that's inside it or around it, going by their names.
 
 Deleting
 - An artifact goes before its inputs, except within a cycle, and the first failure stops the run. A

@@ -78,6 +78,15 @@ sweep 0 'sh accepts.sh' cache --days 0
 expect_text out 'Deleted 3 artifacts and freed 9 bytes.'
 test "$(find cache -type f | sort | tr '\n' ' ')" = 'cache/manifest.json cache/unlisted '
 
+# A report that can't be written isn't passed off as a success.
+if [ -w /dev/full ]; then
+  cp -R original unreported
+  code=0
+  EDITOR='sh accepts.sh' "$PROGRAM" unreported > /dev/full 2> err || code=$?
+  test "$code" = 101
+  test ! -e unreported/clang
+fi
+
 # An empty cache needs no plan.
 sweep 0 false cache
 expect_text out 'Deleted 0 artifacts and freed 0 bytes.'
