@@ -58,7 +58,7 @@ While the editor is open
   that still marks it `delete` confirms that, whether or not the note was removed.
 - A file has changed if its name, size, time or inode has. Contents aren't compared.
 - An artifact that the manifest has dropped counts as missing, and its line isn't refused. While
-  it's kept, so are its inputs, and any artifact that's inside it or around it, going by their names.
+  it's kept, so are its inputs, and any artifact that's inside it or around it, by name.
 
 Deleting
 - An artifact goes before its inputs, except within a cycle, and the first failure stops the run. A

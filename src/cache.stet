@@ -96,6 +96,13 @@ pub fn Cache.lock(self) -> Locked {
     any io.Folder.lock returned held { identical(result.lock, held) }
   }
 
+  claim if succeeds {
+    (any io.Folder.open_to_edit returned opened { identical(result.folder, opened) })
+      and last io.Folder.stat(_, name) returned stat
+      and name == manifest.file_name
+      and stat == result.manifest_stat
+  }
+
   folder = io.Folder.open_to_edit(@path)
   lock = folder.lock()
   Locked { cache: self, folder, lock, manifest_stat: folder.stat(manifest.file_name) }
