@@ -1,18 +1,6 @@
 # Notes
 
 ## Open questions
-- **Which size counts when the manifest and the disk disagree?** The disk's, so that the space
-  that's reported is never more than the files that really went. The plan shows both.
-- **What counts as saving?** An editor that exits doesn't say whether it saved, so only a changed
-  text counts. To accept the proposal as it stands, the user deletes its first line.
-- **What about an input that the manifest doesn't list?** The manifest is refused, since the input
-  may be another spelling of an artifact that would then look unneeded. So a manifest can't name
-  source files from outside the cache as inputs.
-- **What should be proposed?** The spec doesn't say. It's whatever has been unused for 30 days and
-  isn't needed by something used since.
-- **Do builds take the cache's lock?** They needn't, so sweep stops whenever the manifest is written
-  under it. A build that writes more often than a scan takes keeps it from finishing, and one that
-  reads an artifact before recording it is unprotected. Holding an flock on the folder solves both.
 - **Does a link count as a dependency?** No, only the manifest's inputs do. So a kept `gcc` that
   links to a stale `gcc-12` is left dangling. The alternative is to treat its target as an input.
 - **What about read-only folders,** as in some downloaded toolchains? The first one stops the run,
@@ -34,13 +22,19 @@ The manifest
   manifest itself or is inside another artifact, even by another spelling, as on a disk that ignores
   case. Hard links to one file are separate artifacts, but those that share a folder have to be
   spelled as the disk lists them.
+- It's refused if an input isn't listed, since that may be another spelling of an artifact that
+  would then look unneeded. So it can't name source files, or a file inside an artifact, as inputs.
 - Inputs may form a cycle.
 - A cache whose artifacts add up to more than 2^56 bytes is refused.
 - Files that it doesn't list are left alone, unless they're inside a folder that's an artifact.
+- When the manifest and the disk disagree on a size, the disk's counts, and the plan shows both.
 - An artifact's size is the length of its files. A link counts as itself, and is never followed.
   Sparse files and hard links count in full, so the disk may gain less than is reported.
 
 The plan
+- The proposal deletes what has been unused for 30 days, or as many as `--days` says, unless
+  something that it keeps needs it.
+- Only a changed text is a save, since an editor that exits doesn't say whether it saved.
 - Deletions are listed first, and the largest first. A last use in the future counts as recent.
 - A name with a space, `#`, `"` or a control character is written as a JSON string, with its
   control characters escaped.

@@ -77,6 +77,39 @@ test "a cache that can't be read exits with 2" with scenarios {
   })
 }
 
+test "an input that isn't listed, or an artifact inside another, exits with 2" with scenarios {
+  (samples, problem): (List<Sample>, Text) = each(
+    (
+      [Sample { name: "main.o", inputs: ["src/main.c"] }],
+      `"main.o" has the input "src/main.c", which isn't listed`,
+    ),
+    (
+      [Sample { name: "venv", inputs: ["python-3.11/bin/python"] }, Sample { name: "python-3.11" }],
+      `"venv" has the input "python-3.11/bin/python", which isn't listed`,
+    ),
+    ([Sample { name: "go" }, Sample { name: "go/pkg" }], `"go/pkg" is inside the artifact "go"`),
+  )
+
+  scenarios.run(main, autostart: false, () => {
+    for name in ["main.o", "venv/cfg", "python-3.11/bin/python", "go/a", "go/pkg/b"] {
+      write_file("cache/{name}", "1")
+    }
+
+    write_file("cache/manifest.json", manifest_of(samples))
+    expect run_command("cache")
+      == CommandResult { exit_code: 2, stderr: "sweep: manifest.json: {problem}\n" }
+  })
+}
+
+test "a manifest with no artifacts needs no editor, and deletes no file" with scenarios {
+  scenarios.run(main, autostart: false, files: [("cache/go/a", "123")], () => {
+    write_file("cache/manifest.json", manifest_of([]))
+    expect run_command("cache --days 0")
+      == CommandResult { stdout: "Deleted 0 artifacts and freed 0 bytes.\n" }
+    expect read_file("cache/go/a") == "123"
+  })
+}
+
 test "an artifact is proposed after 30 days, or as many as --days says" with scenarios {
   with_project(() => {
     (option, days) = each(("", 30), (" --days 7", 7))

@@ -87,6 +87,17 @@ if [ -w /dev/full ]; then
   test ! -e unreported/clang
 fi
 
+# A build that's run under flock, as README.md shows, is waited for.
+if command -v flock > /dev/null; then
+  cp -R original busy
+  mv busy/manifest.json unwritten
+  flock busy sh -c 'touch started; sleep 1; mv unwritten busy/manifest.json' &
+  until [ -e started ]; do sleep 0.1; done
+  sweep 0 'sh accepts.sh' busy
+  expect_text out 'Deleted 1 artifact and freed 20 bytes.'
+  wait
+fi
+
 # An empty cache needs no plan.
 sweep 0 false cache
 expect_text out 'Deleted 0 artifacts and freed 0 bytes.'
