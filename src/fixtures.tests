@@ -1,7 +1,11 @@
 // Caches for the other tests.
+import io
 import json
+import system
 import time
+import unix { FileControl }
 import ./cache { Artifact, Artifacts }
+import ./manifest
 
 // An artifact as a test describes it. `age` is in days.
 pub data Sample { name: Text, size: Size = 1, age: Int = 100, inputs: List<Text> = [] }
@@ -87,3 +91,12 @@ pub fn with_all_inputs(edges: [(Node, Node)], kept: [Node]) -> Set<Node> {
 }
 
 pub fn names_of(nodes: [Node]) -> Set<Text> { Set.of(nodes.map(node => copy node.name)) }
+
+// Makes a link with exactly this target. `at` is its path in the folder "cache".
+pub fn make_link(at: Str, target: Str) {
+  cache = io.Folder.open_or_create("cache")
+  for above in manifest.folders_above(at) { cache.make_folders(above) }
+  cache.with_parent(at, (parent, name) => {
+    expect FileControl.any_link_in(system.raw_name_bytes(target), parent.handle, name) == :done
+  })
+}
