@@ -11,11 +11,19 @@ pub data Artifact {
   recorded_size: Size,
   last_used: Moment,
   inputs: List<Text>,
+  links: Links = Map(),
 }
+
+// Each other artifact that an artifact's links pass through or end at, with the path of such a
+// link.
+pub type Links = Map<Text, Text>
 
 pub type Artifacts = Map<Text, Artifact>
 
 pub fn Artifact.is_missing(self) -> Bool { @fingerprint is none }
+
+// The artifacts that it needs directly.
+pub fn Artifact.needs(self) -> List<Text> { @inputs + @links.keys() }
 
 // `source` is the manifest as it was read.
 pub data Scan { artifacts: Artifacts, source: List<u8> }

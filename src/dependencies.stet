@@ -1,20 +1,23 @@
-// Works out which deletions would take an input away from an artifact that's kept.
+// Works out which deletions would take away something that a kept artifact needs.
 part proofs/dependencies
 
 import graph { Graph }
-import ./cache { Artifacts }
+import ./cache { Artifact, Artifacts }
+
+// What an artifact's links lead to counts as its input, just as what the manifest records does.
+pub spec fn inputs_of(artifact: Artifact) -> [Text] { artifact.inputs + artifact.links.keys() }
 
 // No artifact that's kept has an input that's deleted.
 pub spec fn is_safe(artifacts: Artifacts, deleted: Set<Text>) -> Bool {
   every name, artifact in artifacts {
-    deleted.has(name) or every input in artifact.inputs { not deleted.has(input) }
+    deleted.has(name) or every input in inputs_of(artifact) { not deleted.has(input) }
   }
 }
 
 // Each name in `chain` is an input of the one before it.
 pub spec fn is_chain(artifacts: Artifacts, chain: [Text]) -> Bool {
   every i in 1..chain.size {
-    artifacts.get(chain[i - 1]) is some(user) and user.inputs.has(chain[i])
+    artifacts.get(chain[i - 1]) is some(user) and inputs_of(user).has(chain[i])
   }
 }
 
@@ -56,7 +59,7 @@ pub spec fn is_reason(artifacts: Artifacts, deleted: Set<Text>, name: Text, need
     and not deleted.has(need.kept)
     and leads_to(artifacts, need.kept, need.user)
     and artifacts.get(need.user) is some(user)
-    and user.inputs.has(name)
+    and inputs_of(user).has(name)
 }
 
 // Returns each of `deleted` that a kept artifact needs, directly or through others.
@@ -68,16 +71,18 @@ pub fn needs(artifacts: Artifacts, deleted: Set<Text>) -> Map<Text, Need> {
   var found = Map<Text, Need>()
   for name, artifact in artifacts {
     invariant found.is_empty() == every user, seen in artifacts {
-      _rest.has(user) or deleted.has(user) or every input in seen.inputs { not deleted.has(input) }
+      _rest.has(user)
+        or deleted.has(user)
+        or every input in inputs_of(seen) { not deleted.has(input) }
     }
 
     invariant every user, seen in artifacts {
-      _rest.has(user) or deleted.has(user) or has_needs(found, seen.inputs, deleted)
+      _rest.has(user) or deleted.has(user) or has_needs(found, inputs_of(seen), deleted)
     }
 
     if not deleted.has(name) {
       proof leads_to_itself(artifacts, name)
-      add_needs(edit found, artifact.inputs, deleted, Need { kept: name, user: name })
+      add_needs(edit found, artifact.needs(), deleted, Need { kept: name, user: name })
     }
   }
 
@@ -86,16 +91,16 @@ pub fn needs(artifacts: Artifacts, deleted: Set<Text>) -> Map<Text, Need> {
   while next < found.size {
     invariant are_reasons(artifacts, deleted, found)
     invariant every user, seen in artifacts {
-      deleted.has(user) or has_needs(found, seen.inputs, deleted)
+      deleted.has(user) or has_needs(found, inputs_of(seen), deleted)
     }
 
     invariant every at in 0..next {
-      artifacts.get(found.key_at(at)) is some(seen) and has_needs(found, seen.inputs, deleted)
+      artifacts.get(found.key_at(at)) is some(seen) and has_needs(found, inputs_of(seen), deleted)
     }
 
     need = Need { kept: found.value_at(next).kept, user: found.key_at(next) }
     proof reason_leads_to(artifacts, deleted, need.user, found.value_at(next))
-    add_needs(edit found, artifacts[need.user].inputs, deleted, need)
+    add_needs(edit found, artifacts[need.user].needs(), deleted, need)
     next += 1
   }
 
@@ -126,7 +131,7 @@ pub fn users_first(artifacts: Artifacts, names: Set<Text>) -> List<Text> {
   claim result.all_distinct(name => name)
 
   inputs = Graph.of_lists(
-    names.map(name => artifacts[name].inputs.filter_map(input => names.position(input)))
+    names.map(name => artifacts[name].needs().filter_map(input => names.position(input)))
   )
   components = inputs.strongly_connected_components()
   names.keys().sorted_by(

@@ -1,7 +1,7 @@
 // Decides whether an edited plan may be carried out, and explains why if it may not.
 part proofs/review
 
-import ./cache { Artifacts }
+import ./cache { Artifact, Artifacts }
 import ./dependencies { Need, is_safe, leads_to }
 import ./plan { Annotation, Line, Mark, label }
 
@@ -47,7 +47,7 @@ pub fn review(lines: [Line], artifacts: Artifacts, changed: Set<Text>) -> Verdic
   warned = marks.deleted.intersection(changed)
   conflicts = needs.map((name, need) => Annotation {
     at: marks.line_of[name],
-    message: explain(need, has_line: marks.line_of.has(need.kept)),
+    message: explain(name, need, artifacts[need.user], has_line: marks.line_of.has(need.kept)),
   })
 
   warnings = warned.map(name => Annotation { at: marks.line_of[name], message: change_warning })
@@ -190,8 +190,16 @@ fn read_marks(lines: [Line], artifacts: Artifacts) -> Marks {
 
 fn Marks.refuse(edit self, at: Int, message: Str) { @problems.push(Annotation { at, message }) }
 
-fn explain(need: Need, has_line: Bool) -> Text {
-  route = if need.user == need.kept { "" } else { " (as an input of {label(need.user)})" }
+// `user` is the artifact that needs `name` directly.
+fn explain(name: Str, need: Need, user: Artifact, has_line: Bool) -> Text {
+  route = if user.links.get(name) is some(link) and not user.inputs.has(name) {
+    " (through the link {label(link)})"
+  } else if need.user != need.kept {
+    " (as an input of {label(need.user)})"
+  } else {
+    ""
+  }
+
   status = if has_line { "is kept" } else { "has no line, so it's kept" }
   "can't be deleted: {label(need.kept)} {status}, and needs it{route}"
 }

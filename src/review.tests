@@ -28,6 +28,27 @@ test "direct and indirect inputs of a kept artifact are all annotated at once" {
     """
 }
 
+test "the note names a link, unless the manifest explains the need too" {
+  var artifacts = artifacts_of(project)
+  artifacts["app"].links = Map.of_pairs([("obj/lib", "app/lib"), ("bundle", "app/my bundle")])
+  artifacts["obj/lib"].links["obj/old"] = "obj/lib"
+  lines = plan.read("keep app\ndelete obj/lib\ndelete bundle\ndelete obj/old\ndelete cc")
+  :refused(annotations, _) = review(lines, artifacts, Set()) else panic("app needs them all")
+
+  expect plan.annotate(lines, [], annotations) == """
+    keep app
+    delete obj/lib
+    #! ^ can't be deleted: app is kept, and needs it
+    delete bundle
+    #! ^ can't be deleted: app is kept, and needs it (through the link "app/my bundle")
+    delete obj/old
+    #! ^ can't be deleted: app is kept, and needs it (through the link obj/lib)
+    delete cc
+    #! ^ can't be deleted: app is kept, and needs it (as an input of obj/lib)
+
+    """
+}
+
 test "an artifact that has no line still protects its inputs" {
   expect outcome("delete obj/old")
     == "delete obj/old\n#! ^ can't be deleted: bundle has no line, so it's kept, and needs it\n"

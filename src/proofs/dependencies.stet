@@ -15,7 +15,7 @@ spec fn are_reasons(artifacts: Artifacts, deleted: Set<Text>, found: Map<Text, N
 // The search has followed the inputs of all that's kept, and of all that it has found.
 spec fn is_finished(artifacts: Artifacts, deleted: Set<Text>, found: Map<Text, Need>) -> Bool {
   every name, artifact in artifacts {
-    if not deleted.has(name) or found.has(name) { has_needs(found, artifact.inputs, deleted) }
+    if not deleted.has(name) or found.has(name) { has_needs(found, inputs_of(artifact), deleted) }
   }
 }
 
