@@ -3,6 +3,7 @@ import file_changes { Snapshot }
 import io
 import xxh
 import ./aliases
+import ./links { Follower, Links }
 import ./manifest
 
 pub data Artifact {
@@ -14,16 +15,17 @@ pub data Artifact {
   links: Links = Map(),
 }
 
-// Each other artifact that an artifact's links pass through or end at, with the path of such a
-// link.
-pub type Links = Map<Text, Text>
-
 pub type Artifacts = Map<Text, Artifact>
 
 pub fn Artifact.is_missing(self) -> Bool { @fingerprint is none }
 
 // The artifacts that it needs directly.
 pub fn Artifact.needs(self) -> List<Text> { @inputs + @links.keys() }
+
+// They differ at most in where their links lead, which a change elsewhere in the cache can alter.
+pub spec fn is_unchanged(earlier: Artifact?, artifact: Artifact) -> Bool {
+  earlier is some(was) and Artifact { ..was, links: artifact.links } == artifact
+}
 
 // `source` is the manifest as it was read.
 pub data Scan { artifacts: Artifacts, source: List<u8> }
@@ -73,13 +75,14 @@ pub fn Scan.changed_since(self, earlier: Artifacts, already: Set<Text>) -> Set<T
     result.has(name)
       == (@artifacts.get(name) is some(artifact)
         and artifact.fingerprint is not none
-        and (already.has(name) or earlier.get(name) != artifact))
+        and (already.has(name) or not is_unchanged(earlier.get(name), artifact)))
   }
 
   var changed = Set<Text>()
   for name, artifact in @artifacts {
     if artifact.is_missing() { continue }
-    if already.has(name) or earlier.get(name) != artifact { changed.add(name) }
+    expected = earlier.get(name).map(was => Artifact { ..was, links: artifact.links })
+    if already.has(name) or expected != artifact { changed.add(name) }
   }
 
   changed
@@ -134,13 +137,18 @@ pub fn Locked.scan(self) -> Scan {
 
   source = @folder.read(manifest.file_name)
   var artifacts = Map<Text, Artifact>(), total: Size = 0
+  var link_paths = Map<Text, List<Text>>()
   entries = manifest.parse(source)
   for name, entry in entries {
     invariant every done, listed in entries {
       _rest.has(done) or records(artifacts.get(done), listed)
     }
 
-    artifact = @measure(entry)
+    files = @tree(name)
+    artifact = @measure(entry, files)
+    for file in files {
+      if file.stat.kind == :link { link_paths.get_or_insert(name, []).push(path_of(file, name)) }
+    }
 
     // Sparse files can be of any size. This check keeps every later sum of sizes in range.
     total = Size.of(total + artifact.size) else fail @folder.error(name, :too_large)
@@ -148,6 +156,11 @@ pub fn Locked.scan(self) -> Scan {
   }
 
   aliases.refuse(@folder, artifacts.keys())
+  if not link_paths.is_empty() {
+    var follower = Follower(@folder, @cache.path, artifacts.keys())
+    for name, paths in link_paths { artifacts[name].links = follower.follow(name, paths) }
+  }
+
   Scan { artifacts, source }
 }
 
@@ -216,8 +229,7 @@ pub fn Locked.forget(self, source: [u8], names: Set<Text>) {
   )
 }
 
-fn Locked.measure(self, entry: manifest.Entry) -> Artifact {
-  files = @tree(entry.name)
+fn Locked.measure(self, entry: manifest.Entry, files: [io.Entry]) -> Artifact {
   bytes = files.filter(file => file.stat.kind != :folder).sum(file => i128(file.stat.size))
   Artifact {
     size: Size.of(bytes) else fail @folder.error(entry.name, :too_large),
@@ -233,6 +245,11 @@ fn Locked.tree(self, name: Str) -> List<io.Entry> {
   stat = @folder.stat(name) else return []
   top = io.Entry { name: "", stat }
   if stat.kind == :folder { @folder.walk(name, _ => true) + [top] } else { [top] }
+}
+
+// The path in the cache of a file from that artifact's tree.
+fn path_of(file: io.Entry, artifact: Str) -> Text {
+  if file.name == "" { copy artifact } else { "{artifact}/{file.name}" }
 }
 
 // Every file counts, and not just the latest, since archives and builds set dates of their own.

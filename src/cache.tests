@@ -62,6 +62,20 @@ test "a folder counts as changed when anything in it does, even at the same size
   expect later.changed_since(earlier, already: Set()) == Set.of(["tools"])
 }
 
+test "an artifact hasn't changed just because its link now leads elsewhere" {
+  Fs.files = files_of(["app", "gcc-11", "gcc-12"].map(name => Sample { name }))
+  io.remove("cache/app")
+  fixtures.make_link("app", "latest")
+  fixtures.make_link("latest", "gcc-11")
+  earlier = scan()
+
+  io.remove("cache/latest")
+  fixtures.make_link("latest", "gcc-12")
+  later = Scan { artifacts: scan(), source: [] }
+  expect earlier["app"].needs() == ["gcc-11"] and later.artifacts["app"].needs() == ["gcc-12"]
+  expect later.changed_since(earlier, already: Set()).is_empty()
+}
+
 test "two spellings of U+FFFD in a name are one file, on any disk" {
   Fs.files = files_of([Sample { name: "a\u{fffd}" }])
   names = ["a\u{fffd}", "a\u{10feef}\u{10febf}\u{10febd}"]

@@ -104,6 +104,10 @@ pub fn make_link(at: Str, target: Str) {
   cache = io.Folder.open_or_create("cache")
   for above in manifest.folders_above(at) { cache.make_folders(above) }
   cache.with_parent(at, (parent, name) => {
-    expect FileControl.any_link_in(system.raw_name_bytes(target), parent.handle, name) == :done
+    expect FileControl.any_link_in(
+      system.raw_name_bytes(target),
+      parent.handle,
+      system.raw_name_bytes(name),
+    ) == :done
   })
 }

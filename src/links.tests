@@ -1,4 +1,3 @@
-// Whole sessions on caches that have symbolic links.
 import file_details
 import io
 import system { FakeDisk }
@@ -46,6 +45,102 @@ test "a kept artifact that's a link keeps its target" {
   make_link("gcc", "gcc-12")
   list(recent: ["gcc"], stale: ["gcc-11", "gcc-12"])
   expect sweep() == ["gcc-11"]
+}
+
+// What a scan finds that the artifact's links need.
+fn needed_by(name: Str, path: Path = "cache") -> List<Text> {
+  Cache(path).lock().scan().artifacts[name].links.keys().sorted()
+}
+
+// What's needed by the link app/bin/it, in a cache whose real path is /here/cache.
+fn needed_for(target: Str, path: Path = "cache") -> Text {
+  add_files(["gcc/bin/cc", "tools/old", "tools/ld", "unlisted/file"])
+  make_link("current", "gcc/bin")
+  make_link("latest", "current")
+  make_link("top", ".")
+  make_link("ping", "tools/../gcc/../pong")
+  make_link("pong", "ping")
+  make_link("app/bin/it", target)
+  file_details.make_symlink("/here/cache", "/alias")
+  list(recent: ["app"], stale: ["gcc", "current", "tools/old", "tools/ld", "gone"])
+  needed_by("app", path).join(" ")
+}
+
+const routes: List<(Text, Text)> = [
+  ("../../gcc/bin/cc", "gcc"),
+  ("..//./../gcc/", "gcc"),
+  ("../../gcc/../tools/ld", "gcc tools/ld"),
+  ("../../latest/cc", "current gcc"),
+  ("../../top/top/top/tools/ld", "tools/ld"),
+  // After a link, ".." goes up from where it led.
+  ("../../current/../../tools/old", "current gcc tools/old"),
+  ("../../current/../tools/old", "current gcc"),
+  // It ends at no other artifact.
+  ("..", ""),
+  ("../..", ""),
+  ("../../tools", ""),
+  ("../../unlisted/file", ""),
+  // It stops at a missing name, a file or a loop.
+  ("../../gone", ""),
+  ("../../gcc/gone/../../tools/ld", "gcc"),
+  ("../../tools/old/../ld", "tools/old"),
+  ("../../gcc/{"long".repeat(100)}/../../tools/ld", "gcc"),
+  ("it", ""),
+  ("../../ping/../tools/ld", "gcc"),
+  // It stops on leaving the cache.
+  ("../../gcc/../../cache/tools/ld", "gcc"),
+  ("/gcc", ""),
+  ("/cache/gcc", ""),
+  ("/here/cachegcc", ""),
+  ("/here/cache2/gcc", ""),
+  ("/alias/gcc", ""),
+  ("/here/cache/gcc", "gcc"),
+  ("//here/./cache//latest", "current gcc"),
+]
+
+test "a link needs what it passes through or ends at" {
+  (target, needed) = each(routes)
+  expect needed_for(target) == needed
+}
+
+test "an absolute target may begin with the cache as it was typed, or with its real path" {
+  typed_as: Path = each("/alias", "/alias/", "//alias/.")
+  expect needed_for(each("/alias/gcc", "/here/cache/gcc"), typed_as) == "gcc"
+}
+
+test "following stops at a folder that can't be entered" {
+  add_files(["private/file", "gcc/cc"])
+  make_link("app", "gcc/../private/file")
+  list(recent: ["app"], stale: ["gcc"])
+  file_details.chmod("cache/private", 0)
+  expect needed_by("app") == ["gcc"]
+}
+
+test "a link that can't be read fails the scan, and isn't taken to need nothing" {
+  make_link("app", "gcc")
+  list(recent: ["app"], stale: [])
+  FileInfo.read_link_in.answer_next(:failed(each(:other, :denied)))
+  expect needed_by("app") fails io.Error { .. }
+}
+
+test "a chain of links is followed for as long as the system follows it" {
+  length = each(40, 41)
+  add_files(["gcc"])
+  for at in 1..=length {
+    make_link("{at}", if at == length { "gcc" } else { "{at + 1}" })
+  }
+
+  list(recent: ["1"], stale: ["gcc"])
+  expect needed_by("1") == if length == 40 { ["gcc"] } else { [] }
+}
+
+test "a link and its target needn't be UTF-8" {
+  odd = system.decode_file_name([0xff])
+  make_link("app/{odd}", "../{odd}")
+  make_link(odd, "gcc")
+  add_files(["gcc"])
+  list(recent: ["app"], stale: ["gcc"])
+  expect needed_by("app") == ["gcc"]
 }
 
 // The generated caches have these files, and a link at each Site. `box` only holds artifacts.
@@ -119,5 +214,24 @@ test "each link that's kept leads to the same place after a cleanup" (targets: T
     if site.artifact is some(name) and not removed.has(name) {
       expect destination(site) == before[Int(site)]
     }
+  }
+}
+
+test "a link that leads somewhere needs just the artifacts that it would miss" (targets: Targets) {
+  make_cache(targets)
+  list(recent: [], stale: artifacts)
+  scanned = Cache(typed).lock().scan().artifacts
+  before = Site.all.map(site => destination(site))
+  cache = io.Folder.open_to_edit("cache")
+
+  for other in artifacts {
+    cache.rename(other, "aside")
+    for site in Site.all {
+      if site.artifact is some(name) and name != other and before[Int(site)] is not none {
+        expect scanned[name].links.has(other) == (destination(site) != before[Int(site)])
+      }
+    }
+
+    cache.rename("aside", other)
   }
 }

@@ -81,9 +81,9 @@ pub spec fn is_next_to_show(text: Str) -> Bool {
 
 // The user has seen the artifact in this state: in the proposal, or in a warning that it changed.
 pub spec fn was_shown(name: Text, artifact: Artifact) -> Bool {
-  (any first_scan(_) returned proposed { proposed.get(name) == artifact })
+  (any first_scan(_) returned proposed { cache.is_unchanged(proposed.get(name), artifact) })
     or any review.review(_, artifacts, _) returned :refused(_, warned) {
-      warned.has(name) and artifacts.get(name) == artifact
+      warned.has(name) and cache.is_unchanged(artifacts.get(name), artifact)
     }
 }
 

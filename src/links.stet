@@ -1,0 +1,111 @@
+// Follows a cache's symbolic links as the system would, to find which artifacts they need.
+//
+// It goes one name at a time, and reads each link itself, so the disk is never asked to follow one.
+import file_details
+import io
+import system
+
+// Each other artifact that an artifact's links pass through or end at, with the path of one of
+// them.
+pub type Links = Map<Text, Text>
+
+// Linux takes a path that leads through more links than this for a loop. Other systems allow fewer.
+const max_links = 40
+
+// What's at a path in the cache.
+type Found = folder | link(target: Text) | file
+
+// It remembers what it has read, so each scan needs a new one.
+pub type Follower {
+  cache: read io.Folder,
+  tops: List<List<Text>>,  // the absolute paths of the cache, as their names
+  artifacts: Set<Text>,
+  seen: Map<Text, Found?> = Map(),
+}
+
+// `cache` was opened by `path`.
+pub fn Follower.new(cache: io.Folder, path: Path, artifacts: [Text]) -> Follower {
+  tops = [io.real_path(path), path.display()].filter(top => top.starts_with("/"))
+  Follower { cache, tops: tops.map(top => names_in(top)), artifacts: Set.of(artifacts) }
+}
+
+// Follows the links at `paths`, which belong to `artifact`.
+pub fn Follower.follow(edit self, artifact: Str, paths: [Text]) -> Links {
+  var links = Map<Text, Text>()
+  for path in paths {
+    for needed in @route(path) {
+      if needed != artifact and not links.has(needed) { links[needed] = path }
+    }
+  }
+
+  links
+}
+
+// The artifacts that the link at `path` passes through or ends at.
+fn Follower.route(edit self, path: Str) -> List<Text> {
+  var reached = names_in(path)  // the way from the top of the cache, with no link or ".." in it
+  var ahead = reached.split_off(reached.size - 1)  // the names that are left, with the next last
+  var passed = List<Text>(), links_followed = 0
+  while ahead.pop() is some(name) {
+    if name == ".." {
+      if reached.pop() is none { break }  // It has left the cache.
+      continue
+    }
+
+    reached.push(name)
+    here = reached.join("/")
+    found = @look_up(here) else break
+    if @artifacts.has(here) { passed.push(here) }
+    match found {
+      :folder => {}
+      :file => break
+      :link(_) if links_followed == max_links => break
+      :link(target) => {
+        links_followed += 1
+        _ = reached.pop()
+        if target.starts_with("/") {
+          reached.clear()
+          ahead.append((@below_top(target) else break).reversed())
+        } else {
+          ahead.append(names_in(target).reversed())
+        }
+      }
+    }
+  }
+
+  passed
+}
+
+// The rest of an absolute target, if it begins with one of the cache's own paths.
+fn Follower.below_top(self, target: Str) -> List<Text>? {
+  names = names_in(target)
+  top = try @tops.first_where(top => names.starts_with(top))
+  copy names[top.size..]
+}
+
+fn Follower.look_up(edit self, path: Str) -> Found? {
+  if not @seen.has(path) { @seen[path] = read_entry(@cache, path) }
+  @seen[path]
+}
+
+// Returns none where the system would find nothing: the name is missing, is too long to be one, or
+// is in a folder that this user may not enter.
+fn read_entry(cache: io.Folder, path: Str) -> Found? {
+  stat = try (cache.stat(path) catch io.Error { reason: :invalid | :denied, .. } { none })
+  match stat.kind {
+    :folder => :folder
+    :link => {
+      target = file_details.link_target_in(cache, path) catch io.Error { reason: :missing, .. } {
+        return none
+      }
+
+      :link(system.decode_file_name(target))
+    }
+    else => :file
+  }
+}
+
+// Returns "a", ".." and "b" for "/a/./..//b/".
+fn names_in(path: Str) -> List<Text> {
+  path.split('/').filter(name => name is not "" | ".").map(name => copy name)
+}
