@@ -6,7 +6,7 @@ import server/scenarios {
   CommandResult, main_host, power_loss, read_file, remove_file, run_command, start_command, wait,
   write_file,
 }
-import ./fixtures { Sample, files_of, manifest_of, project }
+import ./fixtures { Sample, files_of, make_link, manifest_of, project }
 
 // Stands in for the shell that runs the editor. The nth time that a plan is opened, it's copied to
 // the file shown-n, and a minute later it's replaced with the file saved-n, if there is one. Then
@@ -374,5 +374,101 @@ test "whenever the editor fails, the message leads to the plan that was last sav
     expect result.exit_code == 1 and on_disk() == everything
     expect result.stderr.starts_with("sweep: nothing was deleted: the editor exited with 9")
     expect rescued(result) == plans.last().map(text => [copy text.trim()])
+  })
+}
+
+// Runs `scene` on a cache that lists `samples`, and has just these files and links.
+fn with_links(samples: [Sample], files: [Text], links: [(Text, Text)], scene: fn()) {
+  scenarios.run(main, autostart: false, other_programs: _ => scripted_editor(), () => {
+    write_file("cache/manifest.json", manifest_of(samples))
+    for name in files { write_file("cache/{name}", "x") }
+    for (at, target) in links { main_host().run_function(() => make_link(at, target)) }
+    scene()
+  })
+}
+
+// What the proposal marks `delete`.
+fn proposed() -> List<Text> {
+  plan.read(shown(1))
+    .filter_map(line => if line.meaning is :decision(:delete, name) { some(name) } else { none })
+}
+
+test "links and recorded inputs form one chain, which can be deleted as a whole" with scenarios {
+  samples = [
+    Sample { name: "app", age: 0 },
+    Sample { name: "current" },
+    Sample { name: "gcc-12", inputs: ["gmp"] },
+    Sample { name: "gmp" },
+    Sample { name: "gcc-11" },
+  ]
+  links: List<(Text, Text)> = [
+    ("app", "latest/bin/cc"),
+    ("latest", "current"),
+    ("current", "gcc-12"),
+  ]
+  with_links(samples, ["gcc-12/bin/cc", "gmp", "gcc-11"], links, () => {
+    all = samples.map(sample => "delete {sample.name}\n").join("")
+    expect run_command(saving([all.replace("delete app", "keep app"), all]))
+      == CommandResult { stdout: "Deleted 5 artifacts and freed 22 bytes.\n" }
+
+    expect proposed() == ["gcc-11"]
+    expect shown(2).ends_with("""
+      keep app
+      delete current
+      #! ^ can't be deleted: app is kept, and needs it (through the link app)
+      delete gcc-12
+      #! ^ can't be deleted: app is kept, and needs it (through the link app)
+      delete gmp
+      #! ^ can't be deleted: app is kept, and needs it (as an input of gcc-12)
+      delete gcc-11
+
+      """)
+  })
+}
+
+test "links to a folder of artifacts, to themselves and out of the cache need nothing"
+    with scenarios {
+  samples = [Sample { name: "app", age: 0 }, Sample { name: "tools/old" }]
+  links: List<(Text, Text)> = [
+    ("app/tools", "../tools"),
+    ("app/loop", "loop"),
+    ("app/sh", "/bin/sh"),
+  ]
+  with_links(samples, ["tools/old"], links, () => {
+    expect run_command(saving(["delete tools/old\n"]))
+      == CommandResult { stdout: "Deleted 1 artifact and freed 1 byte.\n" }
+    expect proposed() == ["tools/old"]
+  })
+}
+
+test "a link that's made during the edit reopens the plan at each save" with scenarios {
+  samples = [
+    Sample { name: "app", age: 0 },
+    Sample { name: "old.tar" },
+    Sample { name: "older.tar" },
+  ]
+  with_links(samples, ["app/run", "old.tar", "older.tar"], [], () => {
+    (mended, left) =
+      each(("delete older.tar\n", "old.tar"), ("delete old.tar\ndelete app\n", "older.tar"))
+    refused = "delete old.tar\n"
+
+    // The last save confirms the deletion of app, which has changed.
+    result = run_during(
+      [copy refused, copy refused, copy mended, copy mended],
+      () => main_host()
+        .run_function(() => { make_link("app/data", "{io.real_path("cache")}/old.tar") }),
+    )
+
+    expect proposed() == ["old.tar", "older.tar"]
+    for round in [2, 3] {
+      expect shown(round).ends_with(
+        "delete old.tar\n#! ^ can't be deleted: app has no line, so it's kept, and needs it (through the link app/data)\n"
+      )
+    }
+
+    expect result.exit_code == 0
+    expect ["old.tar", "older.tar"].filter(name => read_file("cache/{name}") is not none) == [left]
+    expect read_file("cache/manifest.json") is some(text)
+      and manifest.parse(text).all((_, entry) => entry.inputs.is_empty())
   })
 }

@@ -78,6 +78,28 @@ sweep 0 'sh accepts.sh' cache --days 0
 expect_text out 'Deleted 3 artifacts and freed 9 bytes.'
 test "$(find cache -type f | sort | tr '\n' ' ')" = 'cache/manifest.json cache/unlisted '
 
+# Links keep their targets, by a relative path, by the cache's real path and as it was typed.
+mkdir -p linked/venv/bin linked/python/bin
+touch linked/python/bin/python linked/by-real linked/by-typed linked/unused
+ln -s linked typed
+ln -s ../../python/bin/python linked/venv/bin/python
+ln -s "$(pwd -P)/linked/by-real" linked/venv/real
+ln -s "$PWD/typed/by-typed" linked/venv/typed
+ln -s ../../outside/precious linked/venv/outside
+ln -s loop linked/venv/loop
+cat > linked/manifest.json <<END
+{"artifacts": [
+  {"name": "venv", "size": 0, "last_used": "$(date -u +%FT%TZ)", "inputs": []},
+  {"name": "python", "size": 0, "last_used": "2020-01-01T00:00:00Z", "inputs": []},
+  {"name": "by-real", "size": 0, "last_used": "2020-01-01T00:00:00Z", "inputs": []},
+  {"name": "by-typed", "size": 0, "last_used": "2020-01-01T00:00:00Z", "inputs": []},
+  {"name": "unused", "size": 0, "last_used": "2020-01-01T00:00:00Z", "inputs": []}
+]}
+END
+sweep 0 'sh accepts.sh' "$PWD/typed/"
+expect_text out 'Deleted 1 artifact and freed 0 bytes.'
+for link in bin/python real typed outside; do test -e "linked/venv/$link"; done
+
 # A report that can't be written isn't passed off as a success.
 if [ -w /dev/full ]; then
   cp -R original unreported
