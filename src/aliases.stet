@@ -1,4 +1,4 @@
-// Finds artifacts that overlap on the disk, though their names don't show it.
+// Finds artifacts that overlap on the disk, or that a link spells in another way than the manifest.
 //
 // On a disk that ignores case, as a Mac's does, a stale "Foo.o" and a kept "foo.o" are one file,
 // and "tools/cc" is inside "Tools". Each disk has its own rules, so this compares files, not names.
@@ -12,9 +12,18 @@ type FileId = (Int, Int)
 
 fn id_of(stat: io.Stat) -> FileId { (stat.device, stat.inode) }
 
+// A cache's artifacts, by what they are on the disk.
+pub type Index {
+  names: Set<Text>,
+  owners: Map<FileId, Text>,       // the artifacts that are folders
+  files: Map<FileId, List<Text>>,  // the others, and the manifest
+  folders: Map<Text, FileId>,      // those that lead to an artifact, with "" for the cache itself
+  listings: Map<Text, Set<Text>> = Map(),
+}
+
 // Fails if removing one of `names` would take another of them, or the manifest.
-pub fn refuse(cache: io.Folder, names: [Text]) {
-  var owners = Map<FileId, Text>()  // the artifacts that are folders
+pub fn index(cache: io.Folder, names: [Text]) -> Index {
+  var owners = Map<FileId, Text>()
   var files = Map<FileId, List<Text>>()
   for name in names + [copy manifest.file_name] {
     stat = cache.stat(name) else continue
@@ -27,7 +36,7 @@ pub fn refuse(cache: io.Folder, names: [Text]) {
     owners[id_of(stat)] = name
   }
 
-  var folders = Map<Text, FileId>()  // those that lead to an artifact, with "" for the cache itself
+  var folders = Map<Text, FileId>()
   for name in names + [copy manifest.file_name] {
     for above in manifest.folders_above(name) + [""] {
       if folders.has(above) { continue }
@@ -37,30 +46,56 @@ pub fn refuse(cache: io.Folder, names: [Text]) {
     }
   }
 
-  refuse_unless_hard_links(cache, files.values().filter(alike => alike.size > 1), folders)
+  groups = files.values().filter(alike => alike.size > 1)
+  var found = Index { names: Set.of(names), owners, files, folders }
+  found.refuse_unless_hard_links(cache, groups)
+  found
 }
 
 // Each of `groups` has several names for one file. Those can be removed one at a time if they're in
 // different folders, or if their folder lists each of them.
-fn refuse_unless_hard_links(cache: io.Folder, groups: [List<Text>], folders: Map<Text, FileId>) {
-  var listings = Map<Text, Set<Text>>()
+fn Index.refuse_unless_hard_links(edit self, cache: io.Folder, groups: [List<Text>]) {
   for group in groups {
-    for _, siblings in group.group_by(name => folders.get(split(name).0)) {
+    for _, siblings in group.group_by(name => @folders.get(split(name).0)) {
       if siblings.size == 1 { continue }
       var seen = Map<Text, Text>()
       for at, name in siblings {
-        (parent, written) = split(name)
-        last = system.decode_file_name(system.raw_name_bytes(written))  // as a listing escapes it
+        last = last_name(name)
         if seen.get(last) is some(other) { fail overlap(other, name) }
         seen[last] = name
 
-        if not listings.has(parent) { listings[parent] = Set.of(cache.list_names(parent)) }
-        if not listings[parent].has(last) {
+        if not @is_listed(cache, name) {
           fail overlap(name, siblings[if at == 0 { 1 } else { 0 }])
         }
       }
     }
   }
+}
+
+// The artifact whose removal would take the name `path`, where `stat` was found. If that's another
+// spelling of one of several hard links in a folder, there's no telling which, so it's all of them.
+pub fn Index.artifacts_at(edit self, cache: io.Folder, path: Str, stat: io.Stat) -> List<Text> {
+  if @names.has(path) { return [copy path] }
+  if @owners.get(id_of(stat)) is some(owner) { return [owner] }
+
+  alike = @files.get(id_of(stat)) else return []
+  folder = cache.stat(split(path).0).map(parent => id_of(parent))
+  siblings = alike.filter(name => @names.has(name) and @folders.get(split(name).0) == folder)
+  siblings.filter(name => {
+    last_name(name) == last_name(path) or not @is_listed(cache, name) or not @is_listed(cache, path)
+  })
+}
+
+// Whether its folder lists the last name of `path` just as it's spelled.
+fn Index.is_listed(edit self, cache: io.Folder, path: Str) -> Bool {
+  parent = split(path).0
+  if not @listings.has(parent) { @listings[parent] = Set.of(cache.list_names(parent)) }
+  @listings[parent].has(last_name(path))
+}
+
+// This is escaped as it would be in a listing.
+fn last_name(path: Str) -> Text {
+  system.decode_file_name(system.raw_name_bytes(split(path).1))
 }
 
 // Returns "a/b" and "c" for "a/b/c".

@@ -155,9 +155,9 @@ pub fn Locked.scan(self) -> Scan {
     artifacts[name] = artifact
   }
 
-  aliases.refuse(@folder, artifacts.keys())
+  index = aliases.index(@folder, artifacts.keys())
   if not link_paths.is_empty() {
-    var follower = Follower(@folder, @cache.path, artifacts.keys())
+    var follower = Follower(@folder, @cache.path, index)
     for name, paths in link_paths { artifacts[name].links = follower.follow(name, paths) }
   }
 

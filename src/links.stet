@@ -4,6 +4,7 @@
 import file_details
 import io
 import system
+import ./aliases
 
 // Each other artifact that an artifact's links pass through or end at, with the path of one of
 // them.
@@ -13,20 +14,21 @@ pub type Links = Map<Text, Text>
 const max_links = 40
 
 // What's at a path in the cache.
-type Found = folder | link(target: Text) | file
+data Found { kind: Kind, artifacts: List<Text> }
+type Kind = folder | link(target: Text) | file
 
 // It remembers what it has read, so each scan needs a new one.
 pub type Follower {
   cache: read io.Folder,
   tops: List<List<Text>>,  // the absolute paths of the cache, as their names
-  artifacts: Set<Text>,
+  index: aliases.Index,
   seen: Map<Text, Found?> = Map(),
 }
 
 // `cache` was opened by `path`.
-pub fn Follower.new(cache: io.Folder, path: Path, artifacts: [Text]) -> Follower {
+pub fn Follower.new(cache: io.Folder, path: Path, take index: aliases.Index) -> Follower {
   tops = [io.real_path(path), path.display()].filter(top => top.starts_with("/"))
-  Follower { cache, tops: tops.map(top => names_in(top)), artifacts: Set.of(artifacts) }
+  Follower { cache, tops: tops.map(top => names_in(top)), index }
 }
 
 // Follows the links at `paths`, which belong to `artifact`.
@@ -53,10 +55,9 @@ fn Follower.route(edit self, path: Str) -> List<Text> {
     }
 
     reached.push(name)
-    here = reached.join("/")
-    found = @look_up(here) else break
-    if @artifacts.has(here) { passed.push(here) }
-    match found {
+    found = @look_up(reached.join("/")) else break
+    passed.extend(found.artifacts)
+    match found.kind {
       :folder => {}
       :file => break
       :link(_) if links_followed == max_links => break
@@ -84,25 +85,33 @@ fn Follower.below_top(self, target: Str) -> List<Text>? {
 }
 
 fn Follower.look_up(edit self, path: Str) -> Found? {
-  if not @seen.has(path) { @seen[path] = read_entry(@cache, path) }
+  if not @seen.has(path) {
+    found = @read(path)
+    @seen[path] = found
+  }
+
   @seen[path]
 }
 
 // Returns none where the system would find nothing: the name is missing, is too long to be one, or
 // is in a folder that this user may not enter.
-fn read_entry(cache: io.Folder, path: Str) -> Found? {
-  stat = try (cache.stat(path) catch io.Error { reason: :invalid | :denied, .. } { none })
-  match stat.kind {
+fn Follower.read(edit self, path: Str) -> Found? {
+  stat = try (@cache.stat(path) catch io.Error { reason: :invalid | :denied, .. } { none })
+  kind: Kind = match stat.kind {
     :folder => :folder
-    :link => {
-      target = file_details.link_target_in(cache, path) catch io.Error { reason: :missing, .. } {
-        return none
-      }
-
-      :link(system.decode_file_name(target))
-    }
+    :link => :link(try read_target(@cache, path))
     else => :file
   }
+
+  Found { kind, artifacts: @index.artifacts_at(@cache, path, stat) }
+}
+
+fn read_target(cache: io.Folder, path: Str) -> Text? {
+  target = file_details.link_target_in(cache, path) catch io.Error { reason: :missing, .. } {
+    return none
+  }
+
+  system.decode_file_name(target)
 }
 
 // Returns "a", ".." and "b" for "/a/./..//b/".

@@ -5,6 +5,7 @@ import unix { FileControl, FileInfo }
 import ./cache { Cache }
 import ./editor { Editor }
 import ./fixtures { Sample, make_link, manifest_of }
+import ./manifest
 import ./session
 
 // Accepts the proposal as it stands, and gives up if it's reopened.
@@ -80,6 +81,7 @@ const routes: List<(Text, Text)> = [
   ("../..", ""),
   ("../../tools", ""),
   ("../../unlisted/file", ""),
+  ("../../manifest.json", ""),
   // It stops at a missing name, a file or a loop.
   ("../../gone", ""),
   ("../../gcc/gone/../../tools/ld", "gcc"),
@@ -141,6 +143,44 @@ test "a link and its target needn't be UTF-8" {
   add_files(["gcc"])
   list(recent: ["app"], stale: ["gcc"])
   expect needed_by("app") == ["gcc"]
+}
+
+const spellings: List<Text> = [
+  "gcc",
+  "GCC",
+  "\u{e9}",
+  "e\u{301}",
+  "\u{fffd}",
+  "\u{10feef}\u{10febf}\u{10febd}",
+]
+
+test "however it's spelled, a target is needed just when removing the artifact would take it" {
+  Fs.ignores_case = each(true, false)
+  (first, other) = (each(spellings), each(spellings))
+  (stale, target) = each((first, other), ("{first}/cc", "{other}/cc"), (first, "{other}/bin/cc"))
+
+  folder = io.Folder.open_or_create("cache")
+  for name in [target, stale] {
+    for above in manifest.folders_above(name) { folder.make_folders(above) }
+  }
+
+  // Where the names are different files, they're as alike as two files can be.
+  folder.save(target, "x")
+  if not folder.exists(stale) { file_details.make_hard_link_in(folder, target, stale) }
+  make_link("app", target)
+  list(recent: ["app"], stale: [stale])
+
+  needed = needed_by("app")
+  folder.remove_tree(stale)
+  expect needed == if folder.exists(target) { [] } else { [stale] }
+}
+
+test "the manifest may spell a target in another way than the disk and the link" {
+  Fs.ignores_case = true
+  make_link("app", "gcc")
+  io.save("cache/gcc", "x")
+  list(recent: ["app"], stale: ["GCC"])
+  expect needed_by("app") == ["GCC"]
 }
 
 // The generated caches have these files, and a link at each Site. `box` only holds artifacts.

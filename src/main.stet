@@ -53,7 +53,7 @@ claim before Locked.scan(_) {
 // Artifacts that overlap on the disk were looked for, among all that the scan found.
 claim before review.review(_, _, _) {
   last Locked.scan returned scan
-    and last aliases.refuse(_, names) returned _
+    and last aliases.index(_, names) returned _
     and names == scan.artifacts.keys()
 }
 
