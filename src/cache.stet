@@ -3,7 +3,7 @@ import file_changes { Snapshot }
 import io
 import xxh
 import ./aliases
-import ./links { Follower, Links }
+import ./links { Links }
 import ./manifest
 
 pub data Artifact {
@@ -27,8 +27,11 @@ pub spec fn is_unchanged(earlier: Artifact?, artifact: Artifact) -> Bool {
   earlier is some(was) and Artifact { ..was, links: artifact.links } == artifact
 }
 
-// `source` is the manifest as it was read.
-pub data Scan { artifacts: Artifacts, source: List<u8> }
+pub data Scan {
+  artifacts: Artifacts,
+  source: List<u8>,                         // the manifest as it was read
+  dropped_links: Map<Text, Links> = Map(),  // those of artifacts that it no longer lists
+}
 
 // `artifacts` has all that was scanned, just as it was found, and counts any others as missing.
 pub spec fn agrees_with(artifacts: Artifacts, scanned: Artifacts) -> Bool {
@@ -50,7 +53,13 @@ pub fn Scan.remember(edit self, earlier: Artifacts) {
 
     // Its files may now be another artifact's, which can't go while this one is kept.
     inputs = Set.of(artifact.inputs + (overlaps.get(name) else [])).keys()
-    @artifacts[name] = Artifact { ..artifact, size: 0, fingerprint: none, inputs }
+    @artifacts[name] = Artifact {
+      ..artifact,
+      size: 0,
+      fingerprint: none,
+      inputs,
+      links: @dropped_links.get(name) else Map(),
+    }
   }
 }
 
@@ -119,7 +128,8 @@ pub fn Cache.lock(self) -> Locked {
   Locked { cache: self, folder, lock, manifest_stat: folder.stat(manifest.file_name) }
 }
 
-pub fn Locked.scan(self) -> Scan {
+// `earlier` are the artifacts of an earlier scan, which the user may be keeping, listed or not.
+pub fn Locked.scan(self, earlier: [Text] = []) -> Scan {
   // The manifest is read anew by each scan.
   claim if succeeds {
     last io.Folder.read(_, name, _) returned bytes
@@ -146,22 +156,31 @@ pub fn Locked.scan(self) -> Scan {
 
     files = @tree(name)
     artifact = @measure(entry, files)
-    for file in files {
-      if file.stat.kind == :link { link_paths.get_or_insert(name, []).push(path_of(file, name)) }
-    }
+    add_link_paths(edit link_paths, name, files)
 
     // Sparse files can be of any size. This check keeps every later sum of sizes in range.
     total = Size.of(total + artifact.size) else fail @folder.error(name, :too_large)
     artifacts[name] = artifact
   }
 
-  index = aliases.index(@folder, artifacts.keys())
-  if not link_paths.is_empty() {
-    var follower = Follower(@folder, @cache.path, index)
-    for name, paths in link_paths { artifacts[name].links = follower.follow(name, paths) }
+  for name in earlier.filter(name => not entries.has(name)) {
+    files = @tree(name) catch io.Error { reason: :link, .. } { [] }
+    add_link_paths(edit link_paths, name, files)
   }
 
-  Scan { artifacts, source }
+  index = aliases.index(@folder, artifacts.keys())
+  var found = links.follow(@folder, @cache.path, index, link_paths)
+  for name, edit artifact in artifacts { artifact.links = found.swap_remove(name) else continue }
+
+  Scan { artifacts, source, dropped_links: found }
+}
+
+fn add_link_paths(edit paths: Map<Text, List<Text>>, artifact: Str, files: [io.Entry]) {
+  for file in files {
+    if file.stat.kind == :link {
+      paths.get_or_insert(artifact, []).push(path_of(file, artifact))
+    }
+  }
 }
 
 pub spec fn records(found: Artifact?, entry: manifest.Entry) -> Bool {

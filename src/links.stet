@@ -17,22 +17,28 @@ const max_links = 40
 data Found { kind: Kind, artifacts: List<Text> }
 type Kind = folder | link(target: Text) | file
 
-// It remembers what it has read, so each scan needs a new one.
-pub type Follower {
+type Follower {
   cache: read io.Folder,
   tops: List<List<Text>>,  // the absolute paths of the cache, as their names
   index: aliases.Index,
   seen: Map<Text, Found?> = Map(),
 }
 
-// `cache` was opened by `path`.
-pub fn Follower.new(cache: io.Folder, path: Path, take index: aliases.Index) -> Follower {
-  tops = [io.real_path(path), path.display()].filter(top => top.starts_with("/"))
-  Follower { cache, tops: tops.map(top => names_in(top)), index }
+// `paths` has the paths of each artifact's links, in the cache that was opened as `typed`.
+pub fn follow(
+  cache: io.Folder,
+  typed: Path,
+  take index: aliases.Index,
+  paths: Map<Text, List<Text>>,
+) -> Map<Text, Links> {
+  if paths.is_empty() { return Map() }
+
+  tops = [io.real_path(typed), typed.display()].filter(top => top.starts_with("/"))
+  var follower = Follower { cache, tops: tops.map(top => names_in(top)), index }
+  Map.of(paths.keys(), artifact => (artifact, follower.links_of(artifact, paths[artifact])))
 }
 
-// Follows the links at `paths`, which belong to `artifact`.
-pub fn Follower.follow(edit self, artifact: Str, paths: [Text]) -> Links {
+fn Follower.links_of(edit self, artifact: Str, paths: [Text]) -> Links {
   var links = Map<Text, Text>()
   for path in paths {
     for needed in @route(path) {

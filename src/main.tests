@@ -472,3 +472,42 @@ test "a link that's made during the edit reopens the plan at each save" with sce
       and manifest.parse(text).all((_, entry) => entry.inputs.is_empty())
   })
 }
+
+test "the links of a kept artifact are read anew even after the manifest drops it" with scenarios {
+  tars = [Sample { name: "old.tar" }, Sample { name: "older.tar" }]
+  links: List<(Text, Text)> = [("envs/app/data", "../../older.tar")]
+  with_links(tars + [Sample { name: "envs/app" }], ["old.tar", "older.tar"], links, () => {
+    result = run_during(["keep envs/app\ndelete old.tar\ndelete older.tar\n"], () => {
+      write_file("cache/manifest.json", manifest_of(tars))
+      main_host().run_function(() => {
+        io.remove("cache/envs/app/data")
+        make_link("envs/app/data", "../../old.tar")
+      })
+    })
+
+    expect result == unchanged
+    expect shown(2).ends_with("""
+      delete old.tar
+      #! ^ can't be deleted: envs/app is kept, and needs it (through the link envs/app/data)
+      delete older.tar
+
+      """)
+  })
+}
+
+test "a dropped artifact whose name now leads through a link doesn't fail the scan" with scenarios {
+  with_project(() => {
+    result = run_during(["delete bundle\n", "delete bundle\n"], () => {
+      write_file("cache/manifest.json", manifest_of([
+        project[0],
+        Sample { ..project[4], inputs: [] },
+      ]))
+      main_host().run_function(() => {
+        io.rename("cache/obj", "cache/moved")
+        make_link("obj", "moved")
+      })
+    })
+
+    expect result == CommandResult { stdout: "Deleted 1 artifact and freed 50 bytes.\n" }
+  })
+}

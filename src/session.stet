@@ -29,7 +29,7 @@ pub fn run(cache: Cache, days: Size) -> Report {
 
     // Builds go on while the editor is open, so the plan is checked against a new scan. The lock
     // lasts until the files are removed, and is released before the editor opens again.
-    var (locked, scan) = scan_again(cache) catch e {
+    var (locked, scan) = scan_again(cache, shown) catch e {
       text = plan.annotate(lines, scan_failure_heading("{e}"), [])
       continue
     }
@@ -92,9 +92,9 @@ fn first_scan(cache: Cache) -> Artifacts {
   locked.scan().artifacts
 }
 
-fn scan_again(cache: Cache) -> (Locked, Scan) {
+fn scan_again(cache: Cache, shown: Artifacts) -> (Locked, Scan) {
   locked = cache.lock()
-  scan = locked.scan()
+  scan = locked.scan(earlier: shown.keys())
   locked.check_manifest()  // Each removal checks too, but by then the plan can't be reopened.
   (locked, scan)
 }
