@@ -1,8 +1,6 @@
 # Notes
 
 ## Open questions
-- **Does a link count as a dependency?** No, only the manifest's inputs do. So a kept `gcc` that
-  links to a stale `gcc-12` is left dangling. The alternative is to treat its target as an input.
 - **What about read-only folders,** as in some downloaded toolchains? The first one stops the run,
   and what went from that artifact isn't reported. The alternative is to make them writable first.
 
@@ -14,6 +12,8 @@
 4. Annotations never change what my plan means, and never pile up.
 5. A plan with a line that names an unknown artifact is refused.
 6. The space that's reported as freed is the sum of the sizes of the artifacts that were deleted.
+7. A link in an artifact that I keep, whose route stays within the cache, leads to the same place
+   after a cleanup as before.
 
 ## Other rules
 The manifest
@@ -28,8 +28,20 @@ The manifest
 - A cache whose artifacts add up to more than 2^56 bytes is refused.
 - Files that it doesn't list are left alone, unless they're inside a folder that's an artifact.
 - When the manifest and the disk disagree on a size, the disk's counts, and the plan shows both.
-- An artifact's size is the length of its files. A link counts as itself, and is never followed.
-  Sparse files and hard links count in full, so the disk may gain less than is reported.
+- An artifact's size is the length of its files. A link counts as itself, and nothing is measured
+  or removed through one. Sparse files and hard links count in full, so the disk may gain less than
+  is reported.
+
+Links
+- Each scan reads them anew, and they're never written to the manifest.
+- Following also stops, with no error, wherever the system would: at a file that's used as a folder,
+  at a folder that I may not enter, and after 40 links, which is what counts as a loop. What was
+  passed through until then is still needed. A link on the route that can't be read fails the scan.
+- A link to an artifact that's missing doesn't need it, and nor does one to another hard link of it.
+  One that spells its name in another way, as on a disk that ignores case, does.
+- An absolute target is compared with the cache's paths by whole names, ignoring `.` and extra `/`.
+- A note names the link in the artifact that has the direct need, unless that artifact also records
+  it as an input.
 
 The plan
 - The proposal deletes what has been unused for 30 days, or as many as `--days` says, unless
@@ -50,13 +62,15 @@ While the editor is open
 - One that's marked `delete` and has been added, used or changed reopens the plan once, for
   confirmation. That includes one that's only marked after the plan has reopened. The next save
   that still marks it `delete` confirms that, whether or not the note was removed.
-- A file has changed if its name, size, time or inode has. Contents aren't compared.
+- A file has changed if its name, size, time or inode has. Contents aren't compared. An artifact
+  hasn't changed just because its links now lead elsewhere.
 - An artifact that the manifest has dropped counts as missing, and its line isn't refused. While
-  it's kept, so are its inputs, and any artifact that's inside it or around it, by name.
+  it's kept, so are its inputs, what its links lead to, and any artifact that's inside it or around
+  it, by name.
 
 Deleting
-- An artifact goes before its inputs, except within a cycle, and the first failure stops the run. A
-  folder that was only partly removed isn't counted as freed.
+- An artifact goes before its inputs and what it links to, except within a cycle, and the first
+  failure stops the run. A folder that was only partly removed isn't counted as freed.
 - An artifact that was already missing frees nothing, and is counted separately.
 - The deleted entries leave the manifest once all have been removed, unless it has changed
   meanwhile. After a run that stopped early, the next plan shows them as missing.
