@@ -5,6 +5,7 @@ import system
 import time
 import unix { FileControl }
 import ./cache { Artifact, Artifacts }
+import ./editor { Editor }
 import ./manifest
 
 // An artifact as a test describes it. `age` is in days.
@@ -110,4 +111,17 @@ pub fn make_link(at: Str, target: Str) {
       system.raw_name_bytes(name),
     ) == :done
   })
+}
+
+// Lists the artifacts in the manifest, with no inputs.
+pub fn list_artifacts(recent: [Text], stale: [Text]) {
+  samples = recent.map(name => Sample { name, age: 0 }) + stale.map(name => Sample { name })
+  io.Folder.open_or_create("cache").save("manifest.json", manifest_of(samples))
+}
+
+// Accepts the proposal as it stands, and gives up if it's reopened.
+pub data AgreeableUser {}
+
+pub AgreeableUser is Editor {
+  fn open(self, text: Str) -> Editor.open { :closed(text.replace("# To accept", "#")) }
 }

@@ -4,24 +4,11 @@ import system { FakeDisk }
 import unix { FileControl, FileInfo }
 import ./cache { Cache }
 import ./editor { Editor }
-import ./fixtures { Sample, make_link, manifest_of }
+import ./fixtures { AgreeableUser, list_artifacts, make_link }
 import ./manifest
 import ./session
 
-// Accepts the proposal as it stands, and gives up if it's reopened.
-type AgreeableUser {}
-
-AgreeableUser is Editor {
-  fn open(self, text: Str) -> Editor.open { :closed(text.replace("# To accept", "#")) }
-}
-
 with Editor = AgreeableUser {}, Fs, Disk, FileInfo, FileControl = FakeDisk.new()
-
-// Lists the artifacts in the manifest, with no inputs.
-fn list(recent: [Text], stale: [Text]) {
-  samples = recent.map(name => Sample { name, age: 0 }) + stale.map(name => Sample { name })
-  Fs.write_file("cache/manifest.json", manifest_of(samples))
-}
 
 fn add_files(names: [Text]) {
   for name in names { Fs.write_file("cache/{name}", "x") }
@@ -37,14 +24,14 @@ fn sweep(path: Path = "cache") -> List<Text> {
 test "a link in a kept folder keeps its target" {
   add_files(["python-3.11/bin/python", "old.tar"])
   make_link("venv/bin/python", "../../python-3.11/bin/python")
-  list(recent: ["venv"], stale: ["python-3.11", "old.tar"])
+  list_artifacts(recent: ["venv"], stale: ["python-3.11", "old.tar"])
   expect sweep() == ["old.tar"]
 }
 
 test "a kept artifact that's a link keeps its target" {
   add_files(["gcc-11/cc", "gcc-12/cc"])
   make_link("gcc", "gcc-12")
-  list(recent: ["gcc"], stale: ["gcc-11", "gcc-12"])
+  list_artifacts(recent: ["gcc"], stale: ["gcc-11", "gcc-12"])
   expect sweep() == ["gcc-11"]
 }
 
@@ -63,7 +50,7 @@ fn needed_for(target: Str, path: Path = "cache") -> Text {
   make_link("pong", "ping")
   make_link("app/bin/it", target)
   file_details.make_symlink("/here/cache", "/alias")
-  list(recent: ["app"], stale: ["gcc", "current", "tools/old", "tools/ld", "gone"])
+  list_artifacts(recent: ["app"], stale: ["gcc", "current", "tools/old", "tools/ld", "gone"])
   needed_by("app", path).join(" ")
 }
 
@@ -113,14 +100,14 @@ test "an absolute target may begin with the cache as it was typed, or with its r
 test "following stops at a folder that can't be entered" {
   add_files(["private/file", "gcc/cc"])
   make_link("app", "gcc/../private/file")
-  list(recent: ["app"], stale: ["gcc"])
+  list_artifacts(recent: ["app"], stale: ["gcc"])
   file_details.chmod("cache/private", 0)
   expect needed_by("app") == ["gcc"]
 }
 
 test "a link that can't be read fails the scan, and isn't taken to need nothing" {
   make_link("app", "gcc")
-  list(recent: ["app"], stale: [])
+  list_artifacts(recent: ["app"], stale: [])
   FileInfo.read_link_in.answer_next(:failed(each(:other, :denied)))
   expect needed_by("app") fails io.Error { .. }
 }
@@ -132,7 +119,7 @@ test "a chain of links is followed for as long as the system follows it" {
     make_link("{at}", if at == length { "gcc" } else { "{at + 1}" })
   }
 
-  list(recent: ["1"], stale: ["gcc"])
+  list_artifacts(recent: ["1"], stale: ["gcc"])
   expect needed_by("1") == if length == 40 { ["gcc"] } else { [] }
 }
 
@@ -141,7 +128,7 @@ test "a link and its target needn't be UTF-8" {
   make_link("app/{odd}", "../{odd}")
   make_link(odd, "gcc")
   add_files(["gcc"])
-  list(recent: ["app"], stale: ["gcc"])
+  list_artifacts(recent: ["app"], stale: ["gcc"])
   expect needed_by("app") == ["gcc"]
 }
 
@@ -168,7 +155,7 @@ test "however it's spelled, a target is needed just when removing the artifact w
   folder.save(target, "x")
   if not folder.exists(stale) { file_details.make_hard_link_in(folder, target, stale) }
   make_link("app", target)
-  list(recent: ["app"], stale: [stale])
+  list_artifacts(recent: ["app"], stale: [stale])
 
   needed = needed_by("app")
   folder.remove_tree(stale)
@@ -179,7 +166,7 @@ test "the manifest may spell a target in another way than the disk and the link"
   Fs.ignores_case = true
   make_link("app", "gcc")
   io.save("cache/gcc", "x")
-  list(recent: ["app"], stale: ["GCC"])
+  list_artifacts(recent: ["app"], stale: ["GCC"])
   expect needed_by("app") == ["GCC"]
 }
 
@@ -246,7 +233,7 @@ fn destination(site: Site) -> Int? {
 test "each link that's kept leads to the same place after a cleanup" (targets: Targets) {
   make_cache(targets)
   recent = each(artifacts)
-  list(recent: [recent], stale: artifacts.filter(name => name != recent))
+  list_artifacts(recent: [recent], stale: artifacts.filter(name => name != recent))
   before = Site.all.map(site => destination(site))
   removed = sweep(typed)
 
@@ -259,7 +246,7 @@ test "each link that's kept leads to the same place after a cleanup" (targets: T
 
 test "a link that leads somewhere needs just the artifacts that it would miss" (targets: Targets) {
   make_cache(targets)
-  list(recent: [], stale: artifacts)
+  list_artifacts(recent: [], stale: artifacts)
   scanned = Cache(typed).lock().scan().artifacts
   before = Site.all.map(site => destination(site))
   cache = io.Folder.open_to_edit("cache")
