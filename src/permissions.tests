@@ -1,9 +1,10 @@
 import file_details
+import io
 import system { FakeDisk }
 import unix { FakeProcess, FileControl, FileInfo, Process }
 import ./cache { Cache }
-import ./editor { Editor }
-import ./fixtures { AgreeableUser, list_artifacts }
+import ./editor { Editor, NotSaved }
+import ./fixtures { AgreeableUser, list_artifacts, make_link }
 import ./session
 
 with Editor = AgreeableUser {},
@@ -21,4 +22,78 @@ test "a toolchain with a read-only folder goes whole" {
 
   expect report.summary() == "Deleted 1 artifact and freed 10 bytes."
   expect report.failure is none and not Fs.is_folder("cache/go")
+}
+
+// `app` is kept, and `go` and `box/tc` are stale. `box` is only a folder above an artifact.
+const folders: List<Text> = [
+  "app", "app/lib", "go", "go/pkg", "go/pkg/deep", "go/empty", "box", "box/tc", "box/tc/lib",
+]
+
+const files: List<Text> = ["app/lib/f", "go/a", "go/pkg/deep/b", "box/tc/lib/c"]
+
+table Mode          | bits: u16 {
+  writable          | 0o755
+  read_only         | 0o555
+  private           | 0o500
+  others_may_write  | 0o577
+  shared_with_group | 0o2550
+}
+
+// `go` also has a hard link to a read-only file in `app`, and symbolic links to folders outside it.
+fn make_cache(modes: [Mode; 9]) {
+  cache = io.Folder.open_or_create("cache")
+  for name in folders { cache.make_folders(name) }
+  for name in files { cache.save(name, "x", mode: 0o444) }
+  file_details.make_hard_link_in(cache, "app/lib/f", "go/pkg/hard")
+  make_link("go/pkg/soft", "../../app/lib")
+  make_link("box/tc/up", "..")
+  list_artifacts(recent: ["app"], stale: ["go", "box/tc"])
+  for at, name in folders {
+    file_details.set_metadata(cache, name, mode: Int(modes[at].bits))
+  }
+}
+
+// The mode of all that's in the cache, by its path.
+fn all_modes() -> Map<Text, Int?> {
+  cache = io.Folder.open_to_read("cache")
+  Map.of(
+    cache.walk("", _ => true).map(entry => entry.name) + [""],
+    name => (name, file_details.metadata_in(cache, name)?.mode),
+  )
+}
+
+fn is_stale(path: Str) -> Bool {
+  ["go/", "box/tc/"].any(stale => "{path}/".starts_with(stale))
+}
+
+test "whatever its folders' modes, an artifact goes whole, and no other mode changes" (
+  modes: [Mode; 9],
+) {
+  make_cache(modes)
+  before = all_modes()
+  report = session.run(Cache("cache"), 30)
+
+  after = all_modes()
+  expect after.filter((path, _) => not is_stale(path))
+    == before.filter((path, _) => not is_stale(path))
+  if before["box"] == 0o755 {
+    expect report.failure is none and report.removed.sorted() == ["box/tc", "go"]
+    expect not after.any((path, _) => is_stale(path))
+  } else {
+    expect report.failure is some(io.Error { reason: :denied, path: "cache/box/tc", .. })
+
+    // Any artifact whose turn hadn't come is just as it was.
+    expect report.removed == if after.has("go") { [] } else { ["go"] }
+    expect not after.has("go")
+      or before.all((path, mode) => not path.starts_with("go") or after.get(path) == some(mode))
+  }
+}
+
+test "no mode changes unless a plan is accepted" (modes: [Mode; 9]) {
+  make_cache(modes)
+  before = all_modes()
+  Editor.open.answer_next(each(:failed("quit"), :closed("delete go\ndelete ghost\n")))
+
+  expect session.run(Cache("cache"), 30) fails NotSaved { .. }
+  expect all_modes() == before
 }
