@@ -1,8 +1,7 @@
 # Notes
 
 ## Open questions
-- **What about read-only folders,** as in some downloaded toolchains? The first one stops the run,
-  and what went from that artifact isn't reported. The alternative is to make them writable first.
+None.
 
 ## Rules that must always hold
 1. Nothing that I keep loses an input, whether it needs that input directly or through others.
@@ -14,6 +13,8 @@
 6. The space that's reported as freed is the sum of the sizes of the artifacts that were deleted.
 7. A link in an artifact that I keep, whose route stays within the cache, leads to the same place
    after a cleanup as before.
+8. Nothing that I keep has its permissions changed, and nothing at all does before a plan is
+   accepted.
 
 ## Other rules
 The manifest
@@ -71,6 +72,10 @@ While the editor is open
 Deleting
 - An artifact goes before its inputs and what it links to, except within a cycle, and the first
   failure stops the run. A folder that was only partly removed isn't counted as freed.
+- An artifact goes whole even if it, or folders of mine inside it, are read-only. Just those folders
+  are made writable, once its last checks have passed, and they stay so if its removal then fails.
+- A read-only folder above an artifact, or someone else's inside it, stops the run with exit 3.
+- A folder in an artifact that I can't list or enter fails the scan, since it can't be measured.
 - An artifact that was already missing frees nothing, and is counted separately.
 - The deleted entries leave the manifest once all have been removed, unless it has changed
   meanwhile. After a run that stopped early, the next plan shows them as missing.

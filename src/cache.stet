@@ -5,6 +5,7 @@ import xxh
 import ./aliases
 import ./links { Links }
 import ./manifest
+import ./permissions
 
 pub data Artifact {
   size: Size,         // as measured on the disk, and 0 if it's missing
@@ -202,10 +203,10 @@ pub fn Locked.check_manifest(self) {
 pub fn Locked.remove(self, name: Str, scanned: Artifact) {
   claim before io.Folder.remove_tree(_, removed, _) {
     removed == name
-      and last Locked.tree(_, walked) returned files
+      and last Locked.tree(_, walked) returned found
       and walked == name
       and last fingerprint_of(hashed) returned fingerprint
-      and hashed == files
+      and hashed == found
       and fingerprint == scanned.fingerprint
   }
 
@@ -216,8 +217,14 @@ pub fn Locked.remove(self, name: Str, scanned: Artifact) {
       and now == @manifest_stat
   }
 
-  if fingerprint_of(@tree(name)) != scanned.fingerprint { fail @folder.error(name, :changed) }
+  files = @tree(name)
+  if fingerprint_of(files) != scanned.fingerprint { fail @folder.error(name, :changed) }
   @check_manifest()
+
+  for file in files {
+    if file.stat.kind == :folder { permissions.make_writable(@folder, path_of(file, name)) }
+  }
+
   @folder.remove_tree(name, durable: false)  // `forget` syncs all the removals at once.
 }
 

@@ -2,6 +2,7 @@
 //
 // Opens a cleanup plan for a build cache in your editor, and deletes what you accept.
 import cli
+import file_details
 import io
 import system
 import user
@@ -108,6 +109,7 @@ claim never uses files except [
   io.Folder.open_to_edit,
   io.Folder.lock,
   io.Folder.remove_tree,
+  file_details.set_metadata,
   Locked.forget,
   user.any_editor,
   editor.save_draft,

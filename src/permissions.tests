@@ -97,3 +97,31 @@ test "no mode changes unless a plan is accepted" (modes: [Mode; 9]) {
   expect session.run(Cache("cache"), 30) fails NotSaved { .. }
   expect all_modes() == before
 }
+
+test "someone else's folder keeps its mode, even for root, who could change it" {
+  make_cache([:read_only; 9])
+  file_details.chown("cache/go/pkg", 1000, none)
+  cache = io.Folder.open_to_edit("cache")
+  for path in ["go", "go/pkg"] { make_writable(cache, path) }
+  expect all_modes()["go"] == 0o755 and all_modes()["go/pkg"] == 0o555
+}
+
+test "no mode changes if a file or a link has taken a folder's name" {
+  make_cache([:read_only; 9])
+  before = all_modes()
+  path = each("go/pkg/hard", "go/pkg/soft", "box/tc/up/tc")
+  expect make_writable(io.Folder.open_to_edit("cache"), path) fails io.Error { .. }
+  expect all_modes() == before
+}
+
+test "no mode changes if an artifact's last checks fail" {
+  make_cache([:read_only; 9])
+  cache = Cache("cache")
+  locked = cache.lock()
+  scanned = locked.scan().artifacts["go"]
+  Fs.write_file(each("cache/manifest.json", "cache/go/a"), "rebuilt")
+  before = all_modes()
+
+  expect locked.remove("go", scanned) fails io.Error { reason: :changed, .. }
+  expect all_modes() == before
+}

@@ -1,0 +1,16 @@
+// Makes way for the removal of a read-only artifact, such as a downloaded toolchain.
+import file_details
+import io
+import unix { Process }
+
+const owner_may_write = 0o200
+
+// Lets this user empty the folder at `path`, if it's theirs and is read-only. The mode is changed
+// through the open folder, so it can't reach a file or a link that has just taken the name.
+pub fn make_writable(cache: io.Folder, path: Str) {
+  folder = cache.subfolder(path)
+  found = file_details.metadata_of(folder)
+  if (found.mode & owner_may_write) == 0 and found.user == Process.user() {
+    file_details.set_metadata(folder, mode: found.mode | owner_may_write)
+  }
+}

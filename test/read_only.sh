@@ -1,0 +1,78 @@
+#!/bin/sh
+# Runs the built program, $PROGRAM, on a real cache with read-only folders. It starts in an empty
+# folder.
+set -eu
+unset VISUAL
+trap 'chmod -R u+w cache' EXIT
+
+# No mode stops root, so the program is run without that power.
+plainly=
+mkdir cache
+if [ "$(id -u)" = 0 ]; then
+  plainly='setpriv --bounding-set=-dac_override,-dac_read_search,-fowner'
+  if ! $plainly true; then
+    echo "root can't give up its power to ignore modes here" > "$SKIP_FILE"
+    exit 0
+  fi
+fi
+
+# Runs the program with the given editor, and checks its exit code and what it prints.
+sweep() {
+  code=0
+  EDITOR=$1 $plainly "$PROGRAM" cache > out 2> err || code=$?
+  if [ "$code" != "$2" ] || [ "$(cat out)" != "$3" ]; then
+    echo "with '$1': got exit code $code: $(cat out err)"
+    exit 1
+  fi
+}
+
+expect_mode() {
+  test -n "$(find "$1" -prune -perm "$2")" || { echo "expected mode $2: $(ls -ld "$1")"; exit 1; }
+}
+
+# Lists app, which is in use, and the given stale artifact.
+list() {
+  cat > cache/manifest.json <<END
+{"artifacts": [
+  {"name": "app", "size": 5, "last_used": "$(date -u +%FT%TZ)", "inputs": []},
+  {"name": "$1", "size": 0, "last_used": "2020-01-01T00:00:00Z", "inputs": []}
+]}
+END
+}
+
+echo 'sed 1d "$1" > accepted; cp accepted "$1"' > accepts.sh
+
+mkdir -p cache/app/lib cache/go/pkg
+printf 12345 > cache/app/data
+printf 123 > cache/go/a
+ln cache/app/data cache/go/pkg/b
+ln -s ../app/lib cache/go/lib
+chmod 444 cache/app/data
+chmod 555 cache/app/lib cache/go/pkg cache/go
+list go
+
+sweep true 1 ''
+expect_mode cache/go 555
+expect_mode cache/go/pkg 555
+
+sweep 'sh accepts.sh' 0 'Deleted 1 artifact and freed 18 bytes.'
+test ! -e cache/go
+expect_mode cache/app/data 444
+expect_mode cache/app/lib 555
+
+# A read-only folder above an artifact stops the run.
+mkdir -p cache/tools/go
+chmod 555 cache/tools/go cache/tools
+list tools/go
+sweep 'sh accepts.sh' 3 'Deleted 0 artifacts and freed 0 bytes.'
+expect_mode cache/tools 555
+
+# So does someone else's inside it, which only root can set up.
+mkdir -p cache/go/pkg
+touch cache/go/pkg/b
+chmod 555 cache/go/pkg
+if [ "$(id -u)" = 0 ] && chown 12345 cache/go/pkg; then
+  list go
+  sweep 'sh accepts.sh' 3 'Deleted 0 artifacts and freed 0 bytes.'
+  expect_mode cache/go/pkg 555
+fi
