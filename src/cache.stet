@@ -36,7 +36,7 @@ pub data Scan {
 
 // `artifacts` has all that was scanned, just as it was found, and counts any others as missing.
 pub spec fn agrees_with(artifacts: Artifacts, scanned: Artifacts) -> Bool {
-  (every name, artifact in scanned { artifacts.get(name) == artifact })
+  (every name, artifact in scanned { identical(artifacts.get(name), some(artifact)) })
     and every name, artifact in artifacts { scanned.has(name) or artifact.fingerprint is none }
 }
 
