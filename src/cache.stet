@@ -146,6 +146,13 @@ pub fn Locked.scan(self, earlier: [Text] = []) -> Scan {
       and every name, entry in entries { records(result.artifacts.get(name), entry) }
   }
 
+  // Its links are followed anew too, and none that's found is left out.
+  claim if succeeds {
+    last links.follow returned followed and every name, needed in followed {
+      has_links(result.artifacts, result.dropped_links, name, needed)
+    }
+  }
+
   source = @folder.read(manifest.file_name)
   var artifacts = Map<Text, Artifact>(), total: Size = 0
   var link_paths = Map<Text, List<Text>>()
@@ -170,10 +177,19 @@ pub fn Locked.scan(self, earlier: [Text] = []) -> Scan {
   }
 
   index = aliases.index(@folder, artifacts.keys())
-  var found = links.follow(@folder, @cache.path, index, link_paths)
-  for name, edit artifact in artifacts { artifact.links = found.swap_remove(name) else continue }
+  var dropped_links = Map<Text, Links>()
+  found = links.follow(@folder, @cache.path, index, link_paths)
+  for name, needed in found {
+    invariant every listed, _ in artifacts { entries.has(listed) }
+    invariant every listed, entry in entries { records(artifacts.get(listed), entry) }
+    invariant every done, linked in found {
+      _rest.has(done) or has_links(artifacts, dropped_links, done, linked)
+    }
 
-  Scan { artifacts, source, dropped_links: found }
+    if artifacts.has(name) { artifacts[name].links = needed } else { dropped_links[name] = needed }
+  }
+
+  Scan { artifacts, source, dropped_links }
 }
 
 fn add_link_paths(edit paths: Map<Text, List<Text>>, artifact: Str, files: [io.Entry]) {
@@ -190,6 +206,19 @@ pub spec fn records(found: Artifact?, entry: manifest.Entry) -> Bool {
     and artifact.last_used == entry.last_used
 }
 
+pub spec fn has_links(
+  listed: Artifacts,
+  dropped: Map<Text, Links>,
+  name: Text,
+  needed: Links,
+) -> Bool {
+  if listed.get(name) is some(artifact) {
+    identical(artifact.links, needed)
+  } else {
+    identical(dropped.get(name), some(needed))
+  }
+}
+
 // Fails if the manifest has been written since the lock was taken, by a build that doesn't take it.
 pub fn Locked.check_manifest(self) {
   claim if succeeds { last io.stat returned now and now == @manifest_stat }
@@ -202,19 +231,11 @@ pub fn Locked.check_manifest(self) {
 // Removes an artifact, unless it or the manifest has changed since it was `scanned`.
 pub fn Locked.remove(self, name: Str, scanned: Artifact) {
   claim before io.Folder.remove_tree(_, removed, _) {
-    removed == name
-      and last Locked.tree(_, walked) returned found
-      and walked == name
-      and last fingerprint_of(hashed) returned fingerprint
-      and hashed == found
-      and fingerprint == scanned.fingerprint
+    removed == name and @has_passed_last_checks(name, scanned)
   }
 
-  // The manifest is checked last, since walking a folder can take a while.
-  claim before io.Folder.remove_tree(_, _, _) {
-    (after Locked.tree returned _ { Locked.check_manifest returned _ })
-      and last io.stat returned now
-      and now == @manifest_stat
+  claim before permissions.make_writable(_, path) {
+    is_within(path, name) and @has_passed_last_checks(name, scanned)
   }
 
   files = @tree(name)
@@ -226,6 +247,22 @@ pub fn Locked.remove(self, name: Str, scanned: Artifact) {
   }
 
   @folder.remove_tree(name, durable: false)  // `forget` syncs all the removals at once.
+}
+
+// The manifest is checked last, since walking a folder can take a while.
+spec fn Locked.has_passed_last_checks(self, name: Str, scanned: Artifact) -> Bool {
+  last Locked.tree(_, walked) returned files
+    and walked == name
+    and last fingerprint_of(hashed) returned fingerprint
+    and hashed == files
+    and fingerprint == scanned.fingerprint
+    and (after Locked.tree returned _ { Locked.check_manifest returned _ })
+    and last io.stat returned now
+    and now == @manifest_stat
+}
+
+pub spec fn is_within(path: [u8], artifact: [u8]) -> Bool {
+  path == artifact or path.starts_with(artifact + "/")
 }
 
 // Drops artifacts that have been removed from the manifest, unless it has changed since `source`

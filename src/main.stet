@@ -11,6 +11,7 @@ import ./cache { Cache, Locked }
 import ./deletion { Report }
 import ./editor { Editor, NotSaved, UserEditor }
 import ./manifest
+import ./permissions
 import ./plan
 import ./review
 import ./session
@@ -101,6 +102,15 @@ claim before Locked.forget(_, source, names) {
       io.Folder.remove_tree(_, name, _) returned _
         or accepted.artifacts.get(name) is some(artifact) and artifact.fingerprint is none
     }
+}
+
+// A mode only changes as part of a removal, inside an artifact that the accepted plan deletes.
+claim never uses file_details.set_metadata except [permissions.make_writable]
+claim never uses permissions.make_writable except [Locked.remove]
+
+claim before permissions.make_writable(_, path) {
+  last review.review returned :accepted(accepted)
+    and any name in accepted.deleted { cache.is_within(path, name) }
 }
 
 // Nothing else changes a file, apart from saving the manifest and the editor's draft.
