@@ -25,6 +25,8 @@ pub fn make_writable(cache: io.Folder, path: Str) {
       and group is none
   }
 
+  claim file_details.set_metadata.calls.size == file_details.set_metadata<io.Folder>.calls.size
+
   folder = cache.subfolder(path)
   found = file_details.metadata_of(folder)
   if (found.mode & owner_may_write) == 0 and found.user == Process.user() {
