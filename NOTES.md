@@ -1,7 +1,9 @@
 # Notes
 
 ## Open questions
-None.
+- **Should a relative CACHE count for absolute links?** No absolute target begins with `cache`, so
+  after `sweep cache` only the real path counts. If `~/cache` is a link to another disk, a kept link
+  to /home/me/cache/gcc then protects nothing. The alternative is to prefix the working folder.
 
 ## Rules that must always hold
 1. Nothing that I keep loses an input, whether it needs that input directly or through others.
@@ -35,9 +37,9 @@ The manifest
 
 Links
 - Each scan reads them anew, and they're never written to the manifest.
-- Following also stops, with no error, wherever the system would: at a file that's used as a folder,
-  at a folder that I may not enter, and after 40 links, which is what counts as a loop. What was
-  passed through until then is still needed. A link on the route that can't be read fails the scan.
+- Following also stops, with no error, at a file that's used as a folder, at a name in a folder that
+  I may not enter, and after 40 links, which Linux takes for a loop. What was passed through until
+  then is still needed. A link on the route that can't be read fails the scan.
 - A link to an artifact that's missing doesn't need it, and nor does one to another hard link of it.
   One that spells its name in another way, as on a disk that ignores case, does.
 - An absolute target is compared with the cache's paths by whole names, ignoring `.` and extra `/`.
