@@ -1,9 +1,12 @@
 # Notes
 
 ## Open questions
-- **Should a relative CACHE count for absolute links?** No absolute target begins with `cache`, so
-  after `sweep cache` only the real path counts. If `~/cache` is a link to another disk, a kept link
-  to /home/me/cache/gcc then protects nothing. The alternative is to prefix the working folder.
+- **Should a cache with no artifacts say that it falls short of a goal?** It has no plan, so it opens
+  no editor, reports that it freed 0 bytes and exits 0, as it does without a goal. Only `--print`
+  names the shortfall.
+- **Should the working folder also count as the shell spells it?** Only its real path is put in front
+  of a relative CACHE. So if /home is itself a link, and ~/cache is too, `sweep cache` doesn't
+  protect a link to /home/me/cache/gcc. The alternative is to trust `$PWD` as well.
 
 ## Rules that must always hold
 1. Nothing that I keep loses an input, whether it needs that input directly or through others.
@@ -17,6 +20,10 @@
    after a cleanup as before.
 8. Nothing that I keep has its permissions changed, and nothing at all does before a plan is
    accepted.
+9. A proposal for a goal frees at least that much, if any safe plan that spares the protected
+   artifacts can.
+10. It deletes nothing that could be kept, along with all that it needs, and still meet the goal.
+11. No plan that falls short of my goal is carried out before I've been shown that it does.
 
 ## Other rules
 The manifest
@@ -43,12 +50,14 @@ Links
 - A link to an artifact that's missing doesn't need it, and nor does one to another hard link of it.
   One that spells its name in another way, as on a disk that ignores case, does.
 - An absolute target is compared with the cache's paths by whole names, ignoring `.` and extra `/`.
+- A relative CACHE also counts with the working folder in front, both as it's written and with any
+  `..` at its start resolved.
 - A note names the link in the artifact that has the direct need, unless that artifact also records
   it as an input.
 
 The plan
-- The proposal deletes what has been unused for 30 days, or as many as `--days` says, unless
-  something that it keeps needs it.
+- Without a goal, the proposal deletes what has been unused for 30 days, or as many as `--days` says,
+  unless something that it keeps needs it.
 - Only a changed text is a save, since an editor that exits doesn't say whether it saved.
 - Deletions are listed first, and the largest first. A last use in the future counts as recent.
 - A name with a space, `#`, `"` or a control character is written as a JSON string, with its
@@ -57,6 +66,28 @@ The plan
 - A cache with no artifacts opens no editor.
 - If the editor exits with an error, nothing is deleted, and the message says where any saved edits
   are. Quitting a reopened plan without a change gives up, and discards them.
+- `--print` prints the proposal from its "As proposed" line on, exits 0 even if it falls short, and
+  changes nothing. Like any scan, it waits for the cache's lock.
+
+A goal
+- SIZE is digits, perhaps with a decimal point, and then perhaps B, kB, MB, GB or TB in any case, with
+  no space. It has to come to a whole number of bytes above 0, and below 2^63.
+- Age protects nothing unless `--days` is given too. Then all that it alone would keep is protected
+  from the proposal, though I can still mark that `delete`.
+- The unprotected artifacts are put in order. Next comes the one with the earliest last use, to the
+  microsecond, among those that none still to be placed needs. Ties go to the largest, and then the
+  first by name. A cycle counts as one, with its latest use, total size and first name.
+- They're taken in that order until the goal is met, or none is left. Then, last first, each is
+  spared if the goal is still met without it and nothing that it needs is still taken.
+- Kept lines follow the deletions in that order, and by name within a cycle. Protected ones come
+  last, largest first.
+- A kept line says "but needed by" just if a kept artifact that was used later needs it, at any
+  depth. It names the latest used of those, and then the first by name.
+- A reopened plan's heading says what its `delete` lines would free by the latest scan, and any
+  shortfall, unless that scan failed. An artifact counts by its first line, even one with a note.
+- A plan that passes the checks but falls short reopens, unless the latest figure that I was shown
+  was that shortfall or a larger one. Figures are rounded when shown, but compared to the byte.
+- Sweep never makes up a shortfall by changing my marks.
 
 While the editor is open
 - The cache is scanned again after each save, in whichever folder has its name by then. If that
