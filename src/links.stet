@@ -33,9 +33,21 @@ pub fn follow(
 ) -> Map<Text, Links> {
   if paths.is_empty() { return Map() }
 
-  tops = [io.real_path(typed), typed.display()].filter(top => top.starts_with("/"))
-  var follower = Follower { cache, tops: tops.map(top => names_in(top)), index }
+  var follower = Follower { cache, tops: tops_of(typed), index }
   Map.of(paths.keys(), artifact => (artifact, follower.links_of(artifact, paths[artifact])))
+}
+
+// The cache's real path, and the path as it was typed, after the working folder if it's relative.
+fn tops_of(typed: Path) -> List<List<Text>> {
+  real = names_in(io.real_path(typed))
+  names = names_in(typed.display())
+  if typed.display().starts_with("/") { return [real, names] }
+
+  // A real path has no link in it, so a ".." that follows one just drops its last name. The root is
+  // its own parent.
+  working = names_in(io.real_path("."))
+  ups = names.find_where(name => name != "..") else names.size
+  [real, working + names, working[..max(working.size - ups, 0)] + names[ups..]]
 }
 
 fn Follower.links_of(edit self, artifact: Str, paths: [Text]) -> Links {

@@ -97,6 +97,23 @@ test "an absolute target may begin with the cache as it was typed, or with its r
   expect needed_for(each("/alias/gcc", "/here/cache/gcc"), typed_as) == "gcc"
 }
 
+test "a relative cache also counts with the working folder in front" {
+  file_details.make_symlink("/here/cache", "near")
+  (typed_as, target, needed): (Path, Text, Text) = each(
+    ("near", "/here/near/gcc", "gcc"),
+    ("./near/", "/here/near/gcc", "gcc"),
+    ("../alias", "/alias/gcc", "gcc"),
+    ("../alias", "/here/../alias/gcc", "gcc"),
+    ("../../alias", "/alias/gcc", "gcc"),
+    ("near", "/here/cache/gcc", "gcc"),
+    ("near", "/near/gcc", ""),
+    ("near", "/here/gcc", ""),
+    ("cache", "/here/near/gcc", ""),
+  )
+
+  expect needed_for(target, typed_as) == needed
+}
+
 test "following stops at a folder that can't be entered" {
   add_files(["private/file", "gcc/cc"])
   make_link("app", "gcc/../private/file")

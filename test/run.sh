@@ -100,6 +100,22 @@ sweep 0 'sh accepts.sh' "$PWD/typed/"
 expect_text out 'Deleted 1 artifact and freed 0 bytes.'
 for link in bin/python real typed outside; do test -e "linked/venv/$link"; done
 
+# They do by way of a link in the working folder too, when that's the relative CACHE.
+mkdir -p work elsewhere/venv
+touch elsewhere/py elsewhere/unused
+ln -s ../elsewhere work/cache
+ln -s "$(pwd -P)/work/cache/py" elsewhere/venv/python
+cat > elsewhere/manifest.json <<END
+{"artifacts": [
+  {"name": "venv", "size": 0, "last_used": "$(date -u +%FT%TZ)", "inputs": []},
+  {"name": "py", "size": 0, "last_used": "2020-01-01T00:00:00Z", "inputs": []},
+  {"name": "unused", "size": 0, "last_used": "2020-01-01T00:00:00Z", "inputs": []}
+]}
+END
+(cd work && sweep 0 'sh ../accepts.sh' cache)
+expect_text work/out 'Deleted 1 artifact and freed 0 bytes.'
+test -e elsewhere/venv/python
+
 # A report that can't be written isn't passed off as a success.
 if [ -w /dev/full ]; then
   cp -R original unreported
