@@ -1,4 +1,4 @@
-// sweep CACHE [--days N]
+// sweep CACHE [--days N] [--print]
 //
 // Opens a cleanup plan for a build cache in your editor, and deletes what you accept.
 import cli
@@ -20,6 +20,7 @@ import ./session
 data Options {
   cache: cli.File,  // the folder that holds manifest.json
   days: Size = 30,  // propose to delete what has been unused for N days
+  print: Bool,      // print the proposal, and change nothing
 }
 
 Options is cli.Cli { cache as "CACHE" }
@@ -125,8 +126,7 @@ claim never uses files except [
   editor.save_draft,
 ]
 
-fn run(options: Options) -> Report {
-  cache = Cache(options.cache.path())
+fn run(cache: Cache, options: Options) -> Report {
   with Editor = UserEditor {} { session.run(cache, options.days) }
 }
 
@@ -153,8 +153,21 @@ fn main() -> u8 {
       and result == if done.failure is none and Locked.forget returned _ { 0 } else { 3 }
   }
 
+  // With --print, no editor is opened and no file is changed.
+  claim before run(_, _) { last cli.read<Options> returned given and not given.print }
+  claim never uses files except [files.read, session.preview, run]
+  claim never uses programs except [run]
+
   options = cli.read<Options>("sweep") catch e { return cli.report(e) }
-  report = run(options) catch failure {
+  cache = Cache(options.cache.path())
+  report = {
+    if options.print {
+      Console.print(session.preview(cache, options.days).trim_suffix("\n"))
+      return 0
+    }
+
+    run(cache, options)
+  } catch failure {
     return match failure {
       NotSaved(e) => report_error(1, "nothing was deleted: {e.reason}")
       io.Error(e) => report_error(2, "{e}")

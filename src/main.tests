@@ -1,6 +1,7 @@
 // These tests run the real main on a simulated machine.
 import file_details
 import io
+import json
 import tasks
 import server/scenarios {
   CommandResult, main_host, power_loss, read_file, remove_file, run_command, start_command, wait,
@@ -66,7 +67,7 @@ const unchanged = CommandResult {
 
 test "a cache that can't be read exits with 2" with scenarios {
   scenarios.run(main, autostart: false, files: [("cache/a", "")], () => {
-    expect run_command("cache") == CommandResult {
+    expect run_command(each("cache", "cache --print")) == CommandResult {
       exit_code: 2,
       stderr: "sweep: \"cache/manifest.json\": no such file or folder\n",
     }
@@ -509,5 +510,72 @@ test "a dropped artifact whose name now leads through a link doesn't fail the sc
     })
 
     expect result == CommandResult { stdout: "Deleted 1 artifact and freed 50 bytes.\n" }
+  })
+}
+
+// An artifact whose last use is at that hour of a day in the far future.
+data Future { name: Text, size: Size, hour: Int, inputs: List<Text> = [], is_missing: Bool = false }
+
+fn write_future_cache(artifacts: [Future]) {
+  entries = artifacts.map(artifact => {
+    json.object()
+      .put("name", artifact.name)
+      .put("size", artifact.size)
+      .put("last_used", "2999-01-01T{artifact.hour.zero_pad(2)}:00:00Z")
+      .put("inputs", artifact.inputs)
+      .finish()
+  })
+
+  write_file("cache/manifest.json", "\{\"artifacts\": [{entries.join(", ")}]}")
+  for artifact in artifacts {
+    if not artifact.is_missing {
+      write_file("cache/{artifact.name}", "x".repeat(artifact.size))
+    }
+  }
+}
+
+// Expects `--print` with these options to give `output` for that cache.
+fn expect_printed(artifacts: [Future], options: Str, output: Str) {
+  scenarios.run(main, autostart: false, () => {
+    write_future_cache(artifacts)
+    expect run_command("cache --print {options}") == CommandResult { stdout: "{output}\n" }
+  })
+}
+
+const small_app: List<Future> = [
+  Future { name: "main.o", size: 5, hour: 1 },
+  Future { name: "a", size: 4, hour: 2 },
+  Future { name: "b", size: 4, hour: 3 },
+  Future { name: "c", size: 1, hour: 4 },
+  Future { name: "app", size: 3, hour: 9, inputs: ["main.o"] },
+]
+
+test "--print prints the proposal without its instructions" with scenarios {
+  expect_printed(
+    small_app,
+    "",
+    """
+      # As proposed, it deletes 0 of 5 and frees 0 B.
+
+      keep   main.o                           # 5 B, last use is in the future
+      keep   a                                # 4 B, last use is in the future
+      keep   b                                # 4 B, last use is in the future
+      keep   app                              # 3 B, last use is in the future
+      keep   c                                # 1 B, last use is in the future
+      """,
+  )
+}
+
+test "--print prints a proposal even for a cache with no artifacts" with scenarios {
+  expect_printed([], "", "# As proposed, it deletes 0 of 0 and frees 0 B.\n")
+}
+
+test "--print opens no editor and changes nothing, and shows what a run would" with scenarios {
+  with_project(() => {
+    printed = run_command("{saving(["delete bundle\n"])} --print")
+    expect printed.exit_code == 0 and shown(1) == "never shown" and has_project("cache")
+
+    expect run_command(saving(["delete bundle\n"])).exit_code == 0
+    expect printed.stdout.starts_with("# As proposed") and shown(1).ends_with(printed.stdout)
   })
 }

@@ -11,10 +11,16 @@ const instructions = """
   # If you quit without changing anything, nothing is deleted.
   """
 
+// `body` is the plan from its "As proposed" line on.
+pub data Proposal { body: Text }
+
+// The plan as it's opened in the editor.
+pub fn Proposal.text(self) -> Text { "{instructions}\n{@body}" }
+
 data Row { mark: Mark, name: Text, size: Size, reason: Text }
 
 // Proposes to delete what has been unused for `days`, unless something that's kept needs it.
-pub fn propose(artifacts: Artifacts, now: Moment, days: Size) -> Text {
+pub fn propose(artifacts: Artifacts, now: Moment, days: Size) -> Proposal {
   stale = Set.of(artifacts.filter((_, artifact) => is_stale(artifact, now, days)).keys())
   needs = dependencies.needs(artifacts, stale)
   var rows = artifacts.map((name, artifact) => Row {
@@ -27,12 +33,12 @@ pub fn propose(artifacts: Artifacts, now: Moment, days: Size) -> Text {
   // The lines that most deserve a second look come first.
   rows.sort_by(row => (row.mark == :keep, -row.size, row.name[..]))
 
-  var text = "{instructions}\n# {summary(rows)}\n\n"
+  var body = "# {summary(rows)}\n\n"
   for row in rows {
-    text.add("{plan.decision_line(row.mark, row.name, row.reason)}\n")
+    body.add("{plan.decision_line(row.mark, row.name, row.reason)}\n")
   }
 
-  text
+  Proposal { body }
 }
 
 fn is_stale(artifact: Artifact, now: Moment, days: Size) -> Bool {

@@ -1,7 +1,7 @@
 import ./fixtures { Node, Sample, artifacts_of, project, samples_of, with_all_inputs }
 
 fn decision_lines(artifacts: Artifacts, days: Size = 30) -> List<Text> {
-  plan.read(propose(artifacts, Clock.now(), days))
+  plan.read(propose(artifacts, Clock.now(), days).text())
     .filter(line => line.meaning != :comment)
     .map(line => line.text.words().list().join(" "))
 }
@@ -14,7 +14,8 @@ test "each artifact gets a mark and a reason, with the largest deletions first" 
     "keep obj/lib # 300 B, unused for 100 days, but needed by app",
     "keep app # 20 B, unused for 1 day",
   ]
-  expect propose(artifacts_of(project), Clock.now(), 30).contains("deletes 2 of 5 and frees 57 B.")
+  expect propose(artifacts_of(project), Clock.now(), 30).body
+    .contains("deletes 2 of 5 and frees 57 B.")
 }
 
 test "an artifact is stale after exactly that many days" {
@@ -43,7 +44,7 @@ test "it keeps just what's recent and what that needs" (
   edges: List<(Node, Node)>,
   recent: List<Node>,
 ) {
-  text = propose(artifacts_of(samples_of(edges, recent)), Clock.now(), 30)
+  text = propose(artifacts_of(samples_of(edges, recent)), Clock.now(), 30).text()
   decisions = plan.read(text).map(line => line.meaning).filter(meaning => meaning != :comment)
 
   needed = with_all_inputs(edges, recent)

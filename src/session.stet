@@ -17,7 +17,7 @@ pub fn run(cache: Cache, days: Size) -> Report {
   var shown = first_scan(cache)
   if shown.is_empty() { return Report {} }
 
-  var text = proposal.propose(shown, Clock.now(), days)
+  var text = proposal.propose(shown, Clock.now(), days).text()
   var unwarned = Set<Text>()  // what has changed during the edit, and the user hasn't been told of
   loop {
     invariant io.Folder.remove_tree never called
@@ -52,6 +52,14 @@ pub fn run(cache: Cache, days: Size) -> Report {
   }
 }
 
+// The proposal that a run would open with, less its instructions.
+pub fn preview(cache: Cache, days: Size) -> Text {
+  claim never uses files except [files.read, io.Folder.open_to_edit, io.Folder.lock]
+  claim never uses editor.Editor
+
+  proposal.propose(first_scan(cache), Clock.now(), days).body
+}
+
 // `report` is that of the removals, and has a failure unless the manifest was then updated.
 pub spec fn is_report_of_removals(report: Report) -> Bool {
   last deletion.remove_files returned done
@@ -75,7 +83,7 @@ pub spec fn is_next_to_show(text: Str) -> Bool {
         plan.is_reopening(text, lines, [])
       }
   } else {
-    last proposal.propose returned proposed and text == proposed
+    last proposal.propose returned proposed and text == proposed.text()
   }
 }
 
