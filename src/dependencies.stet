@@ -130,11 +130,15 @@ pub fn users_first(artifacts: Artifacts, names: Set<Text>) -> List<Text> {
   claim is_permutation(result, names.keys())
   claim result.all_distinct(name => name)
 
-  inputs = Graph.of_lists(
-    names.map(name => artifacts[name].needs().filter_map(input => names.position(input)))
-  )
-  components = inputs.strongly_connected_components()
+  components = graph_of(artifacts, names).strongly_connected_components()
   names.keys().sorted_by(
     name => -Int(components.labels[names.position(name) else panic("it's one of `names`")])
+  )
+}
+
+// Has a node for each of `names`, in their order, with an edge to each of those that it needs.
+pub fn graph_of(artifacts: Artifacts, names: Set<Text>) -> Graph {
+  Graph.of_lists(
+    names.map(name => artifacts[name].needs().filter_map(input => names.position(input)))
   )
 }
