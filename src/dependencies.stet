@@ -136,6 +136,24 @@ pub fn users_first(artifacts: Artifacts, names: Set<Text>) -> List<Text> {
   )
 }
 
+// Maps each of `kept` to the latest used of those that need it, at any depth, if that one was used
+// later than it was. Ties go to the first by name. `kept` has to include all that it needs.
+pub fn later_users(artifacts: Artifacts, kept: [Text]) -> Map<Text, Text> {
+  latest_first = kept.map(name => (-artifacts[name].last_used.micros(), name)).sorted()
+  inputs = graph_of(artifacts, Set.of(latest_first.map(((_, name)) => name)))
+
+  // Each artifact is reached just once, from the first that leads to it.
+  var users = Map<Text, Text>(), is_reached = List.filled(latest_first.size, false)
+  for at, (age, user) in latest_first {
+    for needed in inputs.mark_reached(edit is_reached, [at], (_, _) => true) {
+      (needed_age, name) = latest_first[needed]
+      if age < needed_age { users[name] = user }
+    }
+  }
+
+  users
+}
+
 // Has a node for each of `names`, in their order, with an edge to each of those that it needs.
 pub fn graph_of(artifacts: Artifacts, names: Set<Text>) -> Graph {
   Graph.of_lists(

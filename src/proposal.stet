@@ -2,7 +2,11 @@
 import printf
 import ./cache { Artifact, Artifacts }
 import ./dependencies { Need }
+import ./goal { Goal }
 import ./plan { Mark }
+import ./selection
+
+const default_days = 30
 
 const instructions = """
   # To accept this plan as it stands, delete this line and save.
@@ -19,26 +23,76 @@ pub fn Proposal.text(self) -> Text { "{instructions}\n{@body}" }
 
 data Row { mark: Mark, name: Text, size: Size, reason: Text }
 
-// Proposes to delete what has been unused for `days`, unless something that's kept needs it.
-pub fn propose(artifacts: Artifacts, now: Moment, days: Size) -> Proposal {
-  stale = Set.of(artifacts.filter((_, artifact) => is_stale(artifact, now, days)).keys())
-  needs = dependencies.needs(artifacts, stale)
-  var rows = artifacts.map((name, artifact) => Row {
-    mark: if stale.has(name) and not needs.has(name) { :delete } else { :keep },
-    name,
-    size: artifact.size,
-    reason: reason(artifact, now, needs.get(name)),
-  })
+// `days` is as the user gave it. If they didn't, age protects nothing from a goal.
+pub fn propose(artifacts: Artifacts, now: Moment, days: Size?, goal: Goal? = none) -> Proposal {
+  rows = if goal is some(wanted) {
+    rows_for_goal(artifacts, now, days, wanted)
+  } else {
+    rows_by_age(artifacts, now, days else default_days)
+  }
 
-  // The lines that most deserve a second look come first.
-  rows.sort_by(row => (row.mark == :keep, -row.size, row.name[..]))
+  deleted = rows.filter(row => row.mark == :delete)
+  frees = deleted.sum(row => row.size)
+  var body = "# {summary(deleted.size, rows.size, frees)}\n"
+  if goal is some(wanted) { body.add("# {wanted.describe(frees)}\n") }
 
-  var body = "# {summary(rows)}\n\n"
+  body.add("\n")
   for row in rows {
     body.add("{plan.decision_line(row.mark, row.name, row.reason)}\n")
   }
 
   Proposal { body }
+}
+
+// Deletes what has been unused for `days`, unless something that's kept needs it.
+fn rows_by_age(artifacts: Artifacts, now: Moment, days: Size) -> List<Row> {
+  (unused, needs) = unused_for(artifacts, now, days)
+  var rows = artifacts.map((name, artifact) => {
+    row_of(
+      if unused.has(name) { :delete } else { :keep },
+      name,
+      artifact,
+      now,
+      needs.get(name)?.kept,
+    )
+  })
+
+  // The lines that most deserve a second look come first.
+  rows.sort_by(row => (row.mark == :keep, -row.size, row.name[..]))
+  rows
+}
+
+// The kept lines are in the order that they'd go in, so that the user can mark the next few.
+fn rows_for_goal(artifacts: Artifacts, now: Moment, days: Size?, goal: Goal) -> List<Row> {
+  unprotected = if days is some(limit) {
+    unused_for(artifacts, now, limit).0
+  } else {
+    Set.of(artifacts.keys())
+  }
+
+  groups = selection.in_order(artifacts, unprotected)
+  var deleted = List<Text>(), spared = List<Text>()
+  for at, is_deleted in selection.choose(groups, goal) {
+    if is_deleted { deleted.extend(groups[at].names) } else { spared.extend(groups[at].names) }
+  }
+
+  kept =
+    spared + largest_first(artifacts, artifacts.keys().filter(name => not unprotected.has(name)))
+  users = dependencies.later_users(artifacts, kept)
+  largest_first(artifacts, deleted).map(name => row_of(:delete, name, artifacts[name], now, none))
+    + kept.map(name => row_of(:keep, name, artifacts[name], now, users.get(name)))
+}
+
+fn largest_first(artifacts: Artifacts, names: [Text]) -> List<Text> {
+  names.map(name => (-artifacts[name].size, name)).sorted().map(((_, name)) => name)
+}
+
+// Returns what's stale and can go, and why each of the other stale artifacts can't.
+fn unused_for(artifacts: Artifacts, now: Moment, days: Size) -> (Set<Text>, Map<Text, Need>) {
+  var stale = Set.of(artifacts.filter((_, artifact) => is_stale(artifact, now, days)).keys())
+  needs = dependencies.needs(artifacts, stale)
+  stale.retain(name => not needs.has(name))
+  (stale, needs)
 }
 
 fn is_stale(artifact: Artifact, now: Moment, days: Size) -> Bool {
@@ -50,13 +104,16 @@ fn days_unused(artifact: Artifact, now: Moment) -> Int {
   (now - artifact.last_used).ms().floor_div(24h.ms())
 }
 
-fn summary(rows: [Row]) -> Text {
-  deleted = rows.filter(row => row.mark == :delete)
-  size = printf.format_size(deleted.sum(row => row.size), :decimal)
-  "As proposed, it deletes {deleted.size.with_commas()} of {rows.size.with_commas()} and frees {size}."
+fn summary(deleted: Size, total: Size, frees: Int) -> Text {
+  size = printf.format_size(frees, :decimal)
+  "As proposed, it deletes {deleted.with_commas()} of {total.with_commas()} and frees {size}."
 }
 
-fn reason(artifact: Artifact, now: Moment, need: Need?) -> Text {
+fn row_of(mark: Mark, name: Str, artifact: Artifact, now: Moment, needed_by: Str?) -> Row {
+  Row { mark, name, size: artifact.size, reason: reason(artifact, now, needed_by) }
+}
+
+fn reason(artifact: Artifact, now: Moment, needed_by: Str?) -> Text {
   days = days_unused(artifact, now)
   usage = match days {
     0 => "used in the last day"
@@ -64,7 +121,7 @@ fn reason(artifact: Artifact, now: Moment, need: Need?) -> Text {
     else => "unused for {days.with_noun("day", "days")}"
   }
 
-  needed = if need is some(found) { ", but needed by {plan.label(found.kept)}" } else { "" }
+  needed = if needed_by is some(user) { ", but needed by {plan.label(user)}" } else { "" }
   "{describe_size(artifact)}, {usage}{needed}"
 }
 

@@ -1,4 +1,5 @@
 import ./fixtures { Node, Sample, artifacts_of, project, samples_of, with_all_inputs }
+import ./goal_model { GoalBytes, World, now }
 
 fn decision_lines(artifacts: Artifacts, days: Size = 30) -> List<Text> {
   plan.read(propose(artifacts, Clock.now(), days).text())
@@ -51,5 +52,65 @@ test "it keeps just what's recent and what that needs" (
   expect decisions.size == Node.all.size
   for node in Node.all {
     expect decisions.has(:decision(if needed.has(node) { :keep } else { :delete }, node.name))
+  }
+}
+
+type Days = Int where 0 <= it <= 4
+
+data Listed { mark: Mark, node: Node, needed_by: Node? }
+
+fn lines_for_goal(world: World, days: Days?, bytes: Int) -> List<Listed> {
+  plan.read(propose(world.artifacts(), now, days, Goal { bytes }).text()).filter_map(line => {
+    :decision(mark, name) = line.meaning else return none
+    Listed {
+      mark,
+      node: Node.from_name(name) else panic("each line names a Node"),
+      needed_by: Node.from_name(line.text.cut_text(", but needed by ").1 else ""),
+    }
+  })
+}
+
+fn protected_by(world: World, days: Days?) -> List<Node> {
+  limit = days else return []
+  world.with_needs(Node.all.filter(node => now - world.last_used(node) < 24h * limit))
+}
+
+test "the lines for a goal match a simple model" (world: World, days: Days?, bytes: GoalBytes) {
+  protected = protected_by(world, days)
+  deleted = world.deleted(protected, bytes).sorted_by(node => (-world.size([node]), node.name))
+  kept = world.order(protected).flat_map(cycle => cycle).filter(node => not deleted.has(node))
+    + protected.sorted_by(node => (-world.size([node]), node.name))
+
+  expect lines_for_goal(world, days, bytes)
+    == deleted.map(node => Listed { mark: :delete, node, needed_by: none }) + kept.map(node => {
+      users = kept.filter(user => {
+        world.with_needs([user]).has(node) and world.last_used(user) > world.last_used(node)
+      })
+
+      needed_by = users.min_by(user => (now - world.last_used(user), user.name))
+      Listed { mark: :keep, node, needed_by }
+    })
+}
+
+// This tries every plan, and knows nothing of how the proposal is made.
+test "a proposal meets the goal if any plan can, and nothing in it could be spared" (
+  world: World,
+  days: Days?,
+  bytes: GoalBytes,
+) {
+  kept =
+    lines_for_goal(world, days, bytes).filter(line => line.mark == :keep).map(line => line.node)
+  deleted = Node.all.filter(node => not kept.has(node))
+  protected = protected_by(world, days)
+  expect not world.with_needs(kept + protected).any(node => deleted.has(node))
+
+  for bits in 0..64 {
+    others = world.with_needs(protected + Node.all.filter(node => (bits >> Int(node)) % 2 == 1))
+    if world.size(Node.all) - world.size(others) >= bytes { expect world.size(deleted) >= bytes }
+  }
+
+  for node in deleted {
+    spared = world.with_needs([node])
+    expect world.size(deleted.filter(other => not spared.has(other))) < bytes
   }
 }
