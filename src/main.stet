@@ -1,4 +1,4 @@
-// sweep CACHE [--days N] [--print]
+// sweep CACHE [--free SIZE] [--days N] [--print]
 //
 // Opens a cleanup plan for a build cache in your editor, and deletes what you accept.
 import cli
@@ -10,6 +10,7 @@ import ./aliases
 import ./cache { Cache, Locked }
 import ./deletion { Report }
 import ./editor { Editor, NotSaved, UserEditor }
+import ./goal { Goal }
 import ./manifest
 import ./permissions
 import ./plan
@@ -19,11 +20,13 @@ import ./session
 // Opens a cleanup plan for a build cache in your editor, and deletes what you accept.
 data Options {
   cache: cli.File,  // the folder that holds manifest.json
-  days: Size = 30,  // propose to delete what has been unused for N days
-  print: Bool,      // print the proposal, and change nothing
+  free: Goal?,  // propose to free this much, such as 100GB, starting with the least recently used
+  // propose to keep what was used in the last N days (30 by default, but none with --free)
+  days: Size?,
+  print: Bool,  // print the proposal, and change nothing
 }
 
-Options is cli.Cli { cache as "CACHE" }
+Options is cli.Cli { cache as "CACHE", free as "--free SIZE" }
 
 // These rules follow a deletion back to the user. What's removed is in the latest plan to be
 // reviewed, which was accepted, and was read from the latest text that the user saved.
@@ -127,7 +130,7 @@ claim never uses files except [
 ]
 
 fn run(cache: Cache, options: Options) -> Report {
-  with Editor = UserEditor {} { session.run(cache, options.days) }
+  with Editor = UserEditor {} { session.run(cache, options.days, options.free) }
 }
 
 // Prints the message on standard error, with any control characters escaped, and returns the code.
@@ -162,7 +165,7 @@ fn main() -> u8 {
   cache = Cache(options.cache.path())
   report = {
     if options.print {
-      Console.print(session.preview(cache, options.days).trim_suffix("\n"))
+      Console.print(session.preview(cache, options.days, options.free).trim_suffix("\n"))
       return 0
     }
 

@@ -579,3 +579,140 @@ test "--print opens no editor and changes nothing, and shows what a run would" w
     expect printed.stdout.starts_with("# As proposed") and shown(1).ends_with(printed.stdout)
   })
 }
+
+test "a goal spares what's old but needed, and says who needs it" with scenarios {
+  expect_printed(
+    small_app,
+    "--free 7",
+    """
+      # As proposed, it deletes 2 of 5 and frees 8 B.
+      # The goal is 7 B.
+
+      delete a                                # 4 B, last use is in the future
+      delete b                                # 4 B, last use is in the future
+      keep   c                                # 1 B, last use is in the future
+      keep   app                              # 3 B, last use is in the future
+      keep   main.o                           # 5 B, last use is in the future, but needed by app
+      """,
+  )
+}
+
+test "a goal that can't be met takes all that it can, and says how far short that is"
+    with scenarios {
+  expect_printed(
+    small_app,
+    "--free 0.02KB",
+    """
+      # As proposed, it deletes 5 of 5 and frees 17 B.
+      # That's 3 B short of the goal of 20 B.
+
+      delete main.o                           # 5 B, last use is in the future
+      delete a                                # 4 B, last use is in the future
+      delete b                                # 4 B, last use is in the future
+      delete app                              # 3 B, last use is in the future
+      delete c                                # 1 B, last use is in the future
+      """,
+  )
+}
+
+test "with a goal, --days protects all that it alone would keep" with scenarios {
+  expect_printed(
+    small_app,
+    "--free 7B --days 0",
+    """
+      # As proposed, it deletes 0 of 5 and frees 0 B.
+      # That's 7 B short of the goal of 7 B.
+
+      keep   main.o                           # 5 B, last use is in the future, but needed by app
+      keep   a                                # 4 B, last use is in the future
+      keep   b                                # 4 B, last use is in the future
+      keep   app                              # 3 B, last use is in the future
+      keep   c                                # 1 B, last use is in the future
+      """,
+  )
+}
+
+test "a goal spares what a larger artifact makes unnecessary" with scenarios {
+  artifacts = [
+    Future { name: "a", size: 2, hour: 1 },
+    Future { name: "b", size: 3, hour: 2 },
+    Future { name: "big", size: 9, hour: 3 },
+    Future { name: "new", size: 1, hour: 4 },
+  ]
+  expect_printed(
+    artifacts,
+    "--free 10",
+    """
+      # As proposed, it deletes 2 of 4 and frees 11 B.
+      # The goal is 10 B.
+
+      delete big                              # 9 B, last use is in the future
+      delete a                                # 2 B, last use is in the future
+      keep   b                                # 3 B, last use is in the future
+      keep   new                              # 1 B, last use is in the future
+      """,
+  )
+}
+
+test "a goal takes an input's users with it, even a missing one" with scenarios {
+  artifacts = [
+    Future { name: "gcc", size: 9, hour: 1, inputs: ["gmp"] },
+    Future { name: "gmp", size: 3, hour: 0 },
+    Future { name: "junk", size: 2, hour: 2 },
+    Future { name: "x.o", size: 1, hour: 3, inputs: ["gcc"] },
+    Future { name: "gone.o", size: 6, hour: 4, inputs: ["gcc"], is_missing: true },
+    Future { name: "new", size: 8, hour: 5 },
+  ]
+  expect_printed(
+    artifacts,
+    "--free 9",
+    """
+      # As proposed, it deletes 3 of 6 and frees 10 B.
+      # The goal is 9 B.
+
+      delete gcc                              # 9 B, last use is in the future
+      delete x.o                              # 1 B, last use is in the future
+      delete gone.o                           # missing from the disk, last use is in the future
+      keep   junk                             # 2 B, last use is in the future
+      keep   gmp                              # 3 B, last use is in the future
+      keep   new                              # 8 B, last use is in the future
+      """,
+  )
+}
+
+test "a goal takes a cycle as one, and breaks ties by size and then by name" with scenarios {
+  artifacts = [
+    Future { name: "p", size: 2, hour: 1, inputs: ["q"] },
+    Future { name: "q", size: 2, hour: 5, inputs: ["p"] },
+    Future { name: "r", size: 3, hour: 5 },
+    Future { name: "s", size: 3, hour: 5 },
+    Future { name: "t", size: 1, hour: 3 },
+    Future { name: "u", size: 1, hour: 8, inputs: ["v"] },
+    Future { name: "v", size: 1, hour: 6, inputs: ["w"] },
+    Future { name: "w", size: 7, hour: 0 },
+  ]
+  expect_printed(
+    artifacts,
+    "--free 4",
+    """
+      # As proposed, it deletes 2 of 8 and frees 4 B.
+      # The goal is 4 B.
+
+      delete p                                # 2 B, last use is in the future
+      delete q                                # 2 B, last use is in the future
+      keep   t                                # 1 B, last use is in the future
+      keep   r                                # 3 B, last use is in the future
+      keep   s                                # 3 B, last use is in the future
+      keep   u                                # 1 B, last use is in the future
+      keep   v                                # 1 B, last use is in the future, but needed by u
+      keep   w                                # 7 B, last use is in the future, but needed by u
+      """,
+  )
+}
+
+test "a goal that isn't a whole number of bytes above 0 exits with 2" with scenarios {
+  with_project(() => {
+    result = run_command("cache --print --free {each("1.5", "0", "-1", "1GiB", "")}")
+    expect result.exit_code == 2 and result.stdout == "" and result.stderr.contains("--free")
+  })
+}

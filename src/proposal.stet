@@ -16,7 +16,7 @@ const instructions = """
   """
 
 // `body` is the plan from its "As proposed" line on.
-pub data Proposal { body: Text }
+pub data Proposal { body: Text, frees: Int }
 
 // The plan as it's opened in the editor.
 pub fn Proposal.text(self) -> Text { "{instructions}\n{@body}" }
@@ -41,7 +41,7 @@ pub fn propose(artifacts: Artifacts, now: Moment, days: Size?, goal: Goal? = non
     body.add("{plan.decision_line(row.mark, row.name, row.reason)}\n")
   }
 
-  Proposal { body }
+  Proposal { body, frees }
 }
 
 // Deletes what has been unused for `days`, unless something that's kept needs it.

@@ -10,31 +10,47 @@ pub type Accepted { pub readonly artifacts: Artifacts, pub readonly deleted: Set
   claim is_safe(@artifacts, @deleted)
 
 // `warned` are the changed artifacts whose deletion the annotations ask the user to confirm.
-pub type Verdict = accepted(Accepted) | refused(List<Annotation>, warned: Set<Text>)
+// `frees` is what the plan's deletions come to. One that's only too small has no annotations.
+pub type Verdict = accepted(Accepted) | refused(List<Annotation>, warned: Set<Text>, frees: Int)
 
 const change_warning = "was used or changed while you were editing. To spare it, mark it keep. "
   + "Any other save deletes it, even one that only removes this note"
 
 // The plan's lines alone decide what's deleted, and an artifact that has no line is kept.
 // `changed` are the artifacts that have changed during the edit, with no warning so far.
-pub fn review(lines: [Line], artifacts: Artifacts, changed: Set<Text>) -> Verdict {
+// It has to free `at_least` so many bytes.
+pub fn review(
+  lines: [Line],
+  artifacts: Artifacts,
+  changed: Set<Text>,
+  at_least: Int = 0,
+) -> Verdict {
   claim if result is :accepted(accepted) {
     identical(accepted.artifacts, artifacts)
       and follows(lines, artifacts, accepted.deleted)
       and is_asked_for(lines, accepted.deleted)
       and not accepted.deleted.has_any(changed)
+      and size_of(artifacts, accepted.deleted) >= at_least
   }
 
-  // A plan is accepted unless a line is at fault, and then just those lines are annotated.
+  // A plan is accepted unless it frees too little or a line is at fault. Just those lines are
+  // annotated.
   claim (result is :accepted(_))
-    == every at in 0..lines.size { not is_at_fault(lines, at, artifacts, changed) }
-  claim if result is :refused(annotations, _) {
+    == (not (result is :refused(_, _, frees) and frees < at_least)
+      and every at in 0..lines.size { not is_at_fault(lines, at, artifacts, changed) })
+  claim if result is :refused(_, _, frees) {
+    frees >= 0 and any deleted: Set<Text> {
+      are_deletions(lines, artifacts, deleted) and frees == size_of(artifacts, deleted)
+    }
+  }
+
+  claim if result is :refused(annotations, _, _) {
     every at in 0..lines.size {
       is_annotated(annotations, at) == is_at_fault(lines, at, artifacts, changed)
     }
   }
 
-  claim if result is :refused(annotations, warned) {
+  claim if result is :refused(annotations, warned, _) {
     every name in warned {
       any note in annotations {
         note.message == change_warning and says(lines, note.at, :delete, name)
@@ -64,10 +80,11 @@ pub fn review(lines: [Line], artifacts: Artifacts, changed: Set<Text>) -> Verdic
   )
 
   annotations = marks.problems + conflicts + warnings
-  if annotations.is_empty() {
+  frees = marks.deleted.keys().sum(name => artifacts[name].size)
+  if annotations.is_empty() and frees >= at_least {
     :accepted(Accepted { artifacts, deleted: marks.deleted })
   } else {
-    :refused(annotations, warned)
+    :refused(annotations, warned, frees)
   }
 }
 
@@ -77,11 +94,12 @@ pub proof fn untouched_line_keeps_its_decision(
   saved: Str,
   artifacts: Artifacts,
   changed: Set<Text>,
+  at_least: Int,
 ) {
   require saved.lines().has(line.text)
   claim if line.meaning is :decision(mark, name)
       and plan.read(saved) returns lines
-      and review(lines, artifacts, changed) returns :accepted(accepted) {
+      and review(lines, artifacts, changed, at_least) returns :accepted(accepted) {
     accepted.deleted.has(name) == (mark == :delete)
   }
 
@@ -98,6 +116,17 @@ pub spec fn follows(lines: [Line], artifacts: Artifacts, deleted: Set<Text>) -> 
       :malformed => false
     }
   }
+}
+
+// `deleted` has just the known artifacts that the plan marks `delete`.
+pub spec fn are_deletions(lines: [Line], artifacts: Artifacts, deleted: Set<Text>) -> Bool {
+  every name: Text {
+    deleted.has(name) == (artifacts.has(name) and is_marked_delete(lines, name))
+  }
+}
+
+pub spec fn size_of(artifacts: Artifacts, names: Set<Text>) -> Int {
+  names.keys().sum(name => if artifacts.get(name) is some(artifact) { artifact.size } else { 0 })
 }
 
 // Nothing is deleted without a line that says so.

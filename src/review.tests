@@ -6,7 +6,7 @@ fn outcome(text: Str) -> Text {
   lines = plan.read(text)
   match review(lines, artifacts_of(project), Set()) {
     :accepted(accepted) => "deletes {accepted.deleted.keys().join(" ")}"
-    :refused(annotations, _) => plan.annotate(lines, [], annotations)
+    :refused(annotations, _, _) => plan.annotate(lines, [], annotations)
   }
 }
 
@@ -33,7 +33,7 @@ test "the note names a link, unless the manifest explains the need too" {
   artifacts["app"].links = Map.of_pairs([("obj/lib", "app/lib"), ("bundle", "app/my bundle")])
   artifacts["obj/lib"].links["obj/old"] = "obj/lib"
   lines = plan.read("keep app\ndelete obj/lib\ndelete bundle\ndelete obj/old\ndelete cc")
-  :refused(annotations, _) = review(lines, artifacts, Set()) else panic("app needs them all")
+  :refused(annotations, _, _) = review(lines, artifacts, Set()) else panic("app needs them all")
 
   expect plan.annotate(lines, [], annotations) == """
     keep app
@@ -83,18 +83,29 @@ test "verdicts match a simple model" (edges: List<(Node, Node)>, kept: List<Node
   in_the_way = deleted.filter(node => needed.has(node))
   match review(lines, artifacts_of(samples_of(edges)), Set()) {
     :accepted(accepted) => expect in_the_way.is_empty() and accepted.deleted == names_of(deleted)
-    :refused(annotations, _) => expect not in_the_way.is_empty()
+    :refused(annotations, _, _) => expect not in_the_way.is_empty()
       and annotations.map(annotation => annotation.at).sorted() == in_the_way.map(node => Int(node))
   }
 }
 
 test "the warning about a change says what really spares the artifact" {
   lines = plan.read("delete bundle")
-  :refused(annotations, _) =
+  :refused(annotations, _, _) =
     review(lines, artifacts_of(project), Set.of(["bundle"])) else panic("bundle has changed")
   reopened = plan.annotate(lines, [], annotations)
 
   expect outcome("{reopened}# The note is still there.") == "deletes bundle"
   expect outcome(reopened.replace("delete bundle", "keep bundle")) == "deletes "
   expect annotations[0].message.contains("To spare it, mark it keep. Any other save deletes it")
+}
+
+test "a refusal says what the delete lines come to, with each artifact counted by its first line" {
+  lines = plan.read("delete cc\ndelete cc\ndelete ghost\nkeep app\ndelete app\ndelete bundle")
+  expect review(lines, artifacts_of(project), Set()) is :refused(_, _, 4050)
+}
+
+test "a plan that frees too little is refused, with no line annotated" {
+  lines = plan.read("delete bundle")
+  expect review(lines, artifacts_of(project), Set(), at_least: 50) is :accepted(_)
+  expect review(lines, artifacts_of(project), Set(), at_least: 51) is :refused([], _, 50)
 }

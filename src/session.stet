@@ -1,24 +1,28 @@
 // One run of the command: propose a plan, reopen it until it's accepted, and carry it out.
 import io
+import printf
 import ./cache { Artifact, Artifacts, Cache, Locked, Scan }
 import ./deletion { Report }
 import ./editor
+import ./goal { Goal }
 import ./plan
 import ./proposal
 import ./review { Accepted }
 
-pub fn run(cache: Cache, days: Size) -> Report {
+pub fn run(cache: Cache, days: Size?, goal: Goal? = none) -> Report {
   claim if deletion.remove_files called { succeeds and is_report_of_removals(result) }
 
   // A plan that's refused is reopened, and one that's accepted is carried out.
-  claim after review.review returned :refused(_, _) { editor.saved_version called }
+  claim after review.review returned :refused(_, _, _) { editor.saved_version called }
   claim after review.review returned :accepted(_) { deletion.remove_files called }
 
   var shown = first_scan(cache)
   if shown.is_empty() { return Report {} }
 
-  var text = proposal.propose(shown, Clock.now(), days).text()
-  var unwarned = Set<Text>()  // what has changed during the edit, and the user hasn't been told of
+  proposed = proposal.propose(shown, Clock.now(), days, goal)
+  var text = proposed.text()
+  var figure = proposed.frees  // what the user was last told that their plan frees
+  var unwarned = Set<Text>()   // what has changed during the edit, and the user hasn't been told of
   loop {
     invariant io.Folder.remove_tree never called
     invariant every name, artifact in shown {
@@ -40,10 +44,13 @@ pub fn run(cache: Cache, days: Size) -> Report {
       artifact.fingerprint is none or changed.has(name) or was_shown(name, artifact)
     }
 
-    match review.review(lines, scan.artifacts, changed) {
+    // It may only fall short by as much as the user has been shown.
+    at_least = if goal is some(wanted) { min(wanted.bytes, figure) } else { 0 }
+    match review.review(lines, scan.artifacts, changed, at_least) {
       :accepted(accepted) => return carry_out(locked, accepted, scan.source)
-      :refused(annotations, warned) => {
-        text = plan.annotate(lines, refusal_heading(annotations.size), annotations)
+      :refused(annotations, warned, frees) => {
+        text = plan.annotate(lines, refusal_heading(annotations.size, goal, frees), annotations)
+        figure = frees
         unwarned = changed.difference(warned)
       }
     }
@@ -53,11 +60,11 @@ pub fn run(cache: Cache, days: Size) -> Report {
 }
 
 // The proposal that a run would open with, less its instructions.
-pub fn preview(cache: Cache, days: Size) -> Text {
+pub fn preview(cache: Cache, days: Size?, goal: Goal? = none) -> Text {
   claim never uses files except [files.read, io.Folder.open_to_edit, io.Folder.lock]
   claim never uses editor.Editor
 
-  proposal.propose(first_scan(cache), Clock.now(), days).body
+  proposal.propose(first_scan(cache), Clock.now(), days, goal).body
 }
 
 // `report` is that of the removals, and has a failure unless the manifest was then updated.
@@ -76,7 +83,7 @@ pub spec fn is_next_to_show(text: Str) -> Bool {
       and last plan.read(read_text) returned lines
       and read_text == saved
       and if last scan_again returned _ {
-        last review.review(reviewed, _, _) returned :refused(annotations, _)
+        last review.review(reviewed, _, _) returned :refused(annotations, _, _)
           and reviewed == lines
           and plan.is_reopening(text, lines, annotations)
       } else {
@@ -90,7 +97,7 @@ pub spec fn is_next_to_show(text: Str) -> Bool {
 // The user has seen the artifact in this state: in the proposal, or in a warning that it changed.
 pub spec fn was_shown(name: Text, artifact: Artifact) -> Bool {
   (any first_scan(_) returned proposed { cache.is_unchanged(proposed.get(name), artifact) })
-    or any review.review(_, artifacts, _) returned :refused(_, warned) {
+    or any review.review(_, artifacts, _) returned :refused(_, warned, _) {
       warned.has(name) and cache.is_unchanged(artifacts.get(name), artifact)
     }
 }
@@ -119,12 +126,26 @@ fn carry_out(cache: Locked, accepted: Accepted, source: [u8]) -> Report {
   report
 }
 
-fn refusal_heading(problem_count: Size) -> List<Text> {
+fn refusal_heading(problem_count: Size, goal: Goal?, frees: Int) -> List<Text> {
   notes = problem_count.with_noun("note", "notes")
-  [
-    "Nothing has been deleted yet. See the {notes} marked \"#! ^\" below.",
-    "Change the plan and save it again, or quit without changes to give up.",
-  ]
+  var heading: List<Text> = if problem_count == 0 {
+    [
+      "Nothing has been deleted yet, because this plan doesn't free enough.",
+      "To accept it anyway, delete this line and save. Or change it, or quit without changes to give up.",
+    ]
+  } else {
+    [
+      "Nothing has been deleted yet. See the {notes} marked \"#! ^\" below.",
+      "Change the plan and save it again, or quit without changes to give up.",
+    ]
+  }
+
+  if goal is some(wanted) {
+    size = printf.format_size(frees, :decimal)
+    heading.insert(1, "As it stands, it frees {size}. {wanted.describe(frees)}")
+  }
+
+  heading
 }
 
 fn scan_failure_heading(reason: Str) -> List<Text> {

@@ -397,3 +397,18 @@ test "however the manifest is regrouped, a deletion is refused just if it would 
   removed = Set.of(files.filter(name => not Fs.files.has("cache/{name}")))
   expect removed == if marked.has_any(kept) { Set() } else { marked }
 }
+
+test "a plan that falls short reopens once, and says by how much" {
+  Fs.files = files_of(project)
+  Editor.turns = [
+    [("delete bundle", "keep bundle"), ("delete obj/old", "keep obj/old")],
+    [("#! To accept it anyway", "#!")],
+  ]
+  expect run(Cache("cache"), 30, Goal { bytes: 55 }).removed == []
+  expect shown(1).starts_with("""
+    #! Nothing has been deleted yet, because this plan doesn't free enough.
+    #! As it stands, it frees 0 B. That's 55 B short of the goal of 55 B.
+    #! To accept it anyway, delete this line and save. Or change it, or quit without changes to give up.
+    # To accept this plan
+    """)
+}
