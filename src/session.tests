@@ -5,6 +5,7 @@ import ./editor { Editor, NotSaved }
 import ./fixtures {
   Node, Sample, artifacts_of, files_of, names_of, project, samples_of, with_all_inputs,
 }
+import ./goal_model
 
 // A turn is what the user does each time that the plan is opened: pairs of old and new text.
 type Turn = List<(Text, Text)>
@@ -232,6 +233,48 @@ test "whole sessions match a simple model" (
     expect Set.of(Node.all.filter(node => Fs.files.has("cache/{node.name}"))) == kept
     expect listed() == names_of(kept.keys())
     return
+  }
+
+  expect report is none and Fs.files == files_of(samples)
+}
+
+// This reaches past the total of a generated cache.
+type GoalBytes = Int where 1 <= it <= 70
+
+test "whole sessions with a goal match a simple model" (
+  edges: goal_model.Edges,
+  bytes: GoalBytes,
+  rounds: Rounds,
+) with Editor = Flipper {} {
+  samples = samples_of(edges)
+  Fs.files = files_of(samples)
+  Editor.rounds = copy rounds
+  report = some(run(Cache("cache"), none, Goal { bytes })) catch NotSaved(_) { none }
+
+  var deleted = Node.all.filter(node => shown(0).contains("\ndelete {node.name} "))
+  var shortfall_shown = max(bytes - deleted.sum(node => 1 << Int(node)), 0)
+  for round, flips in rounds {
+    deleted = Node.all.filter(node => deleted.has(node) != flips.has(node))
+    kept = Node.all.filter(node => not deleted.has(node))
+    in_the_way = with_all_inputs(edges, kept).keys().filter(node => deleted.has(node))
+    frees = deleted.sum(node => 1 << Int(node))
+    shortfall = max(bytes - frees, 0)
+    if in_the_way.is_empty() and shortfall <= shortfall_shown {
+      expect Editor.open.calls.size == round + 1 and report?.freed == frees
+      expect listed() == names_of(kept)
+      return
+    }
+
+    standing = if shortfall == 0 {
+      "The goal is"
+    } else {
+      "That's {shortfall} B short of the goal of"
+    }
+
+    expect shown(round + 1).lines()[1]
+      == "#! As it stands, it frees {frees} B. {standing} {bytes} B."
+    expect annotated(shown(round + 1)) == names_of(in_the_way)
+    shortfall_shown = shortfall
   }
 
   expect report is none and Fs.files == files_of(samples)
