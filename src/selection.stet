@@ -1,5 +1,7 @@
 // Chooses which artifacts to give up for a goal: the least recently used, and no more than it
 // takes.
+part proofs/selection
+
 import graph { Graph }
 import ./cache { Artifacts }
 import ./dependencies
@@ -70,23 +72,91 @@ fn group_of(artifacts: Artifacts, take names: List<Text>) -> Group {
   Group { names, size, last_used }
 }
 
+// Whether each group is deleted, in some plan.
+pub spec data Choice { is_deleted: List<Bool> }
+
+// What's deleted of the first `count` groups comes to this many bytes.
+pub spec fn frees(groups: [Group], is_deleted: [Bool], count: Int) -> Int {
+  if not (0 < count <= groups.size) { return 0 }
+  frees(groups, is_deleted, count - 1)
+    + if is_deleted.get(count - 1) == true { groups[count - 1].size } else { 0 }
+}
+
+// No group that's kept needs one that's deleted.
+pub spec fn is_safe(groups: [Group], is_deleted: [Bool]) -> Bool {
+  is_deleted.size == groups.size
+    and every at in 0..groups.size { is_deleted[at] or not needs_any(groups[at], is_deleted) }
+}
+
+pub spec fn needs_any(group: Group, is_deleted: [Bool]) -> Bool {
+  any needed in group.needs { is_deleted.get(needed) == true }
+}
+
+// `fewer` spares some of what `more` deletes, and deletes nothing else.
+pub spec fn spares_more(fewer: [Bool], more: [Bool]) -> Bool {
+  fewer.size == more.size
+    and (every at in 0..more.size { more[at] or not fewer[at] })
+    and any at in 0..more.size { more[at] and not fewer[at] }
+}
+
+pub fn is_in_order(groups: [Group]) -> Bool {
+  every at in 0..groups.size { groups[at].needs.all(needed => at < needed < groups.size) }
+}
+
 // Returns whether each of `groups` is deleted.
 pub fn choose(groups: [Group], goal: Goal) -> List<Bool> {
+  require is_in_order(groups)
+  claim is_safe(groups, result)
+
+  // It meets the goal if any choice does, and otherwise deletes all that it may.
+  claim every other: Choice {
+    if frees(groups, other.is_deleted, groups.size) >= goal.bytes {
+      frees(groups, result, groups.size) >= goal.bytes
+    }
+  }
+
+  claim frees(groups, result, groups.size) >= goal.bytes
+    or every is_deleted in result { is_deleted }
+
+  // There's no safe way to spare any more, and still meet the goal.
+  claim every other: Choice {
+    if is_safe(groups, other.is_deleted) and spares_more(other.is_deleted, result) {
+      frees(groups, other.is_deleted, groups.size) < goal.bytes
+    }
+  }
+
   var is_taken = List.filled(groups.size, false), taken = 0, freed = 0
+  proof none_frees_nothing(groups, is_taken, groups.size)
   while taken < groups.size and freed < goal.bytes {
+    invariant is_taken.size == groups.size
+      and every at in 0..groups.size { is_taken[at] == (at < taken) }
+    invariant freed == frees(groups, is_taken, groups.size)
+
+    spec before = is_taken
     is_taken[taken] = true
+    proof one_more(groups, before, is_taken, taken, groups.size)
     freed += groups[taken].size
     taken += 1
   }
 
   // What a group needs comes after it, and so has been decided by its turn.
   for at in reverse 0..taken {
+    invariant is_safe(groups, is_taken) and freed == frees(groups, is_taken, groups.size)
+    invariant every earlier in 0..at { is_taken[earlier] }
+    invariant freed >= goal.bytes or every is_deleted in is_taken { is_deleted }
+    invariant every later in at..groups.size {
+      is_justified(groups, is_taken, later, freed - goal.bytes)
+    }
+
     group = groups[at]
     if freed - group.size >= goal.bytes and not group.needs.any(needed => is_taken[needed]) {
+      spec before = is_taken
       is_taken[at] = false
+      proof one_more(groups, is_taken, before, at, groups.size)
       freed -= group.size
     }
   }
 
+  proof is_best(groups, is_taken, goal.bytes)
   is_taken
 }
