@@ -161,6 +161,11 @@ fn main() -> u8 {
   claim never uses files except [files.read, session.preview, run]
   claim never uses programs except [run]
 
+  // A run's goal is the one that the user gave.
+  claim before session.run(_, _, goal) {
+    last cli.read<Options> returned given and goal == given.free
+  }
+
   options = cli.read<Options>("sweep") catch e { return cli.report(e) }
   cache = Cache(options.cache.path())
   report = {

@@ -16,6 +16,15 @@ pub fn run(cache: Cache, days: Size?, goal: Goal? = none) -> Report {
   claim after review.review returned :refused(_, _, _) { editor.saved_version called }
   claim after review.review returned :accepted(_) { deletion.remove_files called }
 
+  // A plan is asked to free the goal, or what the latest figure said if that's less.
+  claim before review.review(_, _, _, at_least) { is_least_to_free(at_least, goal) }
+
+  // No plan that falls short is carried out before the user has been shown a shortfall as large.
+  claim before deletion.remove_files(_, accepted) {
+    freed = review.size_of(accepted.artifacts, accepted.deleted)
+    if goal is some(wanted) { freed >= wanted.bytes or was_told_at_most(freed, wanted) }
+  }
+
   var shown = first_scan(cache)
   if shown.is_empty() { return Report {} }
 
@@ -25,6 +34,10 @@ pub fn run(cache: Cache, days: Size?, goal: Goal? = none) -> Report {
   var unwarned = Set<Text>()   // what has changed during the edit, and the user hasn't been told of
   loop {
     invariant io.Folder.remove_tree never called
+    invariant if goal is some(wanted) {
+      was_told_at_most(figure, wanted) or tells_at_most(text, figure, wanted)
+    }
+
     invariant every name, artifact in shown {
       artifact.fingerprint is none or unwarned.has(name) or was_shown(name, artifact)
     }
@@ -92,6 +105,34 @@ pub spec fn is_next_to_show(text: Str) -> Bool {
   } else {
     last proposal.propose returned proposed and text == proposed.text()
   }
+}
+
+pub spec fn is_least_to_free(at_least: Int, goal: Goal?) -> Bool {
+  if goal is some(wanted) {
+    if review.review called {
+      last review.review returned :refused(_, _, frees) and at_least == min(wanted.bytes, frees)
+    } else {
+      last proposal.propose returned proposed and at_least == min(wanted.bytes, proposed.frees)
+    }
+  } else {
+    at_least == 0
+  }
+}
+
+// The user has saved a plan that they opened with a figure of `bytes` or less, beside their goal.
+pub spec fn was_told_at_most(bytes: Int, goal: Goal) -> Bool {
+  any editor.saved_version(text) returned _ { tells_at_most(text, bytes, goal) }
+}
+
+pub spec fn tells_at_most(text: Str, bytes: Int, goal: Goal) -> Bool {
+  (any proposal.propose(_, _, _, given) returned proposed {
+    given == goal and proposed.frees <= bytes and text == proposed.text()
+  })
+    or any refusal_heading(_, given, frees) returned heading {
+      given == goal and frees <= bytes and any plan.annotate(_, above, _) returned reopened {
+        above == heading and text == reopened
+      }
+    }
 }
 
 // The user has seen the artifact in this state: in the proposal, or in a warning that it changed.
