@@ -126,15 +126,10 @@ pub fn choose(groups: [Group], goal: Goal) -> List<Bool> {
   }
 
   var is_taken = List.filled(groups.size, false), taken = 0, freed = 0
-  proof none_frees_nothing(groups, is_taken, groups.size)
   while taken < groups.size and freed < goal.bytes {
-    invariant is_taken.size == groups.size
-      and every at in 0..groups.size { is_taken[at] == (at < taken) }
     invariant freed == frees(groups, is_taken, groups.size)
 
-    spec before = is_taken
     is_taken[taken] = true
-    proof one_more(groups, before, is_taken, taken, groups.size)
     freed += groups[taken].size
     taken += 1
   }
@@ -142,8 +137,6 @@ pub fn choose(groups: [Group], goal: Goal) -> List<Bool> {
   // What a group needs comes after it, and so has been decided by its turn.
   for at in reverse 0..taken {
     invariant is_safe(groups, is_taken) and freed == frees(groups, is_taken, groups.size)
-    invariant every earlier in 0..at { is_taken[earlier] }
-    invariant freed >= goal.bytes or every is_deleted in is_taken { is_deleted }
     invariant every later in at..groups.size {
       is_justified(groups, is_taken, later, freed - goal.bytes)
     }

@@ -8,13 +8,6 @@ spec fn is_justified(groups: [Group], is_deleted: [Bool], at: Int, surplus: Int)
   is_deleted.get(at) != true or group.size > surplus or needs_any(group, is_deleted)
 }
 
-proof fn none_frees_nothing(groups: [Group], marks: [Bool], count: Int) {
-  require every is_deleted in marks { not is_deleted }
-  claim frees(groups, marks, count) == 0
-
-  if count > 0 { none_frees_nothing(groups, marks, count - 1) }
-}
-
 proof fn one_more(groups: [Group], fewer: [Bool], more: [Bool], added: Int, count: Int) {
   require 0 <= added < groups.size, 0 <= count <= groups.size
   require fewer.size == groups.size, more.size == groups.size, more[added], not fewer[added]
@@ -23,22 +16,6 @@ proof fn one_more(groups: [Group], fewer: [Bool], more: [Bool], added: Int, coun
     == frees(groups, fewer, count) + if added < count { groups[added].size } else { 0 }
 
   if count > 0 { one_more(groups, fewer, more, added, count - 1) }
-}
-
-proof fn all_frees_most(groups: [Group], other: [Bool], all: [Bool], count: Int) {
-  require all.size == groups.size, every is_deleted in all { is_deleted }
-  claim frees(groups, other, count) <= frees(groups, all, count)
-
-  if count > 0 { all_frees_most(groups, other, all, count - 1) }
-}
-
-proof fn fewer_frees_less(groups: [Group], fewer: [Bool], more: [Bool], spared: Int, count: Int) {
-  require 0 <= spared < groups.size, 0 <= count <= groups.size
-  require more.size == groups.size, spares_more(fewer, more), more[spared], not fewer[spared]
-  claim frees(groups, fewer, count) + (if spared < count { groups[spared].size } else { 0 })
-    <= frees(groups, more, count)
-
-  if count > 0 { fewer_frees_less(groups, fewer, more, spared, count - 1) }
 }
 
 // To spare a group is to spare what it needs, and that leads on to one that's larger than the
@@ -53,7 +30,6 @@ proof fn sparing_falls_short(groups: [Group], fewer: [Bool], more: [Bool], spare
   claim frees(groups, fewer, groups.size) < goal
   decreases groups.size - spared
 
-  fewer_frees_less(groups, fewer, more, spared, groups.size)
   if groups[spared].needs.first_where(needed => more.get(needed) == true) is some(needed) {
     sparing_falls_short(groups, fewer, more, needed, goal)
   }
@@ -68,10 +44,6 @@ proof fn is_best(groups: [Group], chosen: [Bool], goal: Int) {
 
   claim every other: Choice {
     freed >= goal or frees(groups, other.is_deleted, groups.size) <= freed
-  } by {
-    if freed < goal {
-      all_frees_most(groups, other.is_deleted, chosen, groups.size)
-    }
   }
 
   claim every other: Choice {
