@@ -1,17 +1,15 @@
 # Notes
 
 ## Open questions
-- **Should a cache with no artifacts say that it falls short of a goal?** It has no plan, so it opens
-  no editor, reports that it freed 0 bytes and exits 0, as it does without a goal. Only `--print`
-  names the shortfall.
-- **Should the working folder also count as the shell spells it?** Only its real path is put in front
-  of a relative CACHE. So if /home is itself a link, and ~/cache is too, `sweep cache` doesn't
-  protect a link to /home/me/cache/gcc. The alternative is to trust `$PWD` as well.
+- **Should `--prune` remove an empty folder that a kept link leads to, or through?** Its ticket says
+  that every emptied folder goes, but that would break the link, against rule 7. So such a folder
+  stays, and isn't counted. That's so even if the link ends at a missing name in the folder, since a
+  build can still write through it.
 
 ## Rules that must always hold
 1. Nothing that I keep loses an input, whether it needs that input directly or through others.
 2. No file is removed until I've saved a plan that passes the checks, and then only what that plan
-   marks `delete`.
+   marks `delete`, and with `--prune` the empty folders above that.
 3. A line that I didn't touch keeps the decision that it had when the plan was last shown.
 4. Annotations never change what my plan means, and never pile up.
 5. A plan with a line that names an unknown artifact is refused.
@@ -24,6 +22,9 @@
    artifacts can.
 10. It deletes nothing that could be kept, along with all that it needs, and still meet the goal.
 11. No plan that falls short of my goal is carried out before I've been shown that it does.
+12. Pruning only removes empty folders. It never takes a file, even one that a build put there a
+    moment before.
+13. Without `--prune`, no folder above an artifact is removed, and no plan or report mentions any.
 
 ## Other rules
 The manifest
@@ -63,7 +64,8 @@ The plan
 - A name with a space, `#`, `"` or a control character is written as a JSON string, with its
   control characters escaped.
 - A malformed line, or a second line for one artifact, reopens the plan with that line annotated.
-- A cache with no artifacts opens no editor.
+- A cache with no artifacts opens no editor, and exits 0 even with a goal. Only `--print` names that
+  shortfall.
 - If the editor exits with an error, nothing is deleted, and the message says where any saved edits
   are. Quitting a reopened plan without a change gives up, and discards them.
 - `--print` prints the proposal from its "As proposed" line on, exits 0 even if it falls short, and
@@ -115,3 +117,18 @@ Deleting
 - Runs take turns by an flock on the cache folder, which isn't held while the editor is open.
 - A build needn't take that lock. If it writes the manifest during the scan that follows a save, the
   plan reopens. If it does so later, or changes an artifact that's next to go, the removals stop.
+
+Pruning
+- `--prune` removes each folder that has nothing left in it and is above an artifact that the saved
+  plan deletes, even one that was already missing. It works upwards, but spares the cache's own.
+- A folder stays if a link in a kept artifact passes through it or ends at it, by any spelling. Other
+  links keep no folder.
+- So does one that is a kept artifact or is inside one, by name. That can only be above a deleted
+  artifact if the manifest is regrouped during the edit.
+- Folders go last, after the manifest's update and under the same lock. If the run stops before
+  then, none goes. One that can't be removed stays, with no message and no change to the exit code.
+- The proposal's opening comments end with `# Empty folders to remove: N.`, even for 0. That supposes
+  that I may remove them, and isn't updated when the plan reopens. A folder that can't be listed
+  isn't counted, though it still goes if it turns out to be empty.
+- If any went, the report's line ends with `Empty folders removed: N.` Both counts have commas.
+- Folders add nothing to the bytes freed, and don't count towards a goal.
