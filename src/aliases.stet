@@ -8,9 +8,9 @@ import system
 import ./manifest
 
 // A file's device and inode.
-type FileId = (Int, Int)
+pub type FileId = (Int, Int)
 
-fn id_of(stat: io.Stat) -> FileId { (stat.device, stat.inode) }
+pub fn id_of(stat: io.Stat) -> FileId { (stat.device, stat.inode) }
 
 // A cache's artifacts, by what they are on the disk.
 pub type Index {

@@ -13,7 +13,7 @@ pub data Artifact {
   recorded_size: Size,
   last_used: Moment,
   inputs: List<Text>,
-  links: Links = Map(),
+  links: Links = Links {},
 }
 
 pub type Artifacts = Map<Text, Artifact>
@@ -21,7 +21,7 @@ pub type Artifacts = Map<Text, Artifact>
 pub fn Artifact.is_missing(self) -> Bool { @fingerprint is none }
 
 // The artifacts that it needs directly.
-pub fn Artifact.needs(self) -> List<Text> { @inputs + @links.keys() }
+pub fn Artifact.needs(self) -> List<Text> { @inputs + @links.artifacts.keys() }
 
 // They differ at most in where their links lead, which a change elsewhere in the cache can alter.
 pub spec fn is_unchanged(earlier: Artifact?, artifact: Artifact) -> Bool {
@@ -59,7 +59,7 @@ pub fn Scan.remember(edit self, earlier: Artifacts) {
       size: 0,
       fingerprint: none,
       inputs,
-      links: @dropped_links.get(name) else Map(),
+      links: @dropped_links.get(name) else Links {},
     }
   }
 }

@@ -5,7 +5,9 @@ import graph { Graph }
 import ./cache { Artifact, Artifacts }
 
 // What an artifact's links lead to counts as its input, just as what the manifest records does.
-pub spec fn inputs_of(artifact: Artifact) -> [Text] { artifact.inputs + artifact.links.keys() }
+pub spec fn inputs_of(artifact: Artifact) -> [Text] {
+  artifact.inputs + artifact.links.artifacts.keys()
+}
 
 // No artifact that's kept has an input that's deleted.
 pub spec fn is_safe(artifacts: Artifacts, deleted: Set<Text>) -> Bool {

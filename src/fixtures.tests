@@ -82,7 +82,10 @@ pub fn samples_of(edges: [(Node, Node)], recent: [Node] = []) -> List<Sample> {
 // A scan of such a cache, in which each of `linked` is an artifact and one that it links to.
 pub fn linked_artifacts_of(edges: [(Node, Node)], linked: [(Node, Node)]) -> Artifacts {
   var artifacts = artifacts_of(samples_of(edges))
-  for (user, target) in linked { artifacts[user.name].links[target.name] = "{user.name}/link" }
+  for (user, target) in linked {
+    artifacts[user.name].links.artifacts[target.name] = "{user.name}/link"
+  }
+
   artifacts
 }
 

@@ -1,21 +1,23 @@
-// Follows a cache's symbolic links as the system would, to find which artifacts they need.
+// Follows a cache's symbolic links as the system would, to find what they need.
 //
 // It goes one name at a time, and reads each link itself, so the disk is never asked to follow one.
 import file_details
 import io
 import system
-import ./aliases
+import ./aliases { FileId }
 
-// Each other artifact that an artifact's links pass through or end at, with the path of one of
-// them.
-pub type Links = Map<Text, Text>
+// What an artifact's links pass through or end at.
+pub data Links {
+  artifacts: Map<Text, Text> = Map(),  // each other artifact, with the path of one of those links
+  folders: Map<Text, FileId> = Map(),  // each folder, by its path as a link spells it
+}
 
 // Linux takes a path that leads through more links than this for a loop. Other systems allow fewer.
 const max_links = 40
 
 // What's at a path in the cache.
 data Found { kind: Kind, artifacts: List<Text> }
-type Kind = folder | link(target: Text) | file
+type Kind = folder(FileId) | link(target: Text) | file
 
 type Follower {
   cache: read io.Folder,
@@ -51,18 +53,19 @@ fn tops_of(typed: Path) -> List<List<Text>> {
 }
 
 fn Follower.links_of(edit self, artifact: Str, paths: [Text]) -> Links {
-  var links = Map<Text, Text>()
+  var links = Links {}
   for path in paths {
-    for needed in @route(path) {
-      if needed != artifact and not links.has(needed) { links[needed] = path }
+    for needed in @route(path, edit links.folders) {
+      if needed != artifact and not links.artifacts.has(needed) { links.artifacts[needed] = path }
     }
   }
 
   links
 }
 
-// The artifacts that the link at `path` passes through or ends at.
-fn Follower.route(edit self, path: Str) -> List<Text> {
+// The artifacts that the link at `path` passes through or ends at. Each folder that it enters is
+// added to `folders`.
+fn Follower.route(edit self, path: Str, edit folders: Map<Text, FileId>) -> List<Text> {
   var reached = names_in(path)  // the way from the top of the cache, with no link or ".." in it
   var ahead = reached.split_off(reached.size - 1)  // the names that are left, with the next last
   var passed = List<Text>(), links_followed = 0
@@ -73,10 +76,11 @@ fn Follower.route(edit self, path: Str) -> List<Text> {
     }
 
     reached.push(name)
-    found = @look_up(reached.join("/")) else break
+    here = reached.join("/")
+    found = @look_up(here) else break
     passed.extend(found.artifacts)
     match found.kind {
-      :folder => {}
+      :folder(id) => folders[here] = id
       :file => break
       :link(_) if links_followed == max_links => break
       :link(target) => {
@@ -116,7 +120,7 @@ fn Follower.look_up(edit self, path: Str) -> Found? {
 fn Follower.read(edit self, path: Str) -> Found? {
   stat = try (@cache.stat(path) catch io.Error { reason: :invalid | :denied, .. } { none })
   kind: Kind = match stat.kind {
-    :folder => :folder
+    :folder => :folder(aliases.id_of(stat))
     :link => :link(try read_target(@cache, path))
     else => :file
   }

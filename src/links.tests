@@ -37,7 +37,7 @@ test "a kept artifact that's a link keeps its target" {
 
 // What a scan finds that the artifact's links need.
 fn needed_by(name: Str, path: Path = "cache") -> List<Text> {
-  Cache(path).lock().scan().artifacts[name].links.keys().sorted()
+  Cache(path).lock().scan().artifacts[name].links.artifacts.keys().sorted()
 }
 
 // What's needed by the link app/bin/it, in a cache whose real path is /here/cache.
@@ -90,6 +90,21 @@ const routes: List<(Text, Text)> = [
 test "a link needs what it passes through or ends at" {
   (target, needed) = each(routes)
   expect needed_for(target) == needed
+}
+
+test "a link's route has the folders that it enters" {
+  (target, folders) = each(
+    ("../../tools", "tools"),
+    ("../../tools/gone", "tools"),
+    ("../../tools/../unlisted/file", "tools unlisted"),
+    ("/here/cache/latest", "gcc gcc/bin"),
+    ("../../gone/../tools", ""),
+    ("../..", ""),
+    ("/tools", ""),
+  )
+
+  _ = needed_for(target)
+  expect Cache("cache").lock().scan().artifacts["app"].links.folders.keys().join(" ") == folders
 }
 
 test "an absolute target may begin with the cache as it was typed, or with its real path" {
@@ -272,7 +287,7 @@ test "a link that leads somewhere needs just the artifacts that it would miss" (
     cache.rename(other, "aside")
     for site in Site.all {
       if site.artifact is some(name) and name != other and before[Int(site)] is not none {
-        expect scanned[name].links.has(other) == (destination(site) != before[Int(site)])
+        expect scanned[name].links.artifacts.has(other) == (destination(site) != before[Int(site)])
       }
     }
 

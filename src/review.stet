@@ -221,7 +221,7 @@ fn Marks.refuse(edit self, at: Int, message: Str) { @problems.push(Annotation { 
 
 // `user` is the artifact that needs `name` directly.
 fn explain(name: Str, need: Need, user: Artifact, has_line: Bool) -> Text {
-  route = if user.links.get(name) is some(link) and not user.inputs.has(name) {
+  route = if user.links.artifacts.get(name) is some(link) and not user.inputs.has(name) {
     " (through the link {label(link)})"
   } else if need.user != need.kept {
     " (as an input of {label(need.user)})"

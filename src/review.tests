@@ -30,8 +30,9 @@ test "direct and indirect inputs of a kept artifact are all annotated at once" {
 
 test "the note names a link, unless the manifest explains the need too" {
   var artifacts = artifacts_of(project)
-  artifacts["app"].links = Map.of_pairs([("obj/lib", "app/lib"), ("bundle", "app/my bundle")])
-  artifacts["obj/lib"].links["obj/old"] = "obj/lib"
+  artifacts["app"].links.artifacts =
+    Map.of_pairs([("obj/lib", "app/lib"), ("bundle", "app/my bundle")])
+  artifacts["obj/lib"].links.artifacts["obj/old"] = "obj/lib"
   lines = plan.read("keep app\ndelete obj/lib\ndelete bundle\ndelete obj/old\ndelete cc")
   :refused(annotations, _, _) = review(lines, artifacts, Set()) else panic("app needs them all")
 
