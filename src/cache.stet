@@ -2,7 +2,7 @@
 import file_changes { Snapshot }
 import io
 import xxh
-import ./aliases
+import ./aliases { FileId }
 import ./links { Links }
 import ./manifest
 import ./permissions
@@ -283,13 +283,29 @@ pub fn Locked.forget(self, source: [u8], names: Set<Text>) {
   if names.is_empty() { return }
 
   // Without this, a power cut could bring back files that the manifest no longer lists.
-  parents = Set.of(names.map(name => manifest.folders_above(name).last() else ""))
-  file_changes.sync_reachable(@folder, parents.keys())
+  @sync_parents(names.keys())
 
   Snapshot { bytes: copy source }.replace_if_unchanged(
     "{@cache.path}/{manifest.file_name}",
     manifest.without(source, names),
   )
+}
+
+// Makes the removal of `names` durable.
+pub fn Locked.sync_parents(self, names: [Text]) {
+  parents = Set.of(names.map(name => manifest.folders_above(name).last() else ""))
+  file_changes.sync_reachable(@folder, parents.keys())
+}
+
+// Returns none unless there's a folder at `path`.
+pub fn Locked.folder_at(self, path: Str) -> FileId? {
+  stat = try @folder.stat(path)
+  if stat.kind == :folder { aliases.id_of(stat) } else { none }
+}
+
+// The system checks and removes in one step, so this can't take a file that has just been made.
+pub fn Locked.remove_folder_if_empty(self, path: Str) -> Bool {
+  @folder.remove_folder_if_empty(path, durable: false)
 }
 
 fn Locked.measure(self, entry: manifest.Entry, files: [io.Entry]) -> Artifact {

@@ -10,6 +10,7 @@ pub data Report {
   removed: List<Text> = [],
   freed: Int = 0,
   absent: Int = 0,
+  pruned: Size = 0,  // the number of empty folders that were removed
   failure: io.Error? = none,
 }
 
@@ -82,5 +83,6 @@ pub fn Report.summary(self) -> Text {
   exact = @freed.with_noun("byte", "bytes")
   freed = if @freed < 1000 { exact } else { "{printf.format_size(@freed, :decimal)} ({exact})" }
   absent = if @absent == 0 { "" } else { " Already missing: {@absent.with_commas()}." }
-  "Deleted {count} and freed {freed}.{absent}"
+  pruned = if @pruned == 0 { "" } else { " Empty folders removed: {@pruned.with_commas()}." }
+  "Deleted {count} and freed {freed}.{absent}{pruned}"
 }

@@ -9,3 +9,8 @@ test summary {
   2, 1000, 0    => "Deleted 2 artifacts and freed 1.0 kB (1,000 bytes)."
   2, 1 << 56, 0 => "Deleted 2 artifacts and freed 72.1 PB (72,057,594,037,927,936 bytes)."
 }
+
+test "the folders that were removed come last, with commas" {
+  expect Report { absent: 1000, pruned: 13_422 }.summary()
+    == "Deleted 0 artifacts and freed 0 bytes. Already missing: 1,000. Empty folders removed: 13,422."
+}

@@ -128,3 +128,9 @@ pub data AgreeableUser {}
 pub AgreeableUser is Editor {
   fn open(self, text: Str) -> Editor.open { :closed(text.replace("# To accept", "#")) }
 }
+
+// The path of each folder in the folder "cache", in order.
+pub fn folders_in_cache() -> List<Text> {
+  entries = io.Folder.open_to_read("cache").walk("", _ => true)
+  entries.filter(entry => entry.stat.kind == :folder).map(entry => entry.name).sorted()
+}

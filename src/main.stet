@@ -1,7 +1,8 @@
-// sweep CACHE [--free SIZE] [--days N] [--print]
+// sweep CACHE [--free SIZE] [--days N] [--prune] [--print]
 //
 // Opens a cleanup plan for a build cache in your editor, and deletes what you accept.
 import cli
+import file_changes
 import file_details
 import io
 import system
@@ -23,6 +24,7 @@ data Options {
   free: Goal?,  // propose to free this much, such as 100GB, starting with the least recently used
   // propose to keep what was used in the last N days (30 by default, but none with --free)
   days: Size?,
+  prune: Bool,  // also remove the folders that the cleanup leaves empty
   print: Bool,  // print the proposal, and change nothing
 }
 
@@ -117,12 +119,14 @@ claim before permissions.make_writable(_, path) {
     and any name in accepted.deleted { cache.is_within(path, name) }
 }
 
-// Nothing else changes a file, apart from saving the manifest and the editor's draft.
+// Nothing else changes a file, apart from pruning, saving the manifest and the editor's draft.
 claim never uses files except [
   files.read,
   io.Folder.open_to_edit,
   io.Folder.lock,
   io.Folder.remove_tree,
+  io.Folder.remove_folder_if_empty,
+  file_changes.sync_reachable,
   file_details.set_metadata,
   Locked.forget,
   user.any_editor,
@@ -130,7 +134,9 @@ claim never uses files except [
 ]
 
 fn run(cache: Cache, options: Options) -> Report {
-  with Editor = UserEditor {} { session.run(cache, options.days, options.free) }
+  with Editor = UserEditor {} {
+    session.run(cache, options.days, options.free, options.prune)
+  }
 }
 
 // Prints the message on standard error, with any control characters escaped, and returns the code.

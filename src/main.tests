@@ -832,3 +832,78 @@ test "a run whose deletions another has made meanwhile is told that it falls sho
     })
   })
 }
+
+// Runs `scene` on a cache with a folder for each object. Only c.o is in use.
+fn with_objects(scene: fn()) {
+  samples = [("obj/3f/aa/a.o", 99), ("obj/3f/bb/b.o", 99), ("obj/7c/c.o", 2)].map(
+    ((name, age)) => Sample { name, size: 4, age }
+  )
+  scenarios.run(main, autostart: false, other_programs: _ => scripted_editor(), () => {
+    for path, contents in files_of(samples) { write_file(path, contents) }
+    scene()
+  })
+}
+
+fn folders() -> List<Text> { main_host().run_function(() => fixtures.folders_in_cache()) }
+
+const object_folders: List<Text> = ["obj", "obj/3f", "obj/3f/aa", "obj/3f/bb", "obj/7c"]
+const stale_objects = "delete obj/3f/aa/a.o\ndelete obj/3f/bb/b.o\n"
+
+const pruned_two = CommandResult {
+  stdout: "Deleted 2 artifacts and freed 8 bytes. Empty folders removed: 2.\n",
+}
+
+test "--prune removes the folders that a cleanup empties, working upwards" with scenarios {
+  with_objects(() => {
+    expect run_command("{saving([stale_objects])} --prune") == CommandResult {
+      stdout: "Deleted 2 artifacts and freed 8 bytes. Empty folders removed: 3.\n",
+    }
+
+    expect proposed() == ["obj/3f/aa/a.o", "obj/3f/bb/b.o"]
+    expect folders() == ["obj", "obj/7c"] and read_file("cache/obj/7c/c.o") == "xxxx"
+  })
+}
+
+test "every folder stays if the user quits, or doesn't give --prune" with scenarios {
+  with_objects(() => {
+    expect run_command("{saving([])} --prune") == unchanged and folders() == object_folders
+    expect run_command(saving([stale_objects], "bob")) == freed_two and folders() == object_folders
+  })
+}
+
+test "--prune follows the plan that was saved, and not the proposal" with scenarios {
+  with_objects(() => {
+    text = "delete obj/3f/aa/a.o\nkeep obj/3f/bb/b.o\ndelete obj/7c/c.o\n"
+    expect run_command("{saving([text])} --prune") == pruned_two
+    expect folders() == ["obj", "obj/3f", "obj/3f/bb"]
+  })
+}
+
+test "--prune takes a missing artifact's folder, but not one that never had any" with scenarios {
+  with_objects(() => {
+    remove_file("cache/obj/3f/aa/a.o")
+    main_host().run_function(() => io.make_folders("cache/obj/3f/cc"))
+    expect run_command("{saving([stale_objects])} --prune") == CommandResult {
+      stdout: "Deleted 1 artifact and freed 4 bytes. Already missing: 1. Empty folders removed: 2.\n",
+    }
+
+    expect folders() == ["obj", "obj/3f", "obj/3f/cc", "obj/7c"]
+  })
+}
+
+test "a folder that can't be removed stays, with no message" with scenarios {
+  with_objects(() => {
+    main_host().run_function(() => file_details.chmod("cache/obj", 0o555))
+    expect run_command("{saving([stale_objects])} --prune") == pruned_two
+    expect folders() == ["obj", "obj/3f", "obj/7c"]
+  })
+}
+
+test "--prune leaves a cache with no artifacts alone" with scenarios {
+  scenarios.run(main, autostart: false, files: [("cache/obj/a", "123")], () => {
+    write_file("cache/manifest.json", manifest_of([]))
+    expect run_command("cache --prune")
+      == CommandResult { stdout: "Deleted 0 artifacts and freed 0 bytes.\n" }
+    expect read_file("cache/obj/a") == "123"
+  })
+}

@@ -7,9 +7,10 @@ import ./editor
 import ./goal { Goal }
 import ./plan
 import ./proposal
+import ./pruning
 import ./review { Accepted }
 
-pub fn run(cache: Cache, days: Size?, goal: Goal? = none) -> Report {
+pub fn run(cache: Cache, days: Size?, goal: Goal? = none, prune: Bool = false) -> Report {
   claim if deletion.remove_files called { succeeds and is_report_of_removals(result) }
 
   // A plan that's refused is reopened, and one that's accepted is carried out.
@@ -60,7 +61,7 @@ pub fn run(cache: Cache, days: Size?, goal: Goal? = none) -> Report {
     // It may only fall short by as much as the user has been shown.
     at_least = if goal is some(wanted) { min(wanted.bytes, figure) } else { 0 }
     match review.review(lines, scan.artifacts, changed, at_least) {
-      :accepted(accepted) => return carry_out(locked, accepted, scan.source)
+      :accepted(accepted) => return carry_out(locked, accepted, scan.source, prune)
       :refused(annotations, warned, frees) => {
         text = plan.annotate(lines, refusal_heading(annotations.size, goal, frees), annotations)
         figure = frees
@@ -156,13 +157,15 @@ fn scan_again(cache: Cache, shown: Artifacts) -> (Locked, Scan) {
 }
 
 // If this stops partway, the manifest is left as it was, and the next run finds what's missing.
-fn carry_out(cache: Locked, accepted: Accepted, source: [u8]) -> Report {
+fn carry_out(cache: Locked, accepted: Accepted, source: [u8], prune: Bool = false) -> Report {
   claim is_report_of_removals(result)
 
   var report = deletion.remove_files(cache, accepted)
   if report.failure is none {
     cache.forget(source, accepted.deleted) catch e { report.failure = e }
   }
+
+  if prune and report.failure is none { report.pruned = pruning.remove_folders(cache, accepted) }
 
   report
 }

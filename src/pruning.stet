@@ -1,0 +1,55 @@
+// Clears away the folders that a cleanup leaves empty.
+import ./aliases { FileId }
+import ./cache { Artifacts, Locked }
+import ./manifest
+import ./review { Accepted }
+
+// Returns how many went. One that can't be removed just stays, since the cleanup is done by now.
+pub fn remove_folders(cache: Locked, accepted: Accepted) -> Size {
+  var removed = List<Text>()
+  for path, _ in candidates(cache, accepted.artifacts, accepted.deleted) {
+    if cache.remove_folder_if_empty(path) catch _ { false } { removed.push(path) }
+  }
+
+  cache.sync_parents(removed) catch _ {}
+  removed.size
+}
+
+// The folders that go if they're empty, each before the one that it's in. On a disk that ignores
+// case, one folder may be there by several paths.
+fn candidates(cache: Locked, artifacts: Artifacts, deleted: Set<Text>) -> Map<Text, FileId> {
+  linked = linked_folders(artifacts, deleted)
+  linked_ids = Set.of(linked.values())
+  var found = Map<Text, FileId>()
+  for path in above_deleted(artifacts, deleted).keys().sorted_by(path => -path.count("/")) {
+    id = (cache.folder_at(path) catch _ { none }) else continue
+    if not linked.has(path) and not linked_ids.has(id) { found[path] = id }
+  }
+
+  found
+}
+
+// The folders above the deleted artifacts, less any that are part of a kept one. They can be, if
+// the manifest has dropped "a/b/c" during the edit and listed "a".
+fn above_deleted(artifacts: Artifacts, deleted: Set<Text>) -> Set<Text> {
+  var folders = Set<Text>()
+  for name in deleted {
+    for path in manifest.folders_above(name) {
+      if artifacts.has(path) and not deleted.has(path) { break }
+      folders.add(path)
+    }
+  }
+
+  folders
+}
+
+// The folders without which a link in a kept artifact would no longer lead to the same place.
+fn linked_folders(artifacts: Artifacts, deleted: Set<Text>) -> Map<Text, FileId> {
+  var folders = Map<Text, FileId>()
+  for name, artifact in artifacts {
+    if deleted.has(name) { continue }
+    for path, id in artifact.links.folders { folders[path] = id }
+  }
+
+  folders
+}
