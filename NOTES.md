@@ -129,6 +129,6 @@ Pruning
   then, none goes. One that can't be removed stays, with no message and no change to the exit code.
 - The proposal's opening comments end with `# Empty folders to remove: N.`, even for 0. That supposes
   that I may remove them, and isn't updated when the plan reopens. A folder that can't be listed
-  isn't counted, though it still goes if it turns out to be empty.
+  isn't counted, and nothing can be removed from it, but it goes if it turns out to be empty.
 - If any went, the report's line ends with `Empty folders removed: N.` Both counts have commas.
 - Folders add nothing to the bytes freed, and don't count towards a goal.

@@ -293,7 +293,7 @@ pub fn Locked.forget(self, source: [u8], names: Set<Text>) {
 
 // Makes the removal of `names` durable.
 pub fn Locked.sync_parents(self, names: [Text]) {
-  parents = Set.of(names.map(name => manifest.folders_above(name).last() else ""))
+  parents = Set.of(names.map(name => manifest.parent_of(name)))
   file_changes.sync_reachable(@folder, parents.keys())
 }
 
@@ -302,6 +302,8 @@ pub fn Locked.folder_at(self, path: Str) -> FileId? {
   stat = try @folder.stat(path)
   if stat.kind == :folder { aliases.id_of(stat) } else { none }
 }
+
+pub fn Locked.count_entries(self, path: Str) -> Size { @folder.list_names(path).size }
 
 // The system checks and removes in one step, so this can't take a file that has just been made.
 pub fn Locked.remove_folder_if_empty(self, path: Str) -> Bool {

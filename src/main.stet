@@ -176,7 +176,9 @@ fn main() -> u8 {
   cache = Cache(options.cache.path())
   report = {
     if options.print {
-      Console.print(session.preview(cache, options.days, options.free).trim_suffix("\n"))
+      Console.print(
+        session.preview(cache, options.days, options.free, options.prune).trim_suffix("\n")
+      )
       return 0
     }
 

@@ -896,6 +896,7 @@ test "a folder that can't be removed stays, with no message" with scenarios {
     main_host().run_function(() => file_details.chmod("cache/obj", 0o555))
     expect run_command("{saving([stale_objects])} --prune") == pruned_two
     expect folders() == ["obj", "obj/3f", "obj/7c"]
+    expect shown(1).contains("\n# Empty folders to remove: 3.\n")
   })
 }
 
@@ -905,5 +906,117 @@ test "--prune leaves a cache with no artifacts alone" with scenarios {
     expect run_command("cache --prune")
       == CommandResult { stdout: "Deleted 0 artifacts and freed 0 bytes.\n" }
     expect read_file("cache/obj/a") == "123"
+  })
+}
+
+const objects: List<Future> = [
+  Future { name: "obj/3f/aa/a.o", size: 4, hour: 1 },
+  Future { name: "obj/3f/bb/b.o", size: 4, hour: 2 },
+  Future { name: "obj/7c/c.o", size: 4, hour: 3 },
+]
+
+test "the proposal counts the folder that a deletion would empty" with scenarios {
+  expect_printed(
+    objects,
+    "--free 4 --prune",
+    """
+      # As proposed, it deletes 1 of 3 and frees 4 B.
+      # The goal is 4 B.
+      # Empty folders to remove: 1.
+
+      delete obj/3f/aa/a.o                    # 4 B, last use is in the future
+      keep   obj/3f/bb/b.o                    # 4 B, last use is in the future
+      keep   obj/7c/c.o                       # 4 B, last use is in the future
+      """,
+  )
+}
+
+test "the proposal counts the folders that would go in turn" with scenarios {
+  expect_printed(
+    objects,
+    "--free 8 --prune",
+    """
+      # As proposed, it deletes 2 of 3 and frees 8 B.
+      # The goal is 8 B.
+      # Empty folders to remove: 3.
+
+      delete obj/3f/aa/a.o                    # 4 B, last use is in the future
+      delete obj/3f/bb/b.o                    # 4 B, last use is in the future
+      keep   obj/7c/c.o                       # 4 B, last use is in the future
+      """,
+  )
+}
+
+test "the proposal doesn't count the cache's own folder, or any towards a goal" with scenarios {
+  expect_printed(
+    objects,
+    "--prune --free 13",
+    """
+      # As proposed, it deletes 3 of 3 and frees 12 B.
+      # That's 1 B short of the goal of 13 B.
+      # Empty folders to remove: 5.
+
+      delete obj/3f/aa/a.o                    # 4 B, last use is in the future
+      delete obj/3f/bb/b.o                    # 4 B, last use is in the future
+      delete obj/7c/c.o                       # 4 B, last use is in the future
+      """,
+  )
+}
+
+test "the proposal has a count of folders even if it's 0" with scenarios {
+  expect_printed(
+    objects,
+    "--prune",
+    """
+      # As proposed, it deletes 0 of 3 and frees 0 B.
+      # Empty folders to remove: 0.
+
+      keep   obj/3f/aa/a.o                    # 4 B, last use is in the future
+      keep   obj/3f/bb/b.o                    # 4 B, last use is in the future
+      keep   obj/7c/c.o                       # 4 B, last use is in the future
+      """,
+  )
+}
+
+test "without --prune, the proposal has no count of folders" with scenarios {
+  expect_printed(
+    objects,
+    "--free 8",
+    """
+      # As proposed, it deletes 2 of 3 and frees 8 B.
+      # The goal is 8 B.
+
+      delete obj/3f/aa/a.o                    # 4 B, last use is in the future
+      delete obj/3f/bb/b.o                    # 4 B, last use is in the future
+      keep   obj/7c/c.o                       # 4 B, last use is in the future
+      """,
+  )
+}
+
+test "the proposal counts no folder that's an artifact, is missing or has an unlisted file"
+    with scenarios {
+  scenarios.run(main, autostart: false, () => {
+    write_future_cache([
+      Future { name: "tools/x/gcc", size: 6, hour: 1, is_missing: true },
+      Future { name: "tools/y/old.tar", size: 3, hour: 2 },
+      Future { name: "top.o", size: 2, hour: 3 },
+      Future { name: "gone/deep/m.o", size: 1, hour: 4, is_missing: true },
+    ])
+    write_file("cache/tools/x/gcc/bin/cc", "xxxxxx")
+    write_file("cache/tools/y/.lock", "")
+
+    printed = """
+      # As proposed, it deletes 4 of 4 and frees 11 B.
+      # That's 9 B short of the goal of 20 B.
+      # Empty folders to remove: 1.
+
+      delete tools/x/gcc                      # 6 B, last use is in the future
+      delete tools/y/old.tar                  # 3 B, last use is in the future
+      delete top.o                            # 2 B, last use is in the future
+      delete gone/deep/m.o                    # missing from the disk, last use is in the future
+
+      """
+    expect run_command("cache --free 20 --prune --print") == CommandResult { stdout: printed }
+    expect folders() == ["tools", "tools/x", "tools/x/gcc", "tools/x/gcc/bin", "tools/y"]
   })
 }

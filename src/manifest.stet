@@ -96,6 +96,9 @@ pub fn folders_above(name: Str) -> List<Text> {
   folders
 }
 
+// Returns "a/b" for "a/b/c", and "" for "a".
+pub fn parent_of(name: Str) -> Text { folders_above(name).last() else "" }
+
 // Returns a manifest that `parse` has accepted, less the entries for `names`. It belongs to the
 // build, so whatever else it records is written back as it was. This runs after the removals, and
 // so mustn't be stricter than `parse` about the fields that it skips.

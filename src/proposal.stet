@@ -24,7 +24,14 @@ pub fn Proposal.text(self) -> Text { "{instructions}\n{@body}" }
 data Row { mark: Mark, name: Text, size: Size, reason: Text }
 
 // `days` is as the user gave it. If they didn't, age protects nothing from a goal.
-pub fn propose(artifacts: Artifacts, now: Moment, days: Size?, goal: Goal? = none) -> Proposal {
+// `count_emptied` says how many folders those deletions would empty, or none without --prune.
+pub fn propose(
+  artifacts: Artifacts,
+  now: Moment,
+  days: Size?,
+  goal: Goal? = none,
+  count_emptied: fn([Text]) -> Size? = no_pruning,
+) -> Proposal {
   rows = if goal is some(wanted) {
     rows_for_goal(artifacts, now, days, wanted)
   } else {
@@ -35,6 +42,9 @@ pub fn propose(artifacts: Artifacts, now: Moment, days: Size?, goal: Goal? = non
   frees = deleted.sum(row => row.size)
   var body = "# {summary(deleted.size, rows.size, frees)}\n"
   if goal is some(wanted) { body.add("# {wanted.describe(frees)}\n") }
+  if count_emptied(deleted.map(row => row.name)) is some(count) {
+    body.add("# Empty folders to remove: {count.with_commas()}.\n")
+  }
 
   body.add("\n")
   for row in rows {
@@ -43,6 +53,8 @@ pub fn propose(artifacts: Artifacts, now: Moment, days: Size?, goal: Goal? = non
 
   Proposal { body, frees }
 }
+
+pub fn no_pruning(_deleted: [Text]) -> Size? { none }
 
 // Deletes what has been unused for `days`, unless something that's kept needs it.
 fn rows_by_age(artifacts: Artifacts, now: Moment, days: Size) -> List<Row> {

@@ -114,3 +114,8 @@ test "a proposal meets the goal if any plan can, and nothing in it could be spar
     expect world.size(deleted.filter(other => not spared.has(other))) < bytes
   }
 }
+
+test "the count of empty folders has commas" {
+  expect propose(Map(), Clock.now(), 30, count_emptied: _ => 13_422).body
+    == "# As proposed, it deletes 0 of 0 and frees 0 B.\n# Empty folders to remove: 13,422.\n\n"
+}

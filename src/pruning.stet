@@ -15,6 +15,31 @@ pub fn remove_folders(cache: Locked, accepted: Accepted) -> Size {
   removed.size
 }
 
+// How many would go with `deleted`, if the user may remove them. One that can't be listed isn't
+// known to be empty, so it isn't counted.
+pub fn count_emptied(cache: Locked, artifacts: Artifacts, deleted: Set<Text>) -> Size {
+  folders = candidates(cache, artifacts, deleted)
+
+  // The disk may spell a name in another way than the manifest, so entries are counted, not named.
+  var leaving = Map<FileId, Int>()
+  for name in deleted {
+    if artifacts[name].is_missing() { continue }
+    if folders.get(manifest.parent_of(name)) is some(parent) { leaving.increment(parent) }
+  }
+
+  var emptied = Set<FileId>()
+  for path, id in folders {
+    if emptied.has(id) { continue }
+    entries = cache.count_entries(path) catch _ { continue }
+    if entries > (leaving.get(id) else 0) { continue }
+
+    emptied.add(id)
+    if folders.get(manifest.parent_of(path)) is some(parent) { leaving.increment(parent) }
+  }
+
+  emptied.size
+}
+
 // The folders that go if they're empty, each before the one that it's in. On a disk that ignores
 // case, one folder may be there by several paths.
 fn candidates(cache: Locked, artifacts: Artifacts, deleted: Set<Text>) -> Map<Text, FileId> {

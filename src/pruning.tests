@@ -27,19 +27,26 @@ fn prune() -> Report {
   report
 }
 
+// Accepts the proposal, and returns how many folders went, which is as many as it said.
+fn prune_as_proposed() -> Size {
+  count = prune().pruned
+  expect Editor.open.calls[0].args.text.contains("\n# Empty folders to remove: {count}.\n\n")
+  count
+}
+
 test "whatever is left in a folder keeps it" {
   make(["a/old", "a/new", "b/old", "b/.lock", "c/old", "c/empty/", "d/old", "e/f/old", "g/"])
   make_link("d/dangling", "nowhere")
   list_artifacts(recent: ["a/new"], stale: ["a/old", "b/old", "c/old", "d/old", "e/f/old"])
 
-  expect prune().pruned == 2
+  expect prune_as_proposed() == 2
   expect folders_in_cache() == ["a", "b", "c", "c/empty", "d", "g"]
 }
 
 test "above a missing artifact, an empty folder goes and a file doesn't" {
   make(["gone/", "file"])
   list_artifacts(recent: ["gone/kept"], stale: ["gone/deep/m.o", "file/m.o"])
-  expect prune().pruned == 1 and folders_in_cache() == [] and io.exists("cache/file")
+  expect prune_as_proposed() == 1 and folders_in_cache() == [] and io.exists("cache/file")
 }
 
 test "a folder that a kept link ends at or passes through stays" {
@@ -57,14 +64,14 @@ test "a folder that a kept link ends at or passes through stays" {
 
   make_link("app/it", target)
   list_artifacts(recent: ["app"], stale: ["obj/3f/aa/a.o", "obj/7c/c.o"])
-  expect prune().pruned == 4 - left.size and folders_in_cache() == ["app"] + left
+  expect prune_as_proposed() == 4 - left.size and folders_in_cache() == ["app"] + left
 }
 
 test "a link that's deleted or unlisted keeps no folder" {
   make(["obj/a.o"])
   for name in ["stale", "unlisted"] { make_link(name, "obj") }
   list_artifacts(recent: [], stale: ["obj/a.o", "stale"])
-  expect prune().pruned == 1 and folders_in_cache() == []
+  expect prune_as_proposed() == 1 and folders_in_cache() == []
 }
 
 test "on a disk that ignores case, a folder is the same one by any spelling" {
@@ -72,7 +79,7 @@ test "on a disk that ignores case, a folder is the same one by any spelling" {
   make(["obj/x/a.o", "obj/x/b.o", "obj/y/c.o", "tools/cc"])
   make_link("app", "TOOLS")
   list_artifacts(recent: ["app"], stale: ["Obj/x/A.o", "obj/X/b.o", "OBJ/y/c.o", "Tools/cc"])
-  expect prune().pruned == 3 and folders_in_cache() == ["tools"]
+  expect prune_as_proposed() == 3 and folders_in_cache() == ["tools"]
 }
 
 // A user who saves `plan`, and during whose edit a build replaces the manifest.
@@ -117,4 +124,14 @@ test "a folder that can't be removed holds up no other" {
   list_artifacts(recent: [], stale: ["a/deep/old", "b/old"])
   FileControl.remove_folder_in.answer_next(:failed(each(:denied, :busy, :read_only, :other)))
   expect prune().pruned == 1 and folders_in_cache() == ["a", "a/deep"]
+}
+
+test "a folder that can't be listed isn't counted, and doesn't stop the run" {
+  make(["a/deep/old", "b/old", "c/"])
+  list_artifacts(recent: [], stale: ["a/deep/old", "b/old", "c/missing"])
+  for name in ["a", "c"] { file_details.chmod("cache/{name}", 0o300) }
+
+  // The count is of a/deep and b. But a/deep can't be removed from a, and c turns out to be empty.
+  expect prune().pruned == 2 and io.list_names("cache") == ["a", "manifest.json"]
+  expect Editor.open.calls[0].args.text.contains("\n# Empty folders to remove: 2.\n")
 }

@@ -6,7 +6,7 @@ import ./deletion { Report }
 import ./editor
 import ./goal { Goal }
 import ./plan
-import ./proposal
+import ./proposal { Proposal }
 import ./pruning
 import ./review { Accepted }
 
@@ -26,10 +26,9 @@ pub fn run(cache: Cache, days: Size?, goal: Goal? = none, prune: Bool = false) -
     if goal is some(wanted) { freed >= wanted.bytes or was_told_at_most(freed, wanted) }
   }
 
-  var shown = first_scan(cache)
+  var (shown, proposed) = first_proposal(cache, days, goal, prune)
   if shown.is_empty() { return Report {} }
 
-  proposed = proposal.propose(shown, Clock.now(), days, goal)
   var text = proposed.text()
   var figure = proposed.frees  // what the user was last told that their plan frees
   var unwarned = Set<Text>()   // what has changed during the edit, and the user hasn't been told of
@@ -74,11 +73,11 @@ pub fn run(cache: Cache, days: Size?, goal: Goal? = none, prune: Bool = false) -
 }
 
 // The proposal that a run would open with, less its instructions.
-pub fn preview(cache: Cache, days: Size?, goal: Goal? = none) -> Text {
+pub fn preview(cache: Cache, days: Size?, goal: Goal? = none, prune: Bool = false) -> Text {
   claim never uses files except [files.read, io.Folder.open_to_edit, io.Folder.lock]
   claim never uses editor.Editor
 
-  proposal.propose(first_scan(cache), Clock.now(), days, goal).body
+  first_proposal(cache, days, goal, prune).1.body
 }
 
 // `report` is that of the removals, and has a failure unless the manifest was then updated.
@@ -138,15 +137,27 @@ pub spec fn tells_at_most(text: Str, bytes: Int, goal: Goal) -> Bool {
 
 // The user has seen the artifact in this state: in the proposal, or in a warning that it changed.
 pub spec fn was_shown(name: Text, artifact: Artifact) -> Bool {
-  (any first_scan(_) returned proposed { cache.is_unchanged(proposed.get(name), artifact) })
+  (any proposal.propose(artifacts, _, _, _) returned _ {
+    cache.is_unchanged(artifacts.get(name), artifact)
+  })
     or any review.review(_, artifacts, _) returned :refused(_, warned, _) {
       warned.has(name) and cache.is_unchanged(artifacts.get(name), artifact)
     }
 }
 
-fn first_scan(cache: Cache) -> Artifacts {
+// The lock is held until the folders have been counted, so that they're as the scan found them.
+fn first_proposal(cache: Cache, days: Size?, goal: Goal?, prune: Bool) -> (Artifacts, Proposal) {
   locked = cache.lock()
-  locked.scan().artifacts
+  artifacts = locked.scan().artifacts
+  proposed = proposal.propose(artifacts, Clock.now(), days, goal, deleted => {
+    if prune {
+      some(pruning.count_emptied(locked, artifacts, Set.of(deleted)))
+    } else {
+      none
+    }
+  })
+
+  (artifacts, proposed)
 }
 
 fn scan_again(cache: Cache, shown: Artifacts) -> (Locked, Scan) {

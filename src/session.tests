@@ -455,3 +455,11 @@ test "a plan that falls short reopens once, and says by how much" {
     # To accept this plan
     """)
 }
+
+test "the count of empty folders isn't updated when the plan reopens" {
+  Fs.files = files_of([Sample { name: "obj/old" }])
+  Editor.turns = [[("delete obj/old", "typo\nkeep obj/old")], [("typo\n", "")]]
+  expect run(Cache("cache"), 30, prune: true).summary() == "Deleted 0 artifacts and freed 0 bytes."
+  expect shown(1).lines().filter(line => line.contains("folders"))
+    == ["# Empty folders to remove: 1."]
+}
