@@ -1020,3 +1020,39 @@ test "the proposal counts no folder that's an artifact, is missing or has an unl
     expect folders() == ["tools", "tools/x", "tools/x/gcc", "tools/x/gcc/bin", "tools/y"]
   })
 }
+
+test "whatever fails, no folder goes before the manifest's update" with scenarios {
+  with_objects(() => {
+    command = "{saving([stale_objects])} --prune"
+    result = simulate(() => run_command(command))
+    power_loss()
+
+    expect read_file("cache/obj/7c/c.o") == "xxxx"
+    if result.exit_code == 0 { expect listed() == ["obj/7c/c.o"] }
+    if listed() != ["obj/7c/c.o"] { expect folders() == object_folders }
+  })
+}
+
+test "the folders that were reported as removed don't come back after a power cut" with scenarios {
+  with_objects(() => {
+    expect run_command("{saving([stale_objects])} --prune").exit_code == 0
+    power_loss()
+    expect folders() == ["obj", "obj/7c"]
+  })
+}
+
+test "two runs at once remove the folder that they empty between them, once" with scenarios {
+  with_objects(() => {
+    commands = [("ann", "aa/a.o"), ("bob", "bb/b.o")].map(
+      ((user, name)) => "{saving(["delete obj/3f/{name}\n"], user)} --prune"
+    )
+    results = simulate(only: [], () => tasks.map(commands, command => run_command(command)))
+
+    expect folders() == ["obj", "obj/7c"]
+    for count in [1, 2] {
+      expect results.has(CommandResult {
+        stdout: "Deleted 1 artifact and freed 4 bytes. Empty folders removed: {count}.\n",
+      })
+    }
+  })
+}

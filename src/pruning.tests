@@ -135,3 +135,142 @@ test "a folder that can't be listed isn't counted, and doesn't stop the run" {
   expect prune().pruned == 2 and io.list_names("cache") == ["a", "manifest.json"]
   expect Editor.open.calls[0].args.text.contains("\n# Empty folders to remove: 2.\n")
 }
+
+type Intrusion = fills_it | replaces_it_with_a_file | replaces_it_with_a_link | removes_it
+
+// A build that takes no lock, and gets to the folder "obj/aa" just before sweep's call to remove
+// it.
+type BuildDuringPruning { intrusion: Intrusion }
+
+BuildDuringPruning is FileControl {
+  forward reopen,
+    check_write_access_in,
+    open_append,
+    append,
+    set_crash_log,
+    set_crash_file,
+    make_pipe_in,
+    remove_in,
+    rename_new_in,
+    swap_in,
+    link_in,
+    symlink_in,
+    any_link_in,
+    chmod_in,
+    chown_in,
+    set_times_in,
+    flock,
+    sync_filesystem,
+    send_to_drive,
+    set_attribute,
+    clone_file
+
+  fn remove_folder_in(self, folder: system.OpenFile, name: [u8]) -> FileControl.remove_folder_in {
+    if name != "aa".bytes { return FileControl.remove_folder_in(folder, name) }
+
+    if @intrusion != :fills_it { expect FileControl.remove_folder_in(folder, name) == :done }
+    match @intrusion {
+      :fills_it => Fs.write_file("cache/obj/aa/new", "x")
+      :replaces_it_with_a_file => Fs.write_file("cache/obj/aa", "x")
+      :replaces_it_with_a_link => expect FileControl.any_link_in("../empty", folder, name) == :done
+      :removes_it => {}
+    }
+
+    FileControl.remove_folder_in(folder, name)
+  }
+}
+
+test "what a build puts in a folder or in its place at the last moment stays" {
+  make(["obj/aa/old", "empty/"])
+  list_artifacts(recent: [], stale: ["obj/aa/old"])
+  intrusion = each(Intrusion.all)
+  report = with FileControl = BuildDuringPruning { intrusion } { prune() }
+
+  expect io.exists("cache/obj/aa") == (intrusion != :removes_it) and io.exists("cache/empty")
+  expect io.exists("cache/obj/aa/new") == (intrusion == :fills_it)
+  expect report.pruned == if intrusion == :removes_it { 1 } else { 0 }
+}
+
+// What a generated cache has at each of `places`, none of which is inside another.
+type Content =
+  | nothing
+  | stale_file
+  | stale_folder
+  | stale_but_missing
+  | missing_with_its_folder
+  | kept_file
+  | kept_folder
+  | unlisted_file
+  | unlisted_folder
+
+const places: List<Text> = ["a/b/c/1", "a/b/c/2", "a/b/d/3", "a/b/4", "a/e/5", "f/g/6", "7"]
+
+// Where the kept artifact "link" leads, if there is one.
+const targets: List<Text> = ["a", "a/b/c", "a/b/d/..", "a/e/../../f/g", "f/g/../../7", "a/b/c/1"]
+type TargetIndex = Int where 0 <= it < targets.size
+
+fn make_generated(contents: [Content; 7], target: TargetIndex?) {
+  var recent: List<Text> = ["link"], stale = List<Text>()
+  for at, name in places {
+    match contents[at] {
+      :stale_file | :kept_file | :unlisted_file => make([name])
+      :stale_folder | :kept_folder | :unlisted_folder => make(["{name}/"])
+      :stale_but_missing => make(manifest.folders_above(name).map(above => "{above}/"))
+      :nothing | :missing_with_its_folder => {}
+    }
+
+    match contents[at] {
+      :stale_file | :stale_folder | :stale_but_missing | :missing_with_its_folder =>
+        stale.push(name)
+      :kept_file | :kept_folder => recent.push(name)
+      :nothing | :unlisted_file | :unlisted_folder => {}
+    }
+  }
+
+  if target is some(index) { make_link("link", targets[index]) }
+  list_artifacts(recent, stale)
+}
+
+fn all_paths() -> List<Text> {
+  io.Folder.open_to_read("cache").walk("", _ => true).map(entry => entry.name).sorted()
+}
+
+// The paths that the system looks up for a target with no link on its way, until one is missing.
+fn looked_up(target: Str, paths: [Text]) -> List<Text> {
+  var reached = List<Str>(), passed = List<Text>()
+  for name in target.split('/') {
+    if name == ".." {
+      _ = reached.pop()
+      continue
+    }
+
+    reached.push(name)
+    if not paths.has(reached.join("/")) { break }
+    passed.push(reached.join("/"))
+  }
+
+  passed
+}
+
+test "pruning and its count match a simple model" (contents: [Content; 7], target: TargetIndex?) {
+  make_generated(contents, target)
+  (before, folders, destination) = (all_paths(), folders_in_cache(), io.stat("cache/link")?.inode)
+  linked = if target is some(index) { looked_up(targets[index], before) } else { [] }
+  count = prune_as_proposed()
+
+  shown = Editor.open.calls[0].args.text
+  deleted = places.filter(name => shown.contains("\ndelete {name} "))
+  var left = before.filter(path => not deleted.has(path)), emptied = 0
+  while left.find_where(path => {
+    folders.has(path)
+      and not linked.has(path)
+      and deleted.any(name => name.starts_with("{path}/"))
+      and not left.any(other => other.starts_with("{path}/"))
+  }) is some(at) {
+    _ = left.remove(at)
+    emptied += 1
+  }
+
+  expect all_paths() == left and count == emptied
+  expect io.stat("cache/link")?.inode == destination
+}

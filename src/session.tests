@@ -463,3 +463,14 @@ test "the count of empty folders isn't updated when the plan reopens" {
   expect shown(1).lines().filter(line => line.contains("folders"))
     == ["# Empty folders to remove: 1."]
 }
+
+test "no folder goes if the manifest's update fails" {
+  Fs.files = files_of([Sample { name: "obj/old" }])
+  Editor.turns = [accept]
+  report = with FileControl = BuildDuringRemovals { removals_left: 1, work: :needs, target: "cc" } {
+    run(Cache("cache"), 30, prune: true)
+  }
+
+  expect report.removed == ["obj/old"] and report.failure is some(io.Error { reason: :changed, .. })
+  expect report.pruned == 0 and FileControl.remove_folder_in never called
+}
