@@ -16,10 +16,11 @@ if [ "$(id -u)" = 0 ]; then
   fi
 fi
 
-# Runs the program with the given editor, and checks its exit code and what it prints.
+# Runs the program with the given editor, and checks its exit code and what it prints. An option may
+# follow those.
 sweep() {
   code=0
-  EDITOR=$1 $plainly "$PROGRAM" cache > out 2> err || code=$?
+  EDITOR=$1 $plainly "$PROGRAM" cache ${4-} > out 2> err || code=$?
   if [ "$code" != "$2" ] || [ "$(cat out)" != "$3" ]; then
     echo "with '$1': got exit code $code: $(cat out err)"
     exit 1
@@ -59,6 +60,16 @@ sweep 'sh accepts.sh' 0 'Deleted 1 artifact and freed 18 bytes.'
 test ! -e cache/go
 expect_mode cache/app/data 444
 expect_mode cache/app/lib 555
+
+# An empty folder in a read-only one can't be pruned, which is no error.
+mkdir -p cache/obj/3f/aa
+touch cache/obj/3f/aa/a.o
+chmod 555 cache/obj
+list obj/3f/aa/a.o
+sweep 'sh accepts.sh' 0 'Deleted 1 artifact and freed 0 bytes. Empty folders removed: 1.' --prune
+test ! -s err
+test -d cache/obj/3f
+expect_mode cache/obj 555
 
 # A read-only folder above an artifact stops the run.
 mkdir -p cache/tools/go
