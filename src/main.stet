@@ -15,6 +15,7 @@ import ./goal { Goal }
 import ./manifest
 import ./permissions
 import ./plan
+import ./pruning
 import ./review
 import ./session
 
@@ -119,6 +120,15 @@ claim before permissions.make_writable(_, path) {
     and any name in accepted.deleted { cache.is_within(path, name) }
 }
 
+// Folders go last, and only those that the accepted plan allows.
+claim never uses io.Folder.remove_folder_if_empty except [pruning.remove_folders]
+
+claim before io.Folder.remove_folder_if_empty(_, path, _) {
+  Locked.forget returned _
+    and last review.review returned :accepted(accepted)
+    and pruning.may_go(path, accepted.artifacts, accepted.deleted)
+}
+
 // Nothing else changes a file, apart from pruning, saving the manifest and the editor's draft.
 claim never uses files except [
   files.read,
@@ -166,6 +176,11 @@ fn main() -> u8 {
   claim before run(_, _) { last cli.read<Options> returned given and not given.print }
   claim never uses files except [files.read, session.preview, run]
   claim never uses programs except [run]
+
+  // Without --prune, nothing is pruned.
+  claim before pruning.remove_folders(_, _) {
+    last cli.read<Options> returned given and given.prune
+  }
 
   // A run's goal is the one that the user gave.
   claim before session.run(_, _, goal) {

@@ -88,8 +88,15 @@ pub fn folders_above(name: Str) -> List<Text> {
     if name.bytes.starts_with(outer.bytes + "/") { result.has(outer) }
   }
 
+  claim every outer in result { name.bytes.starts_with(outer.bytes + "/") }
+  claim every at in 0..result.size {
+    every later in at + 1..result.size { result[at].size < result[later].size }
+  }
+
   var folders = List<Text>()
   for at, byte in name.bytes {
+    invariant every outer in folders { outer.size < at }
+
     if byte == '/' { folders.push(name[..at]) }
   }
 

@@ -1,11 +1,36 @@
 // Clears away the folders that a cleanup leaves empty.
+import file_changes
+import io
 import ./aliases { FileId }
 import ./cache { Artifacts, Locked }
 import ./manifest
 import ./review { Accepted }
 
+// `path` is above a deleted artifact, and losing it takes nothing from a kept one.
+pub spec fn may_go(path: Text, artifacts: Artifacts, deleted: Set<Text>) -> Bool {
+  is_above_just_deleted(path, artifacts, deleted) and not is_linked(path, artifacts, deleted)
+}
+
+spec fn is_above_just_deleted(path: Text, artifacts: Artifacts, deleted: Set<Text>) -> Bool {
+  (any name in deleted { name.bytes.starts_with(path.bytes + "/") })
+    and every name, _ in artifacts { deleted.has(name) or not cache.is_within(path, name) }
+}
+
+spec fn is_linked(path: Text, artifacts: Artifacts, deleted: Set<Text>) -> Bool {
+  any name, artifact in artifacts { not deleted.has(name) and artifact.links.folders.has(path) }
+}
+
 // Returns how many went. One that can't be removed just stays, since the cleanup is done by now.
 pub fn remove_folders(cache: Locked, accepted: Accepted) -> Size {
+  claim never uses files except [
+    files.read,
+    io.Folder.remove_folder_if_empty,
+    file_changes.sync_reachable,
+  ]
+  claim before io.Folder.remove_folder_if_empty(_, path, _) {
+    may_go(path, accepted.artifacts, accepted.deleted)
+  }
+
   var removed = List<Text>()
   for path, _ in candidates(cache, accepted.artifacts, accepted.deleted) {
     if cache.remove_folder_if_empty(path) catch _ { false } { removed.push(path) }
@@ -43,6 +68,8 @@ pub fn count_emptied(cache: Locked, artifacts: Artifacts, deleted: Set<Text>) ->
 // The folders that go if they're empty, each before the one that it's in. On a disk that ignores
 // case, one folder may be there by several paths.
 fn candidates(cache: Locked, artifacts: Artifacts, deleted: Set<Text>) -> Map<Text, FileId> {
+  claim every path, _ in result { may_go(path, artifacts, deleted) }
+
   linked = linked_folders(artifacts, deleted)
   linked_ids = Set.of(linked.values())
   var found = Map<Text, FileId>()
@@ -57,6 +84,8 @@ fn candidates(cache: Locked, artifacts: Artifacts, deleted: Set<Text>) -> Map<Te
 // The folders above the deleted artifacts, less any that are part of a kept one. They can be, if
 // the manifest has dropped "a/b/c" during the edit and listed "a".
 fn above_deleted(artifacts: Artifacts, deleted: Set<Text>) -> Set<Text> {
+  claim every path in result { is_above_just_deleted(path, artifacts, deleted) }
+
   var folders = Set<Text>()
   for name in deleted {
     for path in manifest.folders_above(name) {
@@ -70,6 +99,8 @@ fn above_deleted(artifacts: Artifacts, deleted: Set<Text>) -> Set<Text> {
 
 // The folders without which a link in a kept artifact would no longer lead to the same place.
 fn linked_folders(artifacts: Artifacts, deleted: Set<Text>) -> Map<Text, FileId> {
+  claim every path: Text { result.has(path) == is_linked(path, artifacts, deleted) }
+
   var folders = Map<Text, FileId>()
   for name, artifact in artifacts {
     if deleted.has(name) { continue }
