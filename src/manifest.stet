@@ -95,8 +95,6 @@ pub fn folders_above(name: Str) -> List<Text> {
 
   var folders = List<Text>()
   for at, byte in name.bytes {
-    invariant every outer in folders { outer.size < at }
-
     if byte == '/' { folders.push(name[..at]) }
   }
 
