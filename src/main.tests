@@ -1056,3 +1056,68 @@ test "two runs at once remove the folder that they empty between them, once" wit
     }
   })
 }
+
+// Runs `scene` on a cache where python3.11 is stale, and python3 is in use.
+fn with_pythons(scene: fn()) {
+  samples = [Sample { name: "python3.11", size: 9 }, Sample { name: "python3", size: 4, age: 0 }]
+  scenarios.run(main, autostart: false, other_programs: _ => scripted_editor(), () => {
+    for path, contents in files_of(samples) { write_file(path, contents) }
+    scene()
+  })
+}
+
+// Runs the command for a user who saves the nth plan as `change(n, shown)`, which is a way to quit
+// if that's unchanged.
+fn run_editing(change: fn(Int, Str) -> Text) -> CommandResult {
+  process = start_command(saving([]))
+  wait(30s)
+  var round = 1
+  while process.exit_code() is none {
+    write_file("ann/saved-{round}", change(round, shown(round)))
+    wait(1m)
+    round += 1
+  }
+
+  exit_code = process.exit_code() else panic("it has ended")
+  CommandResult { exit_code, stdout: process.stdout(), stderr: process.stderr() }
+}
+
+const freed_python = CommandResult { stdout: "Deleted 1 artifact and freed 9 bytes.\n" }
+
+test "a plan that's cut short inside a name reopens, and can be mended" with scenarios {
+  with_pythons(() => {
+    is_mended = each(true, false)
+    result = run_editing((round, text) => match round {
+      1 => "{text.cut_text("delete python3").0}delete python3"
+      _ if is_mended => text.replace("delete python3\n", "delete python3.11\n")
+      else => copy text
+    })
+
+    expect result == if is_mended { freed_python } else { unchanged }
+    expect read_file("cache/python3") == "xxxx"
+    expect (read_file("cache/python3.11") is none) == is_mended
+    expect shown(2).ends_with("\ndelete python3\n") and shown(2).starts_with("""
+      #! Nothing has been deleted yet. The plan's final line break is missing, so its last line may be cut short.
+      #! Check that line. To accept the plan as it stands, delete this line and save. Or change it, or quit without changes to give up.
+      # To accept this plan
+      """)
+  })
+}
+
+test "a plan that only lacks its final line break is accepted at the next save" with scenarios {
+  with_pythons(() => {
+    result = run_editing((round, text) => {
+      copy if round == 1 { text.trim_suffix("\n") } else { text.cut('\n').1 else "" }
+    })
+
+    expect result == freed_python
+    expect shown(2).contains("may be cut short") and shown(2).ends_with(shown(1))
+  })
+}
+
+test "an emptied plan keeps everything" with scenarios {
+  with_pythons(() => {
+    expect run_command(saving([each("", "\u{feff}")]))
+      == CommandResult { stdout: "Deleted 0 artifacts and freed 0 bytes.\n" }
+  })
+}
