@@ -44,6 +44,13 @@ claim before review.review(lines, _, _) {
     and lines == read_lines
 }
 
+// A plan that stops partway through a line is never carried out. An emptied one has no line, though
+// it may have a byte order mark.
+claim before deletion.remove_files(_, _) {
+  last editor.saved_version returned saved
+    and (saved.ends_with("\n") or saved == "" or saved == "\u{feff}")
+}
+
 // The editor gets the proposal, and after that the user's own lines, annotated.
 claim before editor.saved_version(text) { session.is_next_to_show(text) }
 

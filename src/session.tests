@@ -474,3 +474,28 @@ test "no folder goes if the manifest's update fails" {
   expect report.removed == ["obj/old"] and report.failure is some(io.Error { reason: :changed, .. })
   expect report.pruned == 0 and FileControl.remove_folder_in never called
 }
+
+test "wherever a save is cut, only whole lines are carried out" {
+  Fs.files = files_of(["a", "ab", "abc"].map(name => Sample { name }))
+  whole = "# mine\ndelete abc # old\r\n#! ^ a note\nkeep a\n\ndelete \"ab\"\n"
+  saved = whole[..each(0..=whole.size)]
+  Editor.open.answer_next(:closed(saved))
+  report = some(run(Cache("cache"), 30)) catch NotSaved(_) { none }
+
+  removed = ["a", "ab", "abc"].filter(name => not Fs.files.has("cache/{name}"))
+  if saved == "" or saved.ends_with("\n") {
+    expect report is not none
+    expect removed
+      == if saved == whole {
+        ["ab", "abc"]
+      } else if saved.contains("delete") {
+        ["abc"]
+      } else {
+        []
+      }
+  } else {
+    expect report is none and removed == []
+    expect shown(1).lines()[0].contains("its last line may be cut short")
+    expect shown(1).ends_with("\n") and plan.read(shown(1)) == plan.read(saved)
+  }
+}
