@@ -1,10 +1,7 @@
 # Notes
 
 ## Open questions
-- **Should `--prune` remove an empty folder that a kept link leads to, or through?** Its ticket says
-  that every emptied folder goes, but that would break the link, against rule 7. So such a folder
-  stays, and isn't counted. That's so even if the link ends at a missing name in the folder, since a
-  build can still write through it.
+None.
 
 ## Rules that must always hold
 1. Nothing that I keep loses an input, whether it needs that input directly or through others.
@@ -25,6 +22,7 @@
 12. Pruning only removes empty folders. It never takes a file, even one that a build put there a
     moment before.
 13. Without `--prune`, no folder above an artifact is removed, and no plan or report mentions any.
+14. A plan that stops partway through a line is never carried out.
 
 ## Other rules
 The manifest
@@ -60,6 +58,9 @@ The plan
 - Without a goal, the proposal deletes what has been unused for 30 days, or as many as `--days` says,
   unless something that it keeps needs it.
 - Only a changed text is a save, since an editor that exits doesn't say whether it saved.
+- A save that doesn't end with LF reopens with its usual notes, even if it ends in a comment, an
+  annotation or a lone CR. Its heading says so, even if the scan failed. A warning or a figure that
+  it shows counts as shown. One with nothing but a byte order mark counts as emptied.
 - Deletions are listed first, and the largest first. A last use in the future counts as recent.
 - A name with a space, `#`, `"` or a control character is written as a JSON string, with its
   control characters escaped.
@@ -121,8 +122,8 @@ Deleting
 Pruning
 - `--prune` removes each folder that has nothing left in it and is above an artifact that the saved
   plan deletes, even one that was already missing. It works upwards, but spares the cache's own.
-- A folder stays if a link in a kept artifact passes through it or ends at it, by any spelling. Other
-  links keep no folder.
+- A folder stays, uncounted, if a link in a kept artifact passes through it or ends at it, by any
+  spelling, or ends at a missing name in it. Other links keep no folder.
 - So does one that is a kept artifact or is inside one, by name. That can only be above a deleted
   artifact if the manifest is regrouped during the edit.
 - Folders go last, after the manifest's update and under the same lock. If the run stops before

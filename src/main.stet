@@ -51,6 +51,12 @@ claim before deletion.remove_files(_, _) {
     and (saved.ends_with("\n") or saved == "" or saved == "\u{feff}")
 }
 
+// No other plan is refused as cut short.
+claim before review.review(_, _, _, _, is_cut_short) {
+  last editor.saved_version returned saved
+    and is_cut_short == not (saved.ends_with("\n") or saved == "" or saved == "\u{feff}")
+}
+
 // The editor gets the proposal, and after that the user's own lines, annotated.
 claim before editor.saved_version(text) { session.is_next_to_show(text) }
 

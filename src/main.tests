@@ -1121,3 +1121,21 @@ test "an emptied plan keeps everything" with scenarios {
       == CommandResult { stdout: "Deleted 0 artifacts and freed 0 bytes.\n" }
   })
 }
+
+test "a plan that's cut short has its usual notes and figure, which count as shown" with scenarios {
+  with_abc(() => {
+    plans: List<Text> = ["delete a\ndelete", "delete a\n"]
+    expect run_during(plans, () => write_file("cache/a", "yyyy"), "--free 7") == freed_a
+    expect shown(2).lines()[0].ends_with(`may be cut short. See the 2 notes marked "#! ^" below.`)
+    expect figure(2) == three_short
+    expect shown(2).contains("\ndelete a\n#! ^ was used or changed")
+      and shown(2).contains("\ndelete\n#! ^ expected")
+  })
+}
+
+test "the heading says that a plan is cut short even if the scan fails" with scenarios {
+  with_pythons(() => {
+    expect run_during(["delete python3"], () => remove_file("cache/manifest.json")) == unchanged
+    expect shown(2).contains("couldn't be scanned") and shown(2).contains("may be cut short")
+  })
+}

@@ -56,6 +56,12 @@ pub fn read(text: Str) -> List<Line> {
     .map(line => Line { text: line, meaning: meaning_of(line) })
 }
 
+// The text stops partway through a line, as a save to a full disk can. An emptied plan has no line,
+// though it may have a byte order mark.
+pub fn is_cut_short(text: Str) -> Bool {
+  not (text.ends_with("\n") or text.trim_prefix("\u{feff}").is_empty())
+}
+
 // A line is read in the same way in any text that has it.
 pub proof fn line_is_read(text: Str, line: Line) {
   require text.lines().has(line.text)

@@ -10,7 +10,8 @@ pub type Accepted { pub readonly artifacts: Artifacts, pub readonly deleted: Set
   claim is_safe(@artifacts, @deleted)
 
 // `warned` are the changed artifacts whose deletion the annotations ask the user to confirm.
-// `frees` is what the plan's deletions come to. One that's only too small has no annotations.
+// `frees` is what the plan's deletions come to. One that's only too small or cut short has no
+// annotations.
 pub type Verdict = accepted(Accepted) | refused(List<Annotation>, warned: Set<Text>, frees: Int)
 
 const change_warning = "was used or changed while you were editing. To spare it, mark it keep. "
@@ -24,6 +25,7 @@ pub fn review(
   artifacts: Artifacts,
   changed: Set<Text>,
   at_least: Int = 0,
+  is_cut_short: Bool = false,
 ) -> Verdict {
   claim if result is :accepted(accepted) {
     identical(accepted.artifacts, artifacts)
@@ -33,10 +35,11 @@ pub fn review(
       and size_of(artifacts, accepted.deleted) >= at_least
   }
 
-  // A plan is accepted unless it frees too little or a line is at fault. Just those lines are
-  // annotated.
+  // A plan is accepted unless it's cut short, it frees too little or a line is at fault. Just those
+  // lines are annotated.
   claim (result is :accepted(_))
-    == (not (result is :refused(_, _, frees) and frees < at_least)
+    == (not is_cut_short
+      and not (result is :refused(_, _, frees) and frees < at_least)
       and every at in 0..lines.size { not is_at_fault(lines, at, artifacts, changed) })
   claim if result is :refused(_, _, frees) {
     frees >= 0 and any deleted: Set<Text> {
@@ -81,7 +84,7 @@ pub fn review(
 
   annotations = marks.problems + conflicts + warnings
   frees = marks.deleted.keys().sum(name => artifacts[name].size)
-  if annotations.is_empty() and frees >= at_least {
+  if annotations.is_empty() and frees >= at_least and not is_cut_short {
     :accepted(Accepted { artifacts, deleted: marks.deleted })
   } else {
     :refused(annotations, warned, frees)

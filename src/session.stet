@@ -42,12 +42,14 @@ pub fn run(cache: Cache, days: Size?, goal: Goal? = none, prune: Bool = false) -
       artifact.fingerprint is none or unwarned.has(name) or was_shown(name, artifact)
     }
 
-    lines = plan.read(editor.saved_version(text))
+    saved = editor.saved_version(text)
+    lines = plan.read(saved)
+    is_cut_short = plan.is_cut_short(saved)
 
     // Builds go on while the editor is open, so the plan is checked against a new scan. The lock
     // lasts until the files are removed, and is released before the editor opens again.
     var (locked, scan) = scan_again(cache, shown) catch e {
-      text = plan.annotate(lines, scan_failure_heading("{e}"), [])
+      text = plan.annotate(lines, scan_failure_heading("{e}", is_cut_short), [])
       continue
     }
 
@@ -59,10 +61,11 @@ pub fn run(cache: Cache, days: Size?, goal: Goal? = none, prune: Bool = false) -
 
     // It may only fall short by as much as the user has been shown.
     at_least = if goal is some(wanted) { min(wanted.bytes, figure) } else { 0 }
-    match review.review(lines, scan.artifacts, changed, at_least) {
+    match review.review(lines, scan.artifacts, changed, at_least, is_cut_short) {
       :accepted(accepted) => return carry_out(locked, accepted, scan.source, prune)
       :refused(annotations, warned, frees) => {
-        text = plan.annotate(lines, refusal_heading(annotations.size, goal, frees), annotations)
+        heading = refusal_heading(annotations.size, goal, frees, is_cut_short)
+        text = plan.annotate(lines, heading, annotations)
         figure = frees
         unwarned = changed.difference(warned)
       }
@@ -181,17 +184,26 @@ fn carry_out(cache: Locked, accepted: Accepted, source: [u8], prune: Bool = fals
   report
 }
 
-fn refusal_heading(problem_count: Size, goal: Goal?, frees: Int) -> List<Text> {
+// A reopened plan ends with a line break, so every heading has to say if the saved one didn't.
+const cut_warning = "The plan's final line break is missing, so its last line may be cut short."
+
+fn refusal_heading(problem_count: Size, goal: Goal?, frees: Int, is_cut_short: Bool) -> List<Text> {
   notes = problem_count.with_noun("note", "notes")
-  var heading: List<Text> = if problem_count == 0 {
+  cut = if is_cut_short { " {cut_warning}" } else { "" }
+  var heading: List<Text> = if problem_count > 0 {
     [
-      "Nothing has been deleted yet, because this plan doesn't free enough.",
-      "To accept it anyway, delete this line and save. Or change it, or quit without changes to give up.",
+      "Nothing has been deleted yet.{cut} See the {notes} marked \"#! ^\" below.",
+      "Change the plan and save it again, or quit without changes to give up.",
+    ]
+  } else if is_cut_short {
+    [
+      "Nothing has been deleted yet.{cut}",
+      "Check that line. To accept the plan as it stands, delete this line and save. Or change it, or quit without changes to give up.",
     ]
   } else {
     [
-      "Nothing has been deleted yet. See the {notes} marked \"#! ^\" below.",
-      "Change the plan and save it again, or quit without changes to give up.",
+      "Nothing has been deleted yet, because this plan doesn't free enough.",
+      "To accept it anyway, delete this line and save. Or change it, or quit without changes to give up.",
     ]
   }
 
@@ -203,9 +215,12 @@ fn refusal_heading(problem_count: Size, goal: Goal?, frees: Int) -> List<Text> {
   heading
 }
 
-fn scan_failure_heading(reason: Str) -> List<Text> {
-  [
+fn scan_failure_heading(reason: Str, is_cut_short: Bool) -> List<Text> {
+  var heading: List<Text> = [
     "Nothing has been deleted yet, because the cache couldn't be scanned: {reason}",
     "To try again, delete this line and save. Quit without changes to give up.",
   ]
+
+  if is_cut_short { heading.insert(1, cut_warning) }
+  heading
 }
