@@ -1139,3 +1139,42 @@ test "the heading says that a plan is cut short even if the scan fails" with sce
     expect shown(2).contains("couldn't be scanned") and shown(2).contains("may be cut short")
   })
 }
+
+// Runs `scene` on a cache whose one artifact is the stale folder tools/go.
+fn with_toolchain(scene: fn()) {
+  scenarios.run(main, autostart: false, other_programs: _ => scripted_editor(), () => {
+    write_file("cache/manifest.json", manifest_of([Sample { name: "tools/go", size: 8 }]))
+    write_file("cache/tools/go/bin/go", "12345")
+    write_file("cache/tools/go/VERSION", "123")
+    scene()
+  })
+}
+
+fn is_toolchain_whole() -> Bool {
+  read_file("cache/tools/go/bin/go") == "12345" and read_file("cache/tools/go/VERSION") == "123"
+}
+
+test "a toolchain in a read-only folder is left whole, until that's writable" with scenarios {
+  with_toolchain(() => {
+    main_host().run_function(() => {
+      file_details.chmod("cache/tools/go/bin", 0o555)
+      file_details.chmod("cache/tools", 0o555)
+    })
+
+    expect run_command(saving(["delete tools/go\n"])) == CommandResult {
+      exit_code: 3,
+      stdout: "Deleted 0 artifacts and freed 0 bytes.\n",
+      stderr: "sweep: the cleanup is incomplete: \"cache/tools/go\": access is denied\n",
+    }
+
+    expect is_toolchain_whole()
+    main_host().run_function(() => {
+      expect file_details.metadata("cache/tools/go/bin", false)?.mode == 0o555
+      expect file_details.metadata("cache/tools", false)?.mode == 0o555
+      file_details.chmod("cache/tools", 0o755)
+    })
+
+    expect run_command(saving(["delete tools/go\n"], "bob"))
+      == CommandResult { stdout: "Deleted 1 artifact and freed 8 bytes.\n" }
+  })
+}

@@ -71,19 +71,29 @@ test ! -s err
 test -d cache/obj/3f
 expect_mode cache/obj 555
 
-# A read-only folder above an artifact stops the run.
-mkdir -p cache/tools/go
-chmod 555 cache/tools/go cache/tools
+# A read-only folder above an artifact stops the run, before anything in the artifact changes.
+mkdir -p cache/tools/go/bin
+printf 12345 > cache/tools/go/bin/go
+printf 123 > cache/tools/go/VERSION
+chmod 555 cache/tools/go/bin cache/tools/go cache/tools
 list tools/go
 sweep 'sh accepts.sh' 3 'Deleted 0 artifacts and freed 0 bytes.'
-expect_mode cache/tools 555
+test "$(cat err)" = 'sweep: the cleanup is incomplete: "cache/tools/go": access is denied'
+test "$(cat cache/tools/go/bin/go cache/tools/go/VERSION)" = 12345123
+for folder in tools tools/go tools/go/bin; do expect_mode "cache/$folder" 555; done
 
-# So does someone else's inside it, which only root can set up.
+chmod 755 cache/tools
+sweep 'sh accepts.sh' 0 'Deleted 1 artifact and freed 8 bytes.'
+
+# Someone else's folder inside it stops the run too, though too late. Only root can set that up.
 mkdir -p cache/go/pkg
-touch cache/go/pkg/b
-chmod 555 cache/go/pkg
+touch cache/go/a cache/go/pkg/b
 if [ "$(id -u)" = 0 ] && chown 12345 cache/go/pkg; then
   list go
-  sweep 'sh accepts.sh' 3 'Deleted 0 artifacts and freed 0 bytes.'
-  expect_mode cache/go/pkg 555
+  for mode in 555 755; do
+    chmod $mode cache/go/pkg
+    sweep 'sh accepts.sh' 3 'Deleted 0 artifacts and freed 0 bytes.'
+    grep -q ', and go may be partly removed$' err
+    expect_mode cache/go/pkg $mode
+  done
 fi
