@@ -1178,3 +1178,23 @@ test "a toolchain in a read-only folder is left whole, until that's writable" wi
       == CommandResult { stdout: "Deleted 1 artifact and freed 8 bytes.\n" }
   })
 }
+
+test "whichever change to the disk fails, what's left of an artifact is whole or is warned of"
+    with scenarios {
+  with_toolchain(() => {
+    main_host().run_function(() => file_details.chmod("cache/tools/go/bin", 0o555))
+    passed = each(0..=25)
+    result = run_during(["delete tools/go\n"], () => {
+      main_host().edit_disk(disk => disk.failing_changes = [passed])
+    })
+
+    is_warned_of = result.stderr.ends_with(", and tools/go may be partly removed\n")
+    if result.stdout.starts_with("Deleted 1 artifact") {
+      expect folders() == ["tools"] and not is_warned_of
+    } else if not is_toolchain_whole() {
+      expect is_warned_of and result.exit_code == 3 and listed() == ["tools/go"]
+    }
+
+    if passed == 25 { expect result.exit_code == 0 }  // So every change has had its turn to fail.
+  })
+}

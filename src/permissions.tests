@@ -5,6 +5,7 @@ import unix { FakeProcess, FileControl, FileInfo, Process }
 import ./cache { Cache }
 import ./editor { Editor, NotSaved }
 import ./fixtures { AgreeableUser, list_artifacts, make_link }
+import ./manifest
 import ./session
 
 with Editor = AgreeableUser {},
@@ -82,11 +83,24 @@ test "whatever its folders' modes, an artifact goes whole, and no other mode cha
   } else {
     expect report.failure is some(io.Error { reason: :denied, path: "cache/box/tc", .. })
 
-    // Any artifact whose turn hadn't come is just as it was.
+    // It's just as it was, and so is any artifact whose turn hadn't come.
     expect report.removed == if after.has("go") { [] } else { ["go"] }
-    expect not after.has("go")
-      or before.all((path, mode) => not path.starts_with("go") or after.get(path) == some(mode))
+    expect after == before.filter((path, _) => after.has("go") or not path.starts_with("go"))
   }
+}
+
+test "whatever an artifact is, it's left as it was if the folder that holds it is read-only" (
+  modes: [Mode; 9],
+) {
+  make_cache(modes)
+  name = each("go", "go/a", "go/empty", "go/pkg", "go/pkg/soft", "go/pkg/deep", "box/tc/lib")
+  list_artifacts(recent: [], stale: [name])
+  cache = io.Folder.open_to_edit("cache")
+  file_details.set_metadata(cache, manifest.parent_of(name), mode: each(0o555, 0o577))
+  before = all_modes()
+
+  expect session.run(Cache("cache"), 30).failure is some(io.Error { reason: :denied, .. })
+  expect all_modes() == before
 }
 
 test "no mode changes unless a plan is accepted" (modes: [Mode; 9]) {
