@@ -23,6 +23,7 @@ None.
     moment before.
 13. Without `--prune`, no folder above an artifact is removed, and no plan or report mentions any.
 14. A plan that stops partway through a line is never carried out.
+15. An artifact in a folder that I may not write is left whole, modes included.
 
 ## Other rules
 The manifest
@@ -110,7 +111,11 @@ Deleting
   failure stops the run. A folder that was only partly removed isn't counted as freed.
 - An artifact goes whole even if it, or folders of mine inside it, are read-only. Just those folders
   are made writable, once its last checks have passed, and they stay so if its removal then fails.
-- A read-only folder above an artifact, or someone else's inside it, stops the run with exit 3.
+- If the system won't let me remove an artifact's own name, as in a read-only folder or someone else's
+  sticky one, the run stops at its turn with exit 3, and it's untouched.
+- Any later failure in a folder, as at someone else's folder inside, also stops the run with exit 3.
+  That message ends with `, and NAME may be partly removed`. A file, a link or an empty folder goes
+  in one step, so its message never does.
 - A folder in an artifact that I can't list or enter fails the scan, since it can't be measured.
 - An artifact that was already missing frees nothing, and is counted separately.
 - The deleted entries leave the manifest once all have been removed, unless it has changed

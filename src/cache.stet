@@ -228,26 +228,49 @@ pub fn Locked.check_manifest(self) {
   }
 }
 
+// A removal failed after it had begun.
+pub data PartlyRemoved { cause: io.Error }
+
 // Removes an artifact, unless it or the manifest has changed since it was `scanned`.
 pub fn Locked.remove(self, name: Str, scanned: Artifact) {
-  claim before io.Folder.remove_tree(_, removed, _) {
+  claim before io.Folder.remove(_, removed, _) {
     removed == name and @has_passed_last_checks(name, scanned)
   }
 
+  claim before io.Folder.remove_tree(_, removed, _) {
+    removed == name and @has_passed_last_checks(name, scanned) and is_just_not_empty()
+  }
+
   claim before permissions.make_writable(_, path) {
-    is_within(path, name) and @has_passed_last_checks(name, scanned)
+    is_within(path, name) and @has_passed_last_checks(name, scanned) and is_just_not_empty()
+  }
+
+  claim succeeds == (io.Folder.remove returned _ or io.Folder.remove_tree returned _)
+  claim if fails io.Error { .. } {
+    permissions.make_writable never called and io.Folder.remove_tree never called
   }
 
   files = @tree(name)
   if fingerprint_of(files) != scanned.fingerprint { fail @folder.error(name, :changed) }
   @check_manifest()
 
+  // The system decides whether this user may remove a folder before it looks inside. So one that
+  // can't go is refused here, while it's still whole. `forget` syncs all the removals at once.
+  @folder.remove(name, durable: false) catch io.Error { reason: :not_empty, .. } {
+    @remove_full_folder(name, files) catch cause { fail PartlyRemoved { cause } }
+  }
+}
+
+fn Locked.remove_full_folder(self, name: Str, files: [io.Entry]) {
   for file in files {
     if file.stat.kind == :folder { permissions.make_writable(@folder, path_of(file, name)) }
   }
 
-  @folder.remove_tree(name, durable: false)  // `forget` syncs all the removals at once.
+  @folder.remove_tree(name, durable: false)
 }
+
+// The system has been asked to remove the artifact, and only objected that it isn't empty.
+spec fn is_just_not_empty() -> Bool { io.Folder.remove failed io.Error { reason: :not_empty, .. } }
 
 // The manifest is checked last, since walking a folder can take a while.
 spec fn Locked.has_passed_last_checks(self, name: Str, scanned: Artifact) -> Bool {

@@ -1,8 +1,9 @@
 // Carries out an accepted plan.
 import io
 import printf
-import ./cache { Locked }
+import ./cache { Locked, PartlyRemoved }
 import ./dependencies
+import ./plan
 import ./review { Accepted }
 
 // What was really done. `absent` counts the artifacts that were already gone, and so freed nothing.
@@ -12,24 +13,29 @@ pub data Report {
   absent: Int = 0,
   pruned: Size = 0,  // the number of empty folders that were removed
   failure: io.Error? = none,
+  partly_removed: Text? = none,  // the artifact whose removal had begun when it failed
 }
 
 // This stops at the first failure, since the artifact that's left may need those that come after
 // it.
 pub fn remove_files(cache: Locked, accepted: Accepted) -> Report {
-  claim before io.Folder.remove_tree(_, name, _) {
+  claim before Locked.remove(_, name, _) {
     accepted.deleted.has(name)
       and accepted.artifacts.get(name) is some(artifact)
       and artifact.fingerprint is not none
   }
 
   claim result.freed == result.removed.sum(name => size_of(accepted, name))
-  claim every name in result.removed { io.Folder.remove_tree(_, name, _) returned _ }
-  claim every io.Folder.remove_tree(_, name, _) returned _ { result.removed.has(name) }
-  claim every io.Folder.remove_tree(_, name, _) returned _ { accepted.deleted.has(name) }
+  claim every name in result.removed { Locked.remove(_, name, _) returned _ }
+  claim every Locked.remove(_, name, _) returned _ { result.removed.has(name) }
+  claim every Locked.remove(_, name, _) returned _ { accepted.deleted.has(name) }
   claim every name in result.removed { accepted.deleted.has(name) }
   claim result.removed.all_distinct(name => name)
   claim (result.failure is none) == Locked.remove never failed
+  claim every Locked.remove(_, name, _) failed e {
+    (result.partly_removed == name) == (e is PartlyRemoved { .. })
+  }
+
   claim if result.failure is none {
     every name in accepted.deleted {
       result.removed.has(name) or accepted.artifacts[name].fingerprint is none
@@ -48,7 +54,14 @@ pub fn remove_files(cache: Locked, accepted: Accepted) -> Report {
     }
 
     cache.remove(name, artifact) catch e {
-      report.failure = e
+      match e {
+        io.Error(cause) => report.failure = cause
+        PartlyRemoved(partial) => {
+          report.failure = partial.cause
+          report.partly_removed = name
+        }
+      }
+
       return report
     }
 
@@ -85,4 +98,11 @@ pub fn Report.summary(self) -> Text {
   absent = if @absent == 0 { "" } else { " Already missing: {@absent.with_commas()}." }
   pruned = if @pruned == 0 { "" } else { " Empty folders removed: {@pruned.with_commas()}." }
   "Deleted {count} and freed {freed}.{absent}{pruned}"
+}
+
+// Why the cleanup is incomplete, if it is.
+pub fn Report.problem(self) -> Text? {
+  failure = try @failure
+  name = @partly_removed else return "{failure}"
+  "{failure}, and {plan.label(name)} may be partly removed"
 }

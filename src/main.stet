@@ -33,7 +33,7 @@ Options is cli.Cli { cache as "CACHE", free as "--free SIZE" }
 
 // These rules follow a deletion back to the user. What's removed is in the latest plan to be
 // reviewed, which was accepted, and was read from the latest text that the user saved.
-claim before io.Folder.remove_tree(_, name, _) {
+claim before Locked.remove(_, name, _) {
   last review.review returned :accepted(accepted) and accepted.deleted.has(name)
 }
 
@@ -90,6 +90,7 @@ claim before Locked.remove(_, name, artifact) {
 // The lock has been held since that scan began. A removal takes a `Locked`, so some lock is held,
 // and that's the one cache's exclusive lock. Each time that it was taken, a scan and then a review
 // followed, so it hasn't been released and taken again.
+claim never uses io.Folder.remove except [Locked.remove]
 claim never uses io.Folder.remove_tree except [Locked.remove]
 claim before Cache.new(_) { Cache.new never called }
 claim before io.Folder.lock(_, _, shared) { not shared }
@@ -117,9 +118,9 @@ claim before Locked.forget(_, source, names) {
     and source == scan.source
     and last review.review returned :accepted(accepted)
     and names == accepted.deleted
-    and (every io.Folder.remove_tree(_, name, _) returned _ { names.has(name) })
+    and (every Locked.remove(_, name, _) returned _ { names.has(name) })
     and every name in names {
-      io.Folder.remove_tree(_, name, _) returned _
+      Locked.remove(_, name, _) returned _
         or accepted.artifacts.get(name) is some(artifact) and artifact.fingerprint is none
     }
 }
@@ -147,6 +148,7 @@ claim never uses files except [
   files.read,
   io.Folder.open_to_edit,
   io.Folder.lock,
+  io.Folder.remove,
   io.Folder.remove_tree,
   io.Folder.remove_folder_if_empty,
   file_changes.sync_reachable,
@@ -220,6 +222,6 @@ fn main() -> u8 {
   }
 
   Console.print(report.summary())
-  failure = report.failure else return 0
-  report_error(3, "the cleanup is incomplete: {failure}")
+  problem = report.problem() else return 0
+  report_error(3, "the cleanup is incomplete: {problem}")
 }

@@ -33,7 +33,7 @@ pub fn run(cache: Cache, days: Size?, goal: Goal? = none, prune: Bool = false) -
   var figure = proposed.frees  // what the user was last told that their plan frees
   var unwarned = Set<Text>()   // what has changed during the edit, and the user hasn't been told of
   loop {
-    invariant io.Folder.remove_tree never called
+    invariant Locked.remove never called
     invariant if goal is some(wanted) {
       was_told_at_most(figure, wanted) or tells_at_most(text, figure, wanted)
     }

@@ -132,16 +132,17 @@ test "a removal that fails spares that artifact's inputs, and isn't counted" {
 }
 
 test "a folder that's only partly removed isn't counted, and stays in the manifest" {
-  Fs.files = files_of([Sample { name: "fixed/tools" }])
-  Fs.files.swap_remove("cache/fixed/tools")
-  for name in ["a", "bin/b", "z"] { Fs.files["cache/fixed/tools/{name}"] = "123".bytes }
-  file_details.chmod("cache/fixed", 0o555)
+  Fs.files = files_of([Sample { name: "tools" }])
+  Fs.files.swap_remove("cache/tools")
+  for name in ["a", "bin/b", "z"] { Fs.files["cache/tools/{name}"] = "123".bytes }
   Editor.turns = [accept]
+  Fs.failing_changes = [4]  // By then some of its files have gone.
   report = run(Cache("cache"), 30)
 
-  expect report.failure is some(io.Error { reason: :denied, .. })
-  expect report.removed == [] and report.freed == 0 and listed() == Set.of(["fixed/tools"])
-  expect not Fs.files.has("cache/fixed/tools/a")
+  expect report.failure is some(io.Error { reason: :other, .. })
+  expect report.partly_removed == "tools"
+  expect report.removed == [] and report.freed == 0 and listed() == Set.of(["tools"])
+  expect not Fs.files.has("cache/tools/z")
 }
 
 test "an artifact that was already missing frees nothing, and leaves the manifest" {

@@ -97,3 +97,14 @@ if [ "$(id -u)" = 0 ] && chown 12345 cache/go/pkg; then
     expect_mode cache/go/pkg $mode
   done
 fi
+
+# In someone else's sticky folder, their artifact can be emptied but can't be removed.
+mkdir -p cache/shared/go
+touch cache/shared/go/a
+chmod 1777 cache/shared
+chmod 777 cache/shared/go
+if [ "$(id -u)" = 0 ] && chown 12345 cache/shared cache/shared/go; then
+  list shared/go
+  sweep 'sh accepts.sh' 3 'Deleted 0 artifacts and freed 0 bytes.'
+  test -e cache/shared/go/a
+fi
