@@ -1198,3 +1198,56 @@ test "whichever change to the disk fails, what's left of an artifact is whole or
     if passed == 25 { expect result.exit_code == 0 }  // So every change has had its turn to fail.
   })
 }
+
+// Runs the command on a cache where app links to sdk and sdk links to lib, and all three are stale.
+// A build drops sdk from the manifest during the first edit, and leaves its files.
+fn run_dropping_sdk(plans: [Text], check: fn(CommandResult)) {
+  (app, lib) = (Sample { name: "app" }, Sample { name: "lib" })
+  links: List<(Text, Text)> = [("app/sdk", "../sdk"), ("sdk/lib", "../lib")]
+  with_links([app, Sample { name: "sdk" }, lib], [], links, () => {
+    write_file("cache/lib/a", "1234")
+    check(run_during(plans, () => write_file("cache/manifest.json", manifest_of([app, lib]))))
+  })
+}
+
+test "what a kept link reaches through a dropped artifact is protected" with scenarios {
+  plans: List<Text> = ["keep app\ndelete sdk\ndelete lib\n", "keep app\ndelete sdk\nkeep lib\n"]
+  run_dropping_sdk(plans, result => {
+    expect read_file("cache/lib/a") == "1234"
+    expect main_host().run_function(() => io.read_text("cache/app/sdk/lib/a")) == "1234"
+    expect shown(2).ends_with("""
+      keep app
+      delete sdk
+      delete lib
+      #! ^ can't be deleted: app is kept, and needs it (through the link sdk/lib)
+
+      """)
+    expect result
+      == CommandResult { stdout: "Deleted 0 artifacts and freed 0 bytes. No longer listed: 1.\n" }
+  })
+}
+
+test "a dropped artifact that nothing kept links into protects nothing" with scenarios {
+  run_dropping_sdk(["delete app\ndelete sdk\ndelete lib\n"], result => {
+    expect result
+      == CommandResult { stdout: "Deleted 2 artifacts and freed 10 bytes. No longer listed: 1.\n" }
+    expect folders() == ["sdk"]
+  })
+}
+
+test "a dropped artifact is only counted as missing if it's gone" with scenarios {
+  samples = [("a", 4), ("b", 3), ("obj/c", 2)].map(((name, size)) => Sample { name, size })
+  with_links(samples, [], [], () => {
+    for path, contents in files_of(samples) { write_file(path, contents) }
+    result = run_during(["delete a\ndelete b\ndelete obj/c\n"], () => {
+      write_file("cache/manifest.json", manifest_of(samples[2..]))
+      remove_file("cache/b")
+    }, "--prune")
+
+    expect result == CommandResult {
+      stdout: "Deleted 1 artifact and freed 2 bytes. Already missing: 1. No longer listed: 1. Empty folders removed: 1.\n",
+    }
+
+    expect read_file("cache/a") == "xxxx"
+  })
+}
