@@ -103,6 +103,17 @@ pub fn with_all_inputs(edges: [(Node, Node)], kept: [Node]) -> Set<Node> {
 
 pub fn names_of(nodes: [Node]) -> Set<Text> { Set.of(nodes.map(node => copy node.name)) }
 
+// The artifacts whose lines have an annotation below them.
+pub fn annotated(text: Str) -> Set<Text> {
+  lines = text.lines()
+  var found = Set<Text>()
+  for at, line in lines {
+    if line.starts_with("#! ^") { found.add(lines[at - 1].words().list()[1]) }
+  }
+
+  found
+}
+
 // Makes a link with exactly this target. `at` is its path in the folder "cache".
 pub fn make_link(at: Str, target: Str) {
   cache = io.Folder.open_or_create("cache")

@@ -3,8 +3,12 @@ import io
 import system { FakeDisk }
 import unix { FileControl, FileInfo }
 import ./cache { Cache }
-import ./editor { Editor }
-import ./fixtures { AgreeableUser, list_artifacts, make_link }
+import ./editor { Editor, NotSaved }
+import ./deletion { Report }
+import ./fixtures {
+  AgreeableUser, Node, Sample, annotated, list_artifacts, make_link, manifest_of, names_of,
+  samples_of, with_all_inputs,
+}
 import ./manifest
 import ./session
 
@@ -293,4 +297,134 @@ test "a link that leads somewhere needs just the artifacts that it would miss" (
 
     cache.rename("aside", other)
   }
+}
+
+// A user who saves `plan`, and gives up if it reopens. During the edit, a build replaces the
+// manifest with one that lists `listed`, and removes the files of `gone`.
+type SlowUser { plan: Text, listed: List<Sample>, gone: List<Text> = [], reopened: Text = "" }
+
+SlowUser is Editor {
+  fn open(edit self, text: Str) -> Editor.open {
+    if text.starts_with("#!") {
+      @reopened = text
+      return :closed(copy text)
+    }
+
+    Fs.write_file("cache/manifest.json", manifest_of(@listed))
+    for name in @gone {
+      io.remove_tree("cache/{name}") catch e { panic("{e}") }
+    }
+
+    :closed(@plan)
+  }
+}
+
+// Returns the report, or none if the plan reopened, and the artifacts that got a note.
+fn sweep_as(take user: SlowUser) -> (Report?, Set<Text>) {
+  var slow = user
+  report = with Editor = edit slow {
+    some(session.run(Cache("cache"), 30, prune: true)) catch NotSaved(_) { none }
+  }
+
+  (report, annotated(slow.reopened))
+}
+
+// What becomes of an artifact during the edit.
+type Fate = listed | dropped | dropped_and_removed
+
+data Edit { fates: [Fate; 6], inputs: Edges, linked: Edges, kept: List<Node> }
+type Edges = List<(Node, Node)> where it.size <= 8
+
+fn Edit.fate(self, node: Node) -> Fate { @fates[Int(node)] }
+
+// A manifest has to list its inputs, so only a dropped artifact can have a dropped one.
+fn Edit.recorded(self) -> List<(Node, Node)> {
+  @inputs.filter(((user, input)) => @fate(user) != :listed or @fate(input) == :listed)
+}
+
+// Each artifact is a folder with a 1-byte file, and its links are named after their targets.
+fn Edit.play(self) -> (Report?, Set<Text>) {
+  samples = samples_of(@recorded())
+  add_files(samples.map(sample => "{sample.name}/file"))
+  for (user, target) in Set.of(@linked) {
+    make_link("{user.name}/{target.name}", "../{target.name}")
+  }
+
+  Fs.write_file("cache/manifest.json", manifest_of(samples))
+  sweep_as(SlowUser {
+    plan: Node.all
+      .map(node => "{if @kept.has(node) { "keep" } else { "delete" }} {node.name}\n")
+      .join(""),
+    listed: Node.all.filter(node => @fate(node) == :listed).map(node => samples[Int(node)]),
+    gone: names_of(Node.all.filter(node => @fate(node) == :dropped_and_removed)).keys(),
+  })
+}
+
+test "edits during which artifacts are dropped match a simple model" (session: Edit) {
+  (report, noted) = session.play()
+
+  // A dropped artifact that's linked into, from what's kept or needed, is as if it were marked
+  // keep.
+  linked = session.linked.filter(((user, target)) => {
+    user != target and [user, target].all(node => session.fate(node) != :dropped_and_removed)
+  })
+
+  needed = with_all_inputs(session.recorded() + linked, session.kept)
+  held = linked.filter(((user, target)) => needed.has(user) and session.fate(target) == :dropped)
+  marked = Node.all.filter(node => not session.kept.has(node))
+  in_the_way = marked.filter(node => needed.has(node) and not held.any(link => link.1 == node))
+  expect noted == names_of(in_the_way) and (report is none) == (not in_the_way.is_empty())
+
+  // Whatever the verdict, nothing is lost that could be reached from what's kept.
+  for node in needed {
+    expect io.exists("cache/{node.name}/file") == (session.fate(node) != :dropped_and_removed)
+  }
+
+  done = report else return
+  expect Set.of(done.removed) == names_of(marked.filter(node => session.fate(node) == :listed))
+  counts = [(Fate.dropped_and_removed, "Already missing"), (Fate.dropped, "No longer listed")].map(
+    ((fate, words)) => {
+      count = marked.count(node => session.fate(node) == fate)
+      if count == 0 { "" } else { " {words}: {count}." }
+    }
+  )
+
+  expect done.summary().cut('.').1 == counts.join("")
+}
+
+test "by whatever route a kept link enters a dropped artifact, that one protects its needs" {
+  Fs.ignores_case = true
+  (app, at, target) = each(
+    ("app", "app/it", "../box/sdk"),
+    ("app", "app/it", "../box/sdk/bin"),
+    ("app", "app/it", "/here/cache/box/sdk"),
+    ("app", "app/it", "../latest"),
+    ("app", "app/it", "../BOX/SDK"),
+    // The manifest has regrouped it, and now lists just a part.
+    ("box/sdk/app", "box/sdk/app/it", "../bin"),
+  )
+
+  add_files(["lib", "input", "obj/old"])
+  make_link(at, target)
+  make_link("latest", "box/sdk")
+  make_link("box/sdk/bin/lib", "../../../lib")
+  stale = ["lib", "input", "obj/old"].map(name => Sample { name })
+  Fs.write_file(
+    "cache/manifest.json",
+    manifest_of(stale + [Sample { name: "box/sdk", inputs: ["input"] }]),
+  )
+
+  plan = "delete box/sdk\ndelete lib\ndelete input\ndelete obj/old\n"
+  (report, noted) = sweep_as(SlowUser { plan, listed: stale + [Sample { name: app }] })
+  expect report is none and noted == Set.of(["lib", "input"])
+}
+
+test "pruning spares a folder that a kept link reaches through a dropped artifact" {
+  add_files(["obj/old"])
+  make_link("app", "sdk")
+  make_link("sdk/out", "../obj")
+  list_artifacts(recent: ["app"], stale: ["sdk", "obj/old"])
+  listed = [Sample { name: "app", age: 0 }, Sample { name: "obj/old" }]
+  (report, _) = sweep_as(SlowUser { plan: "delete sdk\ndelete obj/old\n", listed })
+  expect report?.removed == ["obj/old"] and io.exists("cache/app/out")
 }

@@ -3,7 +3,7 @@ import io
 import system { FakeDisk }
 import ./editor { Editor, NotSaved }
 import ./fixtures {
-  Node, Sample, artifacts_of, files_of, names_of, project, samples_of, with_all_inputs,
+  Node, Sample, annotated, artifacts_of, files_of, names_of, project, samples_of, with_all_inputs,
 }
 import ./goal_model
 
@@ -194,17 +194,6 @@ Flipper is Editor {
 
     :closed("{edited}# saved\n")
   }
-}
-
-// The artifacts whose lines have an annotation below them.
-fn annotated(text: Str) -> Set<Text> {
-  lines = text.lines()
-  var found = Set<Text>()
-  for at, line in lines {
-    if line.starts_with("#! ^") { found.add(lines[at - 1].words().list()[1]) }
-  }
-
-  found
 }
 
 type Rounds = List<List<Node>> where it.size <= 5
