@@ -24,6 +24,7 @@ None.
 13. Without `--prune`, no folder above an artifact is removed, and no plan or report mentions any.
 14. A plan that stops partway through a line is never carried out.
 15. An artifact in a folder that I may not write is left whole, modes included.
+16. Nothing that I keep loses what it reaches through a dropped artifact.
 
 ## Other rules
 The manifest
@@ -102,9 +103,14 @@ While the editor is open
   that still marks it `delete` confirms that, whether or not the note was removed.
 - A file has changed if its name, size, time or inode has. Contents aren't compared. An artifact
   hasn't changed just because its links now lead elsewhere.
-- An artifact that the manifest has dropped counts as missing, and its line isn't refused. While
-  it's kept, so are its inputs, what its links lead to, and any artifact that's inside it or around
-  it, by name.
+- An artifact that the manifest has dropped is still a known name. It frees nothing, and its files
+  stay. While it's kept, so are its inputs, what its links lead to, and any artifact that's inside it
+  or around it, by name.
+- It counts as kept, with no note on its `delete` line, if an artifact that's kept or needed links
+  into it. Any link inside it counts, if the manifest now lists that part as another artifact. One
+  that's only needed as another dropped artifact's recorded input gets the usual note.
+- One that's marked `delete` is "Already missing" if the last scan found nothing at its name, or
+  found that the name leads through a link. Otherwise it's "No longer listed", even if the run stops.
 
 Deleting
 - An artifact goes before its inputs and what it links to, except within a cycle, and the first

@@ -21,8 +21,9 @@ pub type Index {
   listings: Map<Text, Set<Text>> = Map(),
 }
 
-// Fails if removing one of `names` would take another of them, or the manifest.
-pub fn index(cache: io.Folder, names: [Text]) -> Index {
+// Fails if removing one of `names` would take another of them, or the manifest, unless they
+// `may_overlap`, as artifacts that are never removed can.
+pub fn index(cache: io.Folder, names: [Text], may_overlap: Bool = false) -> Index {
   var owners = Map<FileId, Text>()
   var files = Map<FileId, List<Text>>()
   for name in names + [copy manifest.file_name] {
@@ -32,7 +33,7 @@ pub fn index(cache: io.Folder, names: [Text]) -> Index {
       continue
     }
 
-    if owners.get(id_of(stat)) is some(other) { fail overlap(other, name) }
+    if owners.get(id_of(stat)) is some(other) and not may_overlap { fail overlap(other, name) }
     owners[id_of(stat)] = name
   }
 
@@ -41,14 +42,14 @@ pub fn index(cache: io.Folder, names: [Text]) -> Index {
     for above in manifest.folders_above(name) + [""] {
       if folders.has(above) { continue }
       stat = cache.stat(above) else continue
-      if owners.get(id_of(stat)) is some(outer) { fail overlap(name, outer) }
+      if owners.get(id_of(stat)) is some(outer) and not may_overlap { fail overlap(name, outer) }
       folders[above] = id_of(stat)
     }
   }
 
   groups = files.values().filter(alike => alike.size > 1)
   var found = Index { names: Set.of(names), owners, files, folders }
-  found.refuse_unless_hard_links(cache, groups)
+  if not may_overlap { found.refuse_unless_hard_links(cache, groups) }
   found
 }
 
@@ -84,6 +85,11 @@ pub fn Index.artifacts_at(edit self, cache: io.Folder, path: Str, stat: io.Stat)
   siblings.filter(name => {
     last_name(name) == last_name(path) or not @is_listed(cache, name) or not @is_listed(cache, path)
   })
+}
+
+// The artifacts that `path` is inside, by name.
+pub fn Index.artifacts_around(self, path: Str) -> List<Text> {
+  manifest.folders_above(path).filter(above => @names.has(above))
 }
 
 // Whether its folder lists the last name of `path` just as it's spelled.

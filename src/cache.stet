@@ -14,6 +14,8 @@ pub data Artifact {
   last_used: Moment,
   inputs: List<Text>,
   links: Links = Links {},
+  // The manifest has dropped it during the edit, so it counts as missing, but its files are there.
+  is_left_behind: Bool = false,
 }
 
 pub type Artifacts = Map<Text, Artifact>
@@ -30,8 +32,8 @@ pub spec fn is_unchanged(earlier: Artifact?, artifact: Artifact) -> Bool {
 
 pub data Scan {
   artifacts: Artifacts,
-  source: List<u8>,                         // the manifest as it was read
-  dropped_links: Map<Text, Links> = Map(),  // those of artifacts that it no longer lists
+  source: List<u8>,                       // the manifest as it was read
+  left_behind: Map<Text, Links> = Map(),  // what it no longer lists, but is still on the disk
 }
 
 // `artifacts` has all that was scanned, just as it was found, and counts any others as missing.
@@ -59,7 +61,8 @@ pub fn Scan.remember(edit self, earlier: Artifacts) {
       size: 0,
       fingerprint: none,
       inputs,
-      links: @dropped_links.get(name) else Links {},
+      links: @left_behind.get(name) else Links {},
+      is_left_behind: @left_behind.has(name),
     }
   }
 }
@@ -149,7 +152,7 @@ pub fn Locked.scan(self, earlier: [Text] = []) -> Scan {
   // Its links are followed anew too, and none that's found is left out.
   claim if succeeds {
     last links.follow returned followed and every name, needed in followed {
-      has_links(result.artifacts, result.dropped_links, name, needed)
+      has_links(result.artifacts, result.left_behind, name, needed)
     }
   }
 
@@ -171,25 +174,27 @@ pub fn Locked.scan(self, earlier: [Text] = []) -> Scan {
     artifacts[name] = artifact
   }
 
+  var left_behind = Map<Text, Links>()
   for name in earlier.filter(name => not entries.has(name)) {
     files = @tree(name) catch io.Error { reason: :link, .. } { [] }
+    if not files.is_empty() { left_behind[name] = Links {} }
     add_link_paths(edit link_paths, name, files)
   }
 
+  dropped = aliases.index(@folder, left_behind.keys(), may_overlap: true)
   index = aliases.index(@folder, artifacts.keys())
-  var dropped_links = Map<Text, Links>()
-  found = links.follow(@folder, @cache.path, index, link_paths)
+  found = links.follow(@folder, @cache.path, index, dropped, link_paths)
   for name, needed in found {
     invariant every listed, _ in artifacts { entries.has(listed) }
     invariant every listed, entry in entries { records(artifacts.get(listed), entry) }
     invariant every done, linked in found {
-      _rest.has(done) or has_links(artifacts, dropped_links, done, linked)
+      _rest.has(done) or has_links(artifacts, left_behind, done, linked)
     }
 
-    if artifacts.has(name) { artifacts[name].links = needed } else { dropped_links[name] = needed }
+    if artifacts.has(name) { artifacts[name].links = needed } else { left_behind[name] = needed }
   }
 
-  Scan { artifacts, source, dropped_links }
+  Scan { artifacts, source, left_behind }
 }
 
 fn add_link_paths(edit paths: Map<Text, List<Text>>, artifact: Str, files: [io.Entry]) {
@@ -204,6 +209,7 @@ pub spec fn records(found: Artifact?, entry: manifest.Entry) -> Bool {
   found is some(artifact)
     and artifact.inputs == entry.inputs
     and artifact.last_used == entry.last_used
+    and not artifact.is_left_behind
 }
 
 pub spec fn has_links(

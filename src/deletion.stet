@@ -11,7 +11,8 @@ pub data Report {
   removed: List<Text> = [],
   freed: Int = 0,
   absent: Int = 0,
-  pruned: Size = 0,  // the number of empty folders that were removed
+  unlisted: Size = 0,  // the number marked `delete` that the manifest dropped, and whose files stay
+  pruned: Size = 0,    // the number of empty folders that were removed
   failure: io.Error? = none,
   partly_removed: Text? = none,  // the artifact whose removal had begun when it failed
 }
@@ -42,14 +43,15 @@ pub fn remove_files(cache: Locked, accepted: Accepted) -> Report {
     }
   }
 
-  var report = Report {}
+  unlisted = accepted.marked.count(name => accepted.artifacts[name].is_left_behind)
+  var report = Report { unlisted }
   order = dependencies.users_first(accepted.artifacts, accepted.deleted)
   for name in order {
     invariant report.removed.all_distinct(done => done)
 
     artifact = accepted.artifacts[name]
     if artifact.is_missing() {
-      report.absent += 1
+      if not artifact.is_left_behind { report.absent += 1 }
       continue
     }
 
@@ -96,8 +98,9 @@ pub fn Report.summary(self) -> Text {
   exact = @freed.with_noun("byte", "bytes")
   freed = if @freed < 1000 { exact } else { "{printf.format_size(@freed, :decimal)} ({exact})" }
   absent = if @absent == 0 { "" } else { " Already missing: {@absent.with_commas()}." }
+  unlisted = if @unlisted == 0 { "" } else { " No longer listed: {@unlisted.with_commas()}." }
   pruned = if @pruned == 0 { "" } else { " Empty folders removed: {@pruned.with_commas()}." }
-  "Deleted {count} and freed {freed}.{absent}{pruned}"
+  "Deleted {count} and freed {freed}.{absent}{unlisted}{pruned}"
 }
 
 // Why the cleanup is incomplete, if it is.

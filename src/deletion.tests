@@ -14,3 +14,8 @@ test "the folders that were removed come last, with commas" {
   expect Report { absent: 1000, pruned: 13_422 }.summary()
     == "Deleted 0 artifacts and freed 0 bytes. Already missing: 1,000. Empty folders removed: 13,422."
 }
+
+test "what's no longer listed comes between those, with commas" {
+  expect Report { absent: 1, unlisted: 1000, pruned: 2 }.summary()
+    == "Deleted 0 artifacts and freed 0 bytes. Already missing: 1. No longer listed: 1,000. Empty folders removed: 2."
+}

@@ -126,6 +126,20 @@ fn add_needs(edit found: Map<Text, Need>, inputs: [Text], deleted: Set<Text>, ne
   }
 }
 
+// Returns each of `deleted` that's left behind, and is linked into by an artifact that's kept or is
+// among the `needed`.
+pub fn held(artifacts: Artifacts, deleted: Set<Text>, needed: Map<Text, Need>) -> Set<Text> {
+  var found = Set<Text>()
+  for user, artifact in artifacts {
+    if deleted.has(user) and not needed.has(user) { continue }
+    for name, _ in artifact.links.artifacts {
+      if deleted.has(name) and artifacts[name].is_left_behind { found.add(name) }
+    }
+  }
+
+  found
+}
+
 // Puts each of `names` ahead of its inputs, except within a cycle. So if deleting them in this
 // order stops partway, those that are left still have their inputs.
 pub fn users_first(artifacts: Artifacts, names: Set<Text>) -> List<Text> {

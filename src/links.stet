@@ -22,7 +22,8 @@ type Kind = folder(FileId) | link(target: Text) | file
 type Follower {
   cache: read io.Folder,
   tops: List<List<Text>>,  // the absolute paths of the cache, as their names
-  index: aliases.Index,
+  listed: aliases.Index,
+  dropped: aliases.Index,  // those that the manifest has dropped, which may overlap any other
   seen: Map<Text, Found?> = Map(),
 }
 
@@ -30,12 +31,13 @@ type Follower {
 pub fn follow(
   cache: io.Folder,
   typed: Path,
-  take index: aliases.Index,
+  take listed: aliases.Index,
+  take dropped: aliases.Index,
   paths: Map<Text, List<Text>>,
 ) -> Map<Text, Links> {
   if paths.is_empty() { return Map() }
 
-  var follower = Follower { cache, tops: tops_of(typed), index }
+  var follower = Follower { cache, tops: tops_of(typed), listed, dropped }
   Map.of(paths.keys(), artifact => (artifact, follower.links_of(artifact, paths[artifact])))
 }
 
@@ -125,7 +127,9 @@ fn Follower.read(edit self, path: Str) -> Found? {
     else => :file
   }
 
-  Found { kind, artifacts: @index.artifacts_at(@cache, path, stat) }
+  // A link that starts inside a dropped artifact can reach all of it without passing its top.
+  dropped = @dropped.artifacts_at(@cache, path, stat) + @dropped.artifacts_around(path)
+  Found { kind, artifacts: @listed.artifacts_at(@cache, path, stat) + dropped }
 }
 
 fn read_target(cache: io.Folder, path: Str) -> Text? {

@@ -75,8 +75,9 @@ claim before Locked.scan(_) {
 // Artifacts that overlap on the disk were looked for, among all that the scan found.
 claim before review.review(_, _, _) {
   last Locked.scan returned scan
-    and last aliases.index(_, names) returned _
+    and last aliases.index(_, names, may_overlap) returned _
     and names == scan.artifacts.keys()
+    and not may_overlap
 }
 
 // An artifact is only removed if it's as it was when the plan was proposed, or as it was when a

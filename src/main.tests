@@ -189,7 +189,7 @@ test "a file that the manifest drops during the edit is left alone" with scenari
       ["delete bundle\n"],
       () => write_file("cache/manifest.json", manifest_of(project[..4])),
     )
-    expect result.stdout == "Deleted 0 artifacts and freed 0 bytes. Already missing: 1.\n"
+    expect result.stdout == "Deleted 0 artifacts and freed 0 bytes. No longer listed: 1.\n"
     expect on_disk() == everything
   })
 }

@@ -6,7 +6,11 @@ import ./dependencies { Need, is_safe, leads_to }
 import ./plan { Annotation, Line, Mark, label }
 
 // Only `review` makes one of these, and nothing can be deleted without one.
-pub type Accepted { pub readonly artifacts: Artifacts, pub readonly deleted: Set<Text> }
+pub type Accepted {
+  pub readonly artifacts: Artifacts,
+  pub readonly marked: Set<Text>,   // what its lines mark `delete`
+  pub readonly deleted: Set<Text>,  // those, less any that are held
+}
   claim is_safe(@artifacts, @deleted)
 
 // `warned` are the changed artifacts whose deletion the annotations ask the user to confirm.
@@ -17,7 +21,8 @@ pub type Verdict = accepted(Accepted) | refused(List<Annotation>, warned: Set<Te
 const change_warning = "was used or changed while you were editing. To spare it, mark it keep. "
   + "Any other save deletes it, even one that only removes this note"
 
-// The plan's lines alone decide what's deleted, and an artifact that has no line is kept.
+// The plan's lines decide what's deleted, and an artifact that has no line is kept. So is one
+// that's held.
 // `changed` are the artifacts that have changed during the edit, with no warning so far.
 // It has to free `at_least` so many bytes.
 pub fn review(
@@ -29,7 +34,8 @@ pub fn review(
 ) -> Verdict {
   claim if result is :accepted(accepted) {
     identical(accepted.artifacts, artifacts)
-      and follows(lines, artifacts, accepted.deleted)
+      and follows(lines, artifacts, accepted.marked)
+      and are_deletions(lines, artifacts, accepted.deleted)
       and is_asked_for(lines, accepted.deleted)
       and not accepted.deleted.has_any(changed)
       and size_of(artifacts, accepted.deleted) >= at_least
@@ -63,29 +69,32 @@ pub fn review(
 
   marks = read_marks(lines, artifacts)
   needs = dependencies.needs(artifacts, marks.deleted)
+  held = dependencies.held(artifacts, marks.deleted, needs)
+  in_the_way = needs.filter((name, _) => not held.has(name))
   warned = marks.deleted.intersection(changed)
-  conflicts = needs.map((name, need) => Annotation {
+  conflicts = in_the_way.map((name, need) => Annotation {
     at: marks.line_of[name],
     message: explain(name, need, artifacts[need.user], has_line: marks.line_of.has(need.kept)),
   })
 
   warnings = warned.map(name => Annotation { at: marks.line_of[name], message: change_warning })
-  prove marks.places(conflicts, needs.keys()) and marks.places(warnings, warned.keys())
+  prove marks.places(conflicts, in_the_way.keys()) and marks.places(warnings, warned.keys())
   proof faults_are_annotated(
     lines,
     artifacts,
     changed,
     marks,
-    needs.keys(),
+    in_the_way.keys(),
     warned.keys(),
     conflicts,
     warnings,
   )
 
   annotations = marks.problems + conflicts + warnings
-  frees = marks.deleted.keys().sum(name => artifacts[name].size)
+  deleted = marks.deleted.difference(held)
+  frees = deleted.keys().sum(name => artifacts[name].size)
   if annotations.is_empty() and frees >= at_least and not is_cut_short {
-    :accepted(Accepted { artifacts, deleted: marks.deleted })
+    :accepted(Accepted { artifacts, marked: marks.deleted, deleted })
   } else {
     :refused(annotations, warned, frees)
   }
@@ -103,7 +112,8 @@ pub proof fn untouched_line_keeps_its_decision(
   claim if line.meaning is :decision(mark, name)
       and plan.read(saved) returns lines
       and review(lines, artifacts, changed, at_least) returns :accepted(accepted) {
-    accepted.deleted.has(name) == (mark == :delete)
+    accepted.marked.has(name) == (mark == :delete)
+      and accepted.deleted.has(name) == (mark == :delete and not is_held(lines, artifacts, name))
   }
 
   plan.line_is_read(saved, line)
@@ -121,11 +131,31 @@ pub spec fn follows(lines: [Line], artifacts: Artifacts, deleted: Set<Text>) -> 
   }
 }
 
-// `deleted` has just the known artifacts that the plan marks `delete`.
+// `deleted` has just the known artifacts that the plan marks `delete`, and that aren't held.
 pub spec fn are_deletions(lines: [Line], artifacts: Artifacts, deleted: Set<Text>) -> Bool {
   every name: Text {
-    deleted.has(name) == (artifacts.has(name) and is_marked_delete(lines, name))
+    deleted.has(name)
+      == (artifacts.has(name)
+        and is_marked_delete(lines, name)
+        and not is_held(lines, artifacts, name))
   }
+}
+
+// The artifact is kept, or one that's kept needs it, directly or through others.
+pub spec fn is_wanted(lines: [Line], artifacts: Artifacts, name: Text) -> Bool {
+  any kept, _ in artifacts {
+    not is_marked_delete(lines, kept) and leads_to(artifacts, kept, name)
+  }
+}
+
+// The manifest has dropped the artifact and left its files, and a wanted one links into it. Its
+// files stay whatever its line says, so that line isn't at fault, and it counts as kept.
+pub spec fn is_held(lines: [Line], artifacts: Artifacts, name: Text) -> Bool {
+  artifacts.get(name) is some(dropped)
+    and dropped.is_left_behind
+    and any user, artifact in artifacts {
+      artifact.links.artifacts.has(name) and is_wanted(lines, artifacts, user)
+    }
 }
 
 pub spec fn size_of(artifacts: Artifacts, names: Set<Text>) -> Int {
@@ -143,9 +173,7 @@ pub spec fn is_asked_for(lines: [Line], deleted: Set<Text>) -> Bool {
 pub spec fn is_at_fault(lines: [Line], at: Int, artifacts: Artifacts, changed: Set<Text>) -> Bool {
   if is_unusable(lines, at, artifacts) { return true }
   some(:decision(:delete, name)) = lines.get(at)?.meaning else return false
-  changed.has(name) or any kept, _ in artifacts {
-    not is_marked_delete(lines, kept) and leads_to(artifacts, kept, name)
-  }
+  changed.has(name) or (is_wanted(lines, artifacts, name) and not is_held(lines, artifacts, name))
 }
 
 // The line is malformed, or names an artifact that's unknown or has a line above.

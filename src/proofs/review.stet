@@ -42,7 +42,9 @@ proof fn faults_are_annotated(
   require marks.covers(lines, lines.size, artifacts)
   require every name, _ in artifacts { marks.deleted.has(name) == is_marked_delete(lines, name) }
   require every name: Text {
-    needed.has(name) == dependencies.is_needed(artifacts, marks.deleted, name)
+    needed.has(name)
+      == (dependencies.is_needed(artifacts, marks.deleted, name)
+        and not is_held(lines, artifacts, name))
   }
 
   require every name: Text {
