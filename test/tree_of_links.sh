@@ -29,7 +29,7 @@ list() {
 # Runs the program, and prints the milliseconds that it computed for, which a busy machine affects
 # less than the time that it took.
 cost() {
-  (EDITOR='sh editor.sh' "$PROGRAM" cache 2> err || times > spent)
+  (EDITOR='sh editor.sh' "$PROGRAM" cache "$@" 2> err || times > spent)
   test "$(cat err)" = 'sweep: nothing was deleted: the plan was left unchanged'
   awk -F '[ms]' 'NR == 2 { printf "%d\n", ($1 * 60 + $2) * 1000 }' spent
 }
@@ -38,19 +38,37 @@ expect_notes() {
   test "$(grep -c "^#! ^ can't be deleted: app is kept, and needs it$2\$" shown)" = "$1"
 }
 
-# The needs are the same as with the links alone, so the cost should be about the same.
+# However they're recorded, the needs are the same, so the cost should be about the same. Options
+# may follow the description.
 expect_like_links_alone() {
-  spent=$(cost)
+  shape=$1
+  shift
+  spent=$(cost "$@")
   if [ "$spent" -gt $((3 * links_alone)) ]; then
-    echo "$1: $spent ms, against $links_alone ms with the links alone"
-    exit 1
+    echo "$shape: $spent ms, against $links_alone ms with the links alone"
+    failed=1
   fi
 }
 
 list /dev/null
 links_alone=$(cost)
 expect_notes $count ' (through the link app/.*)'
+failed=0
 
 list names
 expect_like_links_alone 'with each link as an input too'
 expect_notes $count ''
+
+sed -n 'n; p; p' names | sort -r > repeated
+list repeated
+expect_like_links_alone 'with half of them as inputs, twice each and backwards, and a goal' --free 1tb
+expect_notes $((count / 2)) ''
+expect_notes $((count / 2)) ' (through the link app/.*)'
+
+list names
+rm -r cache/app
+mkdir cache/app
+expect_like_links_alone 'with the inputs alone'
+expect_notes $count ''
+
+exit $failed
