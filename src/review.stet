@@ -72,9 +72,11 @@ pub fn review(
   held = dependencies.held(artifacts, marks.deleted, needs)
   in_the_way = needs.filter((name, _) => not held.has(name))
   warned = marks.deleted.intersection(changed)
+  users = Set.of(in_the_way.map((_, need) => need.user))
+  links = Map.of(users.keys(), user => (user, unrecorded_links(artifacts[user])))
   conflicts = in_the_way.map((name, need) => Annotation {
     at: marks.line_of[name],
-    message: explain(name, need, artifacts[need.user], has_line: marks.line_of.has(need.kept)),
+    message: explain(need, links[need.user].get(name), has_line: marks.line_of.has(need.kept)),
   })
 
   warnings = warned.map(name => Annotation { at: marks.line_of[name], message: change_warning })
@@ -250,10 +252,17 @@ fn read_marks(lines: [Line], artifacts: Artifacts) -> Marks {
 
 fn Marks.refuse(edit self, at: Int, message: Str) { @problems.push(Annotation { at, message }) }
 
-// `user` is the artifact that needs `name` directly.
-fn explain(name: Str, need: Need, user: Artifact, has_line: Bool) -> Text {
-  route = if user.links.artifacts.get(name) is some(link) and not user.inputs.has(name) {
-    " (through the link {label(link)})"
+// What the artifact links to but doesn't record as an input, each with the path of a link. It's
+// worked out once for all the notes, since there can be one for each of its inputs.
+fn unrecorded_links(artifact: Artifact) -> Map<Text, Text> {
+  inputs = Set.of(artifact.inputs)
+  artifact.links.artifacts.filter((name, _) => not inputs.has(name))
+}
+
+// `link` is the one that accounts for the need, if the manifest doesn't.
+fn explain(need: Need, link: Text?, has_line: Bool) -> Text {
+  route = if link is some(path) {
+    " (through the link {label(path)})"
   } else if need.user != need.kept {
     " (as an input of {label(need.user)})"
   } else {
