@@ -1251,3 +1251,26 @@ test "a dropped artifact is only counted as missing if it's gone" with scenarios
     expect read_file("cache/a") == "xxxx"
   })
 }
+
+const long_wait = "sweep: still waiting, because a build or another run holds the cache's lock. "
+  + "Builds that queue for it go first, so pause them until sweep has had its turn. "
+  + "Or press Ctrl-C to give up, which deletes nothing and discards any edits.\n"
+
+test "a long wait for the lock says so once, and goes on for as long as it takes" with scenarios {
+  with_project(() => {
+    (held, stderr): (Duration, Text) = each((5s, ""), (15s, long_wait), (1h, long_wait))
+    (option, is_after_save) = each(("--print", false), ("", false), ("", true))
+    command = "{saving(["delete bundle\n"])} {option}"
+    early = if is_after_save { some(start_command(command)) } else { none }
+    if is_after_save { wait(59s) }
+    process = main_host().run_function(() => {
+      _lock = io.lock("cache/")
+      started = early else start_command(command)
+      _ = tasks.sleep(held)
+      expect started.exit_code() is none and on_disk() == everything
+      started
+    })
+
+    expect process.wait_for_exit(10m) == 0 and process.stderr() == stderr
+  })
+}
