@@ -1,7 +1,10 @@
 # Notes
 
 ## Open questions
-None.
+- **May sweep run `flock`, or poll hard, to get its turn among builds that queue for the lock?** Stet
+  can only try for an flock, and can't queue for one. Queuing would take another program or foreign
+  code. Trying every 0.1 ms got in after 1 to 14 builds on one machine, but by luck, and used a tenth
+  of a processor throughout. So sweep keeps the idle wait, and README.md gives the limit.
 
 ## Rules that must always hold
 1. Nothing that I keep loses an input, whether it needs that input directly or through others.
@@ -127,6 +130,7 @@ Deleting
 - The deleted entries leave the manifest once all have been removed, unless it has changed
   meanwhile. After a run that stopped early, the next plan shows them as missing.
 - Runs take turns by an flock on the cache folder, which isn't held while the editor is open.
+- A wait for it has no limit. Each one that lasts 10 seconds says so once, on standard error.
 - A build needn't take that lock. If it writes the manifest during the scan that follows a save, the
   plan reopens. If it does so later, or changes an artifact that's next to go, the removals stop.
 

@@ -128,9 +128,25 @@ pub fn Cache.lock(self) -> Locked {
   }
 
   folder = io.Folder.open_to_edit(@path)
-  lock = folder.lock()
+  lock = wait_for_lock(folder)
   Locked { cache: self, folder, lock, manifest_stat: folder.stat(manifest.file_name) }
 }
+
+// The library tries for the lock now and then, and has no way to join the system's queue for it. So
+// builds that do queue can keep this waiting for as long as they keep coming.
+fn wait_for_lock(folder: io.Folder) -> io.Lock {
+  folder.lock(wait: 10s) catch io.Error { reason: :busy, .. } {
+    io.print_error(long_wait_message)
+
+    // If this had no end, the library would add advice of its own, which doesn't fit.
+    folder.lock(wait: 24h * 365 * 100)
+  }
+}
+
+const long_wait_message =
+  "sweep: still waiting, because a build or another run holds the cache's lock. "
+    + "Builds that queue for it go first, so pause them until sweep has had its turn. "
+    + "Or press Ctrl-C to give up, which deletes nothing and discards any edits."
 
 // `earlier` are the artifacts of an earlier scan, which the user may be keeping, listed or not.
 pub fn Locked.scan(self, earlier: [Text] = []) -> Scan {
