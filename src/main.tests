@@ -1274,3 +1274,79 @@ test "a long wait for the lock says so once, and goes on for as long as it takes
     expect process.wait_for_exit(10m) == 0 and process.stderr() == stderr
   })
 }
+
+test "a name that begins another has a line of its own" with scenarios {
+  expect_printed(
+    [Future { name: "python3.11", size: 9, hour: 1 }, Future { name: "python3", size: 4, hour: 2 }],
+    "--free 9",
+    """
+      # As proposed, it deletes 1 of 2 and frees 9 B.
+      # The goal is 9 B.
+
+      delete python3.11                       # 9 B, last use is in the future
+      keep   python3                          # 4 B, last use is in the future
+      """,
+  )
+}
+
+// Expects `--print` to give `output` for a cache that lists `artifacts` and has just these files,
+// by their sizes.
+fn expect_printed_with(artifacts: [Future], files: [(Text, Size)], options: Str, output: Str) {
+  scenarios.run(main, autostart: false, () => {
+    write_future_cache(artifacts.map(artifact => Future { ..artifact, is_missing: true }))
+    for (name, size) in files { write_file("cache/{name}", "x".repeat(size)) }
+    expect run_command("cache --print {options}") == CommandResult { stdout: "{output}\n" }
+  })
+}
+
+test "the proposal counts the folder above a toolchain, and none inside it" with scenarios {
+  expect_printed_with(
+    [Future { name: "tools/go", size: 8, hour: 1 }, Future { name: "z.tar", size: 2, hour: 2 }],
+    [("tools/go/bin/go", 5), ("tools/go/VERSION", 3), ("z.tar", 2)],
+    "--free 8 --prune",
+    """
+      # As proposed, it deletes 1 of 2 and frees 8 B.
+      # The goal is 8 B.
+      # Empty folders to remove: 1.
+
+      delete tools/go                         # 8 B, last use is in the future
+      keep   z.tar                            # 2 B, last use is in the future
+      """,
+  )
+}
+
+test "what an earlier build dropped isn't proposed, and keeps its folder" with scenarios {
+  expect_printed_with(
+    [Future { name: "deps/lib", size: 4, hour: 1 }, Future { name: "app", size: 3, hour: 2 }],
+    [("deps/lib/x", 4), ("deps/sdk/y", 6), ("app", 3)],
+    "--free 10 --prune",
+    """
+      # As proposed, it deletes 2 of 2 and frees 7 B.
+      # That's 3 B short of the goal of 10 B.
+      # Empty folders to remove: 0.
+
+      delete deps/lib                         # 4 B, last use is in the future
+      delete app                              # 3 B, last use is in the future
+      """,
+  )
+}
+
+test "an input may be listed twice" with scenarios {
+  expect_printed_with(
+    [
+      Future { name: "obj/a.o", size: 4, hour: 1 },
+      Future { name: "obj/b.o", size: 2, hour: 2 },
+      Future { name: "app", size: 3, hour: 3, inputs: ["obj/a.o", "obj/b.o", "obj/a.o"] },
+    ],
+    [("obj/a.o", 4), ("obj/b.o", 2), ("app/run", 3)],
+    "--free 5",
+    """
+      # As proposed, it deletes 2 of 3 and frees 7 B.
+      # The goal is 5 B.
+
+      delete obj/a.o                          # 4 B, last use is in the future
+      delete app                              # 3 B, last use is in the future
+      keep   obj/b.o                          # 2 B, last use is in the future
+      """,
+  )
+}
