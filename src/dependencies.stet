@@ -126,18 +126,58 @@ fn add_needs(edit found: Map<Text, Need>, inputs: [Text], deleted: Set<Text>, ne
   }
 }
 
-// Returns each of `deleted` that's left behind, and is linked into by an artifact that's kept or is
-// among the `needed`.
-pub fn held(artifacts: Artifacts, deleted: Set<Text>, needed: Map<Text, Need>) -> Set<Text> {
-  var found = Set<Text>()
-  for user, artifact in artifacts {
-    if deleted.has(user) and not needed.has(user) { continue }
-    for name, _ in artifact.links.artifacts {
-      if deleted.has(name) and artifacts[name].is_left_behind { found.add(name) }
+// `name` is left behind, and is linked into by an artifact that's kept or needed.
+pub spec fn is_held(artifacts: Artifacts, marked: Set<Text>, name: Text) -> Bool {
+  artifacts.get(name) is some(dropped)
+    and dropped.is_left_behind
+    and any user, artifact in artifacts {
+      artifact.links.artifacts.has(name)
+        and (not marked.has(user) or is_needed(artifacts, marked, user))
+    }
+}
+
+// Returns what would be deleted, which is all that's `marked` and isn't held, and why any of that
+// can't be.
+pub fn settle(artifacts: Artifacts, marked: Set<Text>) -> (Set<Text>, Map<Text, Need>) {
+  claim every name: Text {
+    result.0.has(name) == (marked.has(name) and not is_held(artifacts, marked, name))
+  }
+
+  claim every name: Text {
+    result.1.has(name) == (result.0.has(name) and is_needed(artifacts, marked, name))
+  }
+
+  claim if result.1.is_empty() { is_safe(artifacts, result.0) }
+
+  needed = needs(artifacts, marked)
+  linked = linked_from(artifacts, marked, needed)
+  deleted = marked.filter(name => not (linked.has(name) and artifacts[name].is_left_behind))
+  proof needs_are_closed(artifacts, marked)
+  (deleted, needed.filter((name, _) => deleted.has(name)))
+}
+
+// What's linked into by the artifacts that are kept or `needed`.
+fn linked_from(artifacts: Artifacts, marked: Set<Text>, needed: Map<Text, Need>) -> Set<Text> {
+  claim every name: Text {
+    result.has(name) == any user, artifact in artifacts {
+      artifact.links.artifacts.has(name) and (not marked.has(user) or needed.has(user))
     }
   }
 
-  found
+  var linked = Set<Text>()
+  for user, artifact in artifacts {
+    invariant every name: Text {
+      linked.has(name) == any done, seen in artifacts {
+        not _rest.has(done)
+          and seen.links.artifacts.has(name)
+          and (not marked.has(done) or needed.has(done))
+      }
+    }
+
+    if not marked.has(user) or needed.has(user) { linked.extend(artifact.links.artifacts.keys()) }
+  }
+
+  linked
 }
 
 // Puts each of `names` ahead of its inputs, except within a cycle. So if deleting them in this

@@ -68,9 +68,9 @@ pub fn review(
   }
 
   marks = read_marks(lines, artifacts)
-  needs = dependencies.needs(artifacts, marks.deleted)
-  held = dependencies.held(artifacts, marks.deleted, needs)
-  in_the_way = needs.filter((name, _) => not held.has(name))
+  (deleted, in_the_way) = dependencies.settle(artifacts, marks.deleted)
+  proof held_by_lines(lines, artifacts, marks, deleted)
+
   warned = marks.deleted.intersection(changed)
   users = Set.of(in_the_way.map((_, need) => need.user))
   links = Map.of(users.keys(), user => (user, unrecorded_links(artifacts[user])))
@@ -93,8 +93,8 @@ pub fn review(
   )
 
   annotations = marks.problems + conflicts + warnings
-  deleted = marks.deleted.difference(held)
   frees = deleted.keys().sum(name => artifacts[name].size)
+  prove frees == size_of(artifacts, deleted)
   if annotations.is_empty() and frees >= at_least and not is_cut_short {
     :accepted(Accepted { artifacts, marked: marks.deleted, deleted })
   } else {

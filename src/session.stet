@@ -38,6 +38,7 @@ pub fn run(cache: Cache, days: Size?, goal: Goal? = none, prune: Bool = false) -
       was_told_at_most(figure, wanted) or tells_at_most(text, figure, wanted)
     }
 
+    invariant if goal is some(wanted) { is_least_to_free(min(wanted.bytes, figure), goal) }
     invariant every name, artifact in shown {
       artifact.fingerprint is none or unwarned.has(name) or was_shown(name, artifact)
     }

@@ -19,7 +19,7 @@ spec fn is_finished(artifacts: Artifacts, deleted: Set<Text>, found: Map<Text, N
   }
 }
 
-proof fn leads_to_itself(artifacts: Artifacts, name: Text) {
+pub proof fn leads_to_itself(artifacts: Artifacts, name: Text) {
   claim leads_to(artifacts, name, name)
 
   prove links(artifacts, Chain { names: [name] }, name, name)
@@ -33,6 +33,28 @@ proof fn reason_leads_to(artifacts: Artifacts, deleted: Set<Text>, name: Text, n
     if links(artifacts, chain, need.kept, need.user) { leads_to(artifacts, need.kept, name) }
   } by {
     prove links(artifacts, Chain { names: chain.names + [name] }, need.kept, name)
+  }
+}
+
+// What a kept or needed artifact needs directly is kept or needed too.
+proof fn needs_are_closed(artifacts: Artifacts, deleted: Set<Text>) {
+  claim every user, artifact in artifacts {
+    if not deleted.has(user) or is_needed(artifacts, deleted, user) {
+      every input in inputs_of(artifact) {
+        not deleted.has(input) or is_needed(artifacts, deleted, input)
+      }
+    }
+  } by {
+    leads_to_itself(artifacts, user)
+    prove every kept, _ in artifacts {
+      every input in inputs_of(artifact) {
+        if not deleted.has(kept) and leads_to(artifacts, kept, user) {
+          leads_to(artifacts, kept, input)
+        }
+      }
+    } by {
+      reason_leads_to(artifacts, deleted, input, Need { kept, user })
+    }
   }
 }
 

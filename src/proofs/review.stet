@@ -81,3 +81,27 @@ proof fn faults_are_annotated(
     }
   }
 }
+
+// Going by the set of marks is the same as going by the lines.
+proof fn held_by_lines(lines: [Line], artifacts: Artifacts, marks: Marks, deleted: Set<Text>) {
+  spec marked = marks.deleted
+
+  require marks.covers(lines, lines.size, artifacts)
+  require every name, _ in artifacts { marked.has(name) == is_marked_delete(lines, name) }
+  require every name: Text {
+    deleted.has(name) == (marked.has(name) and not dependencies.is_held(artifacts, marked, name))
+  }
+
+  claim are_deletions(lines, artifacts, deleted)
+  claim every name: Text {
+    dependencies.is_held(artifacts, marked, name) == is_held(lines, artifacts, name)
+  }
+
+  prove every name in marked { artifacts.has(name) }
+  prove every user, _ in artifacts {
+    is_wanted(lines, artifacts, user)
+      == (not marked.has(user) or dependencies.is_needed(artifacts, marked, user))
+  } by {
+    dependencies.leads_to_itself(artifacts, user)
+  }
+}
