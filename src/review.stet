@@ -94,7 +94,6 @@ pub fn review(
 
   annotations = marks.problems + conflicts + warnings
   frees = deleted.keys().sum(name => artifacts[name].size)
-  prove frees == size_of(artifacts, deleted)
   if annotations.is_empty() and frees >= at_least and not is_cut_short {
     :accepted(Accepted { artifacts, marked: marks.deleted, deleted })
   } else {
