@@ -89,6 +89,7 @@ pub fn Index.artifacts_at(edit self, cache: io.Folder, path: Str, stat: io.Stat)
 
 // The artifacts that `path` is inside, by name.
 pub fn Index.artifacts_around(self, path: Str) -> List<Text> {
+  if @names.is_empty() { return [] }  // That's usual, and a deep path has many folders above it.
   manifest.folders_above(path).filter(above => @names.has(above))
 }
 
