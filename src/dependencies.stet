@@ -152,7 +152,7 @@ pub fn settle(artifacts: Artifacts, marked: Set<Text>) -> (Set<Text>, Map<Text, 
   needed = needs(artifacts, marked)
   linked = linked_from(artifacts, marked, needed)
   deleted = marked.filter(name => not (linked.has(name) and artifacts[name].is_left_behind))
-  proof needs_are_closed(artifacts, marked)
+  proof holding_is_safe(artifacts, marked, needed, linked, deleted)
   (deleted, needed.filter((name, _) => deleted.has(name)))
 }
 

@@ -58,6 +58,39 @@ proof fn needs_are_closed(artifacts: Artifacts, deleted: Set<Text>) {
   }
 }
 
+// All that's held is needed, and so is all that it needs. So if nothing else is, the rest can go.
+proof fn holding_is_safe(
+  artifacts: Artifacts,
+  marked: Set<Text>,
+  needed: Map<Text, Need>,
+  linked: Set<Text>,
+  deleted: Set<Text>,
+) {
+  require every name: Text { needed.has(name) == is_needed(artifacts, marked, name) }
+  require every name: Text {
+    linked.has(name) == any user, artifact in artifacts {
+      artifact.links.artifacts.has(name) and (not marked.has(user) or needed.has(user))
+    }
+  }
+
+  require every name: Text {
+    deleted.has(name)
+      == (marked.has(name)
+        and not (linked.has(name)
+          and artifacts.get(name) is some(artifact)
+          and artifact.is_left_behind))
+  }
+
+  claim every name: Text {
+    deleted.has(name) == (marked.has(name) and not is_held(artifacts, marked, name))
+  }
+
+  claim if (every name in deleted { not needed.has(name) }) { is_safe(artifacts, deleted) }
+
+  needs_are_closed(artifacts, marked)
+  prove every name in marked { deleted.has(name) or needed.has(name) }
+}
+
 proof fn search_is_exact(artifacts: Artifacts, deleted: Set<Text>, found: Map<Text, Need>) {
   require are_reasons(artifacts, deleted, found), is_finished(artifacts, deleted, found)
   claim every name: Text { found.has(name) == is_needed(artifacts, deleted, name) }
