@@ -1,33 +1,23 @@
 # Notes
 
-## Open questions
-- **May sweep run `flock`, or poll hard, to get its turn among builds that queue for the lock?** Stet
-  can only try for an flock, and can't queue for one. Queuing would take another program or foreign
-  code. Trying every 0.1 ms got in after 1 to 14 builds on one machine, but by luck, and used a tenth
-  of a processor throughout. So sweep keeps the idle wait, and README.md gives the limit.
-
 ## Rules that must always hold
-1. Nothing that I keep loses an input, whether it needs that input directly or through others.
-2. No file is removed until I've saved a plan that passes the checks, and then only what that plan
-   marks `delete`, and with `--prune` the empty folders above that.
+1. Nothing that I keep loses what it needs, directly or through others, even through an artifact
+   that the manifest drops during the edit. So its inputs stay, and each of its links whose route is
+   within the cache leads to the same place after a cleanup as before.
+2. No file is removed and no permission is changed until I've saved a plan that passes the checks.
+   Then only what that plan marks `delete` goes, and nothing that I keep has its permissions changed.
 3. A line that I didn't touch keeps the decision that it had when the plan was last shown.
 4. Annotations never change what my plan means, and never pile up.
-5. A plan with a line that names an unknown artifact is refused.
+5. A plan is never carried out if a line names an unknown artifact, or it stops partway through a
+   line.
 6. The space that's reported as freed is the sum of the sizes of the artifacts that were deleted.
-7. A link in an artifact that I keep, whose route stays within the cache, leads to the same place
-   after a cleanup as before.
-8. Nothing that I keep has its permissions changed, and nothing at all does before a plan is
-   accepted.
-9. A proposal for a goal frees at least that much, if any safe plan that spares the protected
-   artifacts can.
-10. It deletes nothing that could be kept, along with all that it needs, and still meet the goal.
-11. No plan that falls short of my goal is carried out before I've been shown that it does.
-12. Pruning only removes empty folders. It never takes a file, even one that a build put there a
-    moment before.
-13. Without `--prune`, no folder above an artifact is removed, and no plan or report mentions any.
-14. A plan that stops partway through a line is never carried out.
-15. An artifact in a folder that I may not write is left whole, modes included.
-16. Nothing that I keep loses what it reaches through a dropped artifact.
+7. A proposal for a goal frees at least that much, if any safe plan that spares the protected
+   artifacts can. It deletes nothing that could be kept, along with all that it needs, and still
+   meet the goal.
+8. No plan that falls short of my goal is carried out before I've been shown that it does.
+9. A folder above an artifact is only removed with `--prune`, and only if it's empty and above one
+   that the plan deletes. Pruning never takes a file, even one that a build put there a moment before.
+10. An artifact in a folder that I may not write is left whole, modes included.
 
 ## Other rules
 The manifest
@@ -106,14 +96,13 @@ While the editor is open
   that still marks it `delete` confirms that, whether or not the note was removed.
 - A file has changed if its name, size, time or inode has. Contents aren't compared. An artifact
   hasn't changed just because its links now lead elsewhere.
-- An artifact that the manifest has dropped is still a known name. It frees nothing, and its files
-  stay. While it's kept, so are its inputs, what its links lead to, and any artifact that's inside it
-  or around it, by name.
-- It counts as kept, with no note on its `delete` line, if an artifact that's kept or needed links
-  into it. Any link inside it counts, if the manifest now lists that part as another artifact. One
-  that's only needed as another dropped artifact's recorded input gets the usual note.
-- One that's marked `delete` is "Already missing" if the last scan found nothing at its name, or
-  found that the name leads through a link. Otherwise it's "No longer listed", even if the run stops.
+- An artifact that the manifest drops is still a known name, but it frees nothing and its files stay.
+  It's kept unless it's marked `delete`, and even then if an artifact that's kept or needed links
+  into it, as any link does from a part of it that's now listed. While it's kept, so are its inputs,
+  what its links lead to, and any artifact that's inside it or around it, by name. Its `delete` line
+  only gets a note if it's needed in another way, as another dropped artifact's input. That line
+  counts as "Already missing" if the last scan found nothing at the name, or found that it leads
+  through a link, and otherwise as "No longer listed", even if the run stops.
 
 Deleting
 - An artifact goes before its inputs and what it links to, except within a cycle, and the first
