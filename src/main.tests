@@ -29,9 +29,21 @@ fn scripted_editor() -> u8 {
   0
 }
 
-fn with_project(scene: fn()) {
+// Runs `scene` on a cache that lists `samples`. Each is a file of its recorded size, unless `files`
+// gives all the cache's files, with their sizes. Each of `links` is a link's path and its target.
+fn with_cache(
+  samples: [Sample],
+  files: List<(Text, Size)>? = none,
+  links: [(Text, Text)] = [],
+  scene: fn(),
+) {
   scenarios.run(main, autostart: false, other_programs: _ => scripted_editor(), () => {
-    for path, contents in files_of(project) { write_file(path, contents) }
+    write_file("cache/manifest.json", manifest_of(samples))
+    for (name, size) in files else samples.map(sample => (sample.name, sample.size)) {
+      write_file("cache/{name}", "x".repeat(size))
+    }
+
+    for (at, target) in links { main_host().run_function(() => make_link(at, target)) }
     scene()
   })
 }
@@ -91,28 +103,23 @@ test "an input that isn't listed, or an artifact inside another, exits with 2" w
     ([Sample { name: "go" }, Sample { name: "go/pkg" }], `"go/pkg" is inside the artifact "go"`),
   )
 
-  scenarios.run(main, autostart: false, () => {
-    for name in ["main.o", "venv/cfg", "python-3.11/bin/python", "go/a", "go/pkg/b"] {
-      write_file("cache/{name}", "1")
-    }
-
-    write_file("cache/manifest.json", manifest_of(samples))
+  names: List<Text> = ["main.o", "venv/cfg", "python-3.11/bin/python", "go/a", "go/pkg/b"]
+  with_cache(samples, files: names.map(name => (name, Size(1))), () => {
     expect run_command("cache")
       == CommandResult { exit_code: 2, stderr: "sweep: manifest.json: {problem}\n" }
   })
 }
 
 test "a manifest with no artifacts needs no editor, and deletes no file" with scenarios {
-  scenarios.run(main, autostart: false, files: [("cache/go/a", "123")], () => {
-    write_file("cache/manifest.json", manifest_of([]))
+  with_cache([], files: [("go/a", 3)], () => {
     expect run_command("cache --days 0")
       == CommandResult { stdout: "Deleted 0 artifacts and freed 0 bytes.\n" }
-    expect read_file("cache/go/a") == "123"
+    expect read_file("cache/go/a") == "xxx"
   })
 }
 
 test "an artifact is proposed after 30 days, or as many as --days says" with scenarios {
-  with_project(() => {
+  with_cache(project, () => {
     (option, days) = each(("", 30), (" --days 7", 7))
     samples = [Sample { name: "cc", age: days }, Sample { name: "app", age: days - 1 }]
     write_file("cache/manifest.json", manifest_of(samples))
@@ -122,7 +129,7 @@ test "an artifact is proposed after 30 days, or as many as --days says" with sce
 }
 
 test "what a build comes to need during the edit is protected" with scenarios {
-  with_project(() => {
+  with_cache(project, () => {
     result = run_during(["delete bundle\n"], () => {
       write_file(
         "cache/manifest.json",
@@ -138,7 +145,7 @@ test "what a build comes to need during the edit is protected" with scenarios {
 }
 
 test "an artifact that changes during the edit has to be confirmed" with scenarios {
-  with_project(() => {
+  with_cache(project, () => {
     is_rebuilt = each(true, false)
     result = run_during(["delete bundle\n", "delete bundle\n"], () => {
       if is_rebuilt {
@@ -157,7 +164,7 @@ test "an artifact that changes during the edit has to be confirmed" with scenari
 }
 
 test "a change is confirmed even if its line only says delete after a reopening" with scenarios {
-  with_project(() => {
+  with_cache(project, () => {
     first = each("delte bundle\n", "keep bundle\ndelete cc\n", "keep bundle\ndelete bundle\n")
     result = run_during(
       [first, "delete bundle\n", "delete bundle\n"],
@@ -170,7 +177,7 @@ test "a change is confirmed even if its line only says delete after a reopening"
 }
 
 test "a build that doesn't touch the deletions doesn't reopen the plan" with scenarios {
-  with_project(() => {
+  with_cache(project, () => {
     result = run_during(["keep bundle\ndelete app\n"], () => {
       write_file("cache/cc", "rebuilt")
       write_file("cache/manifest.json", manifest_of(project[..4] + [Sample { name: "new" }]))
@@ -184,7 +191,7 @@ test "a build that doesn't touch the deletions doesn't reopen the plan" with sce
 }
 
 test "a file that the manifest drops during the edit is left alone" with scenarios {
-  with_project(() => {
+  with_cache(project, () => {
     result = run_during(
       ["delete bundle\n"],
       () => write_file("cache/manifest.json", manifest_of(project[..4])),
@@ -196,7 +203,7 @@ test "a file that the manifest drops during the edit is left alone" with scenari
 
 test "a kept artifact that the manifest drops during the edit still protects its inputs"
     with scenarios {
-  with_project(() => {
+  with_cache(project, () => {
     result = run_during(
       ["keep bundle\ndelete obj/old\n"],
       () => write_file("cache/manifest.json", manifest_of(project[..4])),
@@ -207,7 +214,7 @@ test "a kept artifact that the manifest drops during the edit still protects its
 }
 
 test "a manifest that breaks during the edit doesn't lose the user's edits" with scenarios {
-  with_project(() => {
+  with_cache(project, () => {
     expect run_during(["delete bundle\n"], () => remove_file("cache/manifest.json")) == unchanged
     expect shown(2) == """
       #! Nothing has been deleted yet, because the cache couldn't be scanned: "cache/manifest.json": no such file or folder
@@ -219,7 +226,7 @@ test "a manifest that breaks during the edit doesn't lose the user's edits" with
 }
 
 test "two runs at once count each artifact once" with scenarios {
-  with_project(() => {
+  with_cache(project, () => {
     commands = [
       saving(["delete bundle\ndelete app\n"]),
       saving(["delete bundle\ndelete obj/old\n"], user: "bob"),
@@ -244,7 +251,7 @@ fn listed() -> List<Text> {
 }
 
 test "whatever fails, what's kept survives and a second run finishes the job" with scenarios {
-  with_project(() => {
+  with_cache(project, () => {
     text = "delete obj/old\ndelete bundle\n"
     command = saving([text])
     first = simulate(() => run_command(command))
@@ -276,7 +283,7 @@ fn build_on_bundle() {
 }
 
 test "a plan that's saved during a build waits for the build's lock" with scenarios {
-  with_project(() => {
+  with_cache(project, () => {
     result =
       run_during(["delete bundle\n"], () => { main_host().run_function(() => build_on_bundle()) })
 
@@ -286,7 +293,7 @@ test "a plan that's saved during a build waits for the build's lock" with scenar
 }
 
 test "a reopened plan doesn't hold up another run" with scenarios {
-  with_project(() => {
+  with_cache(project, () => {
     waiting = start_command(saving(["delete cc\n"]))
     wait(90s)
     expect shown(2).contains("#! ^ can't be deleted")
@@ -297,7 +304,7 @@ test "a reopened plan doesn't hold up another run" with scenarios {
 }
 
 test "a removal that fails exits with 3, and reports what was freed before it" with scenarios {
-  with_project(() => {
+  with_cache(project, () => {
     main_host().run_function(() => file_details.chmod("cache/obj", 0o555))
     expect run_command(saving(["delete obj/old\ndelete bundle\n"])) == CommandResult {
       exit_code: 3,
@@ -314,7 +321,7 @@ fn has_project(folder: Str) -> Bool {
 }
 
 test "a cache that's moved aside during the edit is left alone" with scenarios {
-  with_project(() => {
+  with_cache(project, () => {
     _ = run_during(["delete bundle\n"], () => {
       main_host().run_function(() => io.rename("cache", "backup"))
       for path, contents in files_of(project) { write_file(path, contents) }
@@ -325,7 +332,7 @@ test "a cache that's moved aside during the edit is left alone" with scenarios {
 }
 
 test "the cache is whichever folder has its name when the plan is saved" with scenarios {
-  with_project(() => {
+  with_cache(project, () => {
     (is_moved, is_replaced) = (each(true, false), each(true, false))
     result = run_during(["delete bundle\n", "delete bundle\n"], () => {
       main_host().run_function(() => {
@@ -356,7 +363,7 @@ fn rescued(result: CommandResult) -> List<Text>? {
 }
 
 test "an editor that fails on a reopened plan doesn't lose the edits" with scenarios {
-  with_project(() => {
+  with_cache(project, () => {
     write_file("ann/fails-2", "")
     expect rescued(run_command(saving(["delete cc # an hour's work\n"])))
       == ["delete cc # an hour's work"]
@@ -364,7 +371,7 @@ test "an editor that fails on a reopened plan doesn't lose the edits" with scena
 }
 
 test "whenever the editor fails, the message leads to the plan that was last saved" with scenarios {
-  with_project(() => {
+  with_cache(project, () => {
     round = each(1..=3)
     saves = each(round - 1, round)
     is_scannable = each(true, false)
@@ -375,16 +382,6 @@ test "whenever the editor fails, the message leads to the plan that was last sav
     expect result.exit_code == 1 and on_disk() == everything
     expect result.stderr.starts_with("sweep: nothing was deleted: the editor exited with 9")
     expect rescued(result) == plans.last().map(text => [copy text.trim()])
-  })
-}
-
-// Runs `scene` on a cache that lists `samples`, and has just these files and links.
-fn with_links(samples: [Sample], files: [Text], links: [(Text, Text)], scene: fn()) {
-  scenarios.run(main, autostart: false, other_programs: _ => scripted_editor(), () => {
-    write_file("cache/manifest.json", manifest_of(samples))
-    for name in files { write_file("cache/{name}", "x") }
-    for (at, target) in links { main_host().run_function(() => make_link(at, target)) }
-    scene()
   })
 }
 
@@ -407,24 +404,29 @@ test "links and recorded inputs form one chain, which can be deleted as a whole"
     ("latest", "current"),
     ("current", "gcc-12"),
   ]
-  with_links(samples, ["gcc-12/bin/cc", "gmp", "gcc-11"], links, () => {
-    all = samples.map(sample => "delete {sample.name}\n").join("")
-    expect run_command(saving([all.replace("delete app", "keep app"), all]))
-      == CommandResult { stdout: "Deleted 5 artifacts and freed 22 bytes.\n" }
+  with_cache(
+    samples,
+    files: [("gcc-12/bin/cc", 1), ("gmp", 1), ("gcc-11", 1)],
+    links: links,
+    () => {
+      all = samples.map(sample => "delete {sample.name}\n").join("")
+      expect run_command(saving([all.replace("delete app", "keep app"), all]))
+        == CommandResult { stdout: "Deleted 5 artifacts and freed 22 bytes.\n" }
 
-    expect proposed() == ["gcc-11"]
-    expect shown(2).ends_with("""
-      keep app
-      delete current
-      #! ^ can't be deleted: app is kept, and needs it (through the link app)
-      delete gcc-12
-      #! ^ can't be deleted: app is kept, and needs it (through the link app)
-      delete gmp
-      #! ^ can't be deleted: app is kept, and needs it (as an input of gcc-12)
-      delete gcc-11
+      expect proposed() == ["gcc-11"]
+      expect shown(2).ends_with("""
+        keep app
+        delete current
+        #! ^ can't be deleted: app is kept, and needs it (through the link app)
+        delete gcc-12
+        #! ^ can't be deleted: app is kept, and needs it (through the link app)
+        delete gmp
+        #! ^ can't be deleted: app is kept, and needs it (as an input of gcc-12)
+        delete gcc-11
 
-      """)
-  })
+        """)
+    },
+  )
 }
 
 test "links to a folder of artifacts, to themselves and out of the cache need nothing"
@@ -435,7 +437,7 @@ test "links to a folder of artifacts, to themselves and out of the cache need no
     ("app/loop", "loop"),
     ("app/sh", "/bin/sh"),
   ]
-  with_links(samples, ["tools/old"], links, () => {
+  with_cache(samples, files: [("tools/old", 1)], links: links, () => {
     expect run_command(saving(["delete tools/old\n"]))
       == CommandResult { stdout: "Deleted 1 artifact and freed 1 byte.\n" }
     expect proposed() == ["tools/old"]
@@ -448,7 +450,7 @@ test "a link that's made during the edit reopens the plan at each save" with sce
     Sample { name: "old.tar" },
     Sample { name: "older.tar" },
   ]
-  with_links(samples, ["app/run", "old.tar", "older.tar"], [], () => {
+  with_cache(samples, files: [("app/run", 1), ("old.tar", 1), ("older.tar", 1)], () => {
     (mended, left) =
       each(("delete older.tar\n", "old.tar"), ("delete old.tar\ndelete app\n", "older.tar"))
     refused = "delete old.tar\n"
@@ -477,7 +479,8 @@ test "a link that's made during the edit reopens the plan at each save" with sce
 test "the links of a kept artifact are read anew even after the manifest drops it" with scenarios {
   tars = [Sample { name: "old.tar" }, Sample { name: "older.tar" }]
   links: List<(Text, Text)> = [("envs/app/data", "../../older.tar")]
-  with_links(tars + [Sample { name: "envs/app" }], ["old.tar", "older.tar"], links, () => {
+  samples = tars[..] + [Sample { name: "envs/app" }]
+  with_cache(samples, files: [("old.tar", 1), ("older.tar", 1)], links: links, () => {
     result = run_during(["keep envs/app\ndelete old.tar\ndelete older.tar\n"], () => {
       write_file("cache/manifest.json", manifest_of(tars))
       main_host().run_function(() => {
@@ -497,7 +500,7 @@ test "the links of a kept artifact are read anew even after the manifest drops i
 }
 
 test "a dropped artifact whose name now leads through a link doesn't fail the scan" with scenarios {
-  with_project(() => {
+  with_cache(project, () => {
     result = run_during(["delete bundle\n", "delete bundle\n"], () => {
       write_file("cache/manifest.json", manifest_of([
         project[0],
@@ -571,7 +574,7 @@ test "--print prints a proposal even for a cache with no artifacts" with scenari
 }
 
 test "--print opens no editor and changes nothing, and shows what a run would" with scenarios {
-  with_project(() => {
+  with_cache(project, () => {
     printed = run_command("{saving(["delete bundle\n"])} --print")
     expect printed.exit_code == 0 and shown(1) == "never shown" and has_project("cache")
 
@@ -711,19 +714,17 @@ test "a goal takes a cycle as one, and breaks ties by size and then by name" wit
 }
 
 test "a goal that isn't a whole number of bytes above 0 exits with 2" with scenarios {
-  with_project(() => {
+  with_cache(project, () => {
     result = run_command("cache --print --free {each("1.5", "0", "-1", "1GiB", "")}")
     expect result.exit_code == 2 and result.stdout == "" and result.stderr.contains("--free")
   })
 }
 
-fn with_abc(scene: fn()) {
-  samples = [("a", 20), ("b", 10), ("c", 2)].map(((name, age)) => Sample { name, size: 4, age })
-  scenarios.run(main, autostart: false, other_programs: _ => scripted_editor(), () => {
-    for path, contents in files_of(samples) { write_file(path, contents) }
-    scene()
-  })
-}
+const abc: List<Sample> = [
+  Sample { name: "a", size: 4, age: 20 },
+  Sample { name: "b", size: 4, age: 10 },
+  Sample { name: "c", size: 4, age: 2 },
+]
 
 // A plan for a, b and c that deletes those whose names are in `deleted`.
 fn deleting(deleted: Str) -> Text {
@@ -742,7 +743,7 @@ const freed_two = CommandResult { stdout: "Deleted 2 artifacts and freed 8 bytes
 const three_short = "4 B. That's 3 B short of the goal of 7 B."
 
 test "a plan that falls short is carried out if it's saved again, and only then" with scenarios {
-  with_abc(() => {
+  with_cache(abc, () => {
     saves = each(1, 2)
     result = run_command("{saving(List.filled(saves, deleting("a")))} --free 7")
 
@@ -754,7 +755,7 @@ test "a plan that falls short is carried out if it's saved again, and only then"
 }
 
 test "a plan that falls shorter still reopens again" with scenarios {
-  with_abc(() => {
+  with_cache(abc, () => {
     expect run_command("{saving([deleting("a"), deleting(""), deleting("bc")])} --free 7")
       == freed_two
     expect figure(3) == "0 B. That's 7 B short of the goal of 7 B." and listed() == ["a"]
@@ -762,7 +763,7 @@ test "a plan that falls shorter still reopens again" with scenarios {
 }
 
 test "a shortfall that the proposal showed needs no second look" with scenarios {
-  with_abc(() => {
+  with_cache(abc, () => {
     (deleted, stdout) =
       each(("ab", freed_two.stdout), ("abc", "Deleted 3 artifacts and freed 12 bytes.\n"))
     expect run_command("{saving([deleting(deleted)])} --free 10 --days 7")
@@ -774,7 +775,7 @@ test "a shortfall that the proposal showed needs no second look" with scenarios 
 }
 
 test "an artifact that vanishes during the edit can leave the plan short" with scenarios {
-  with_abc(() => {
+  with_cache(abc, () => {
     result = run_during([deleting("ab"), deleting("ab")], () => remove_file("cache/b"), "--free 7")
     expect figure(2) == three_short
     expect result
@@ -783,7 +784,7 @@ test "an artifact that vanishes during the edit can leave the plan short" with s
 }
 
 test "a heading with notes has the figure too, and only the latest figure counts" with scenarios {
-  with_abc(() => {
+  with_cache(abc, () => {
     plans = [deleting("a") + "typo", deleting("ab") + "typo", deleting("a"), deleting("a")]
     expect run_command("{saving(plans)} --free 7") == freed_a
     expect figure(2) == three_short
@@ -793,7 +794,7 @@ test "a heading with notes has the figure too, and only the latest figure counts
 }
 
 test "a failed scan shows no figure, and leaves the one before it standing" with scenarios {
-  with_abc(() => {
+  with_cache(abc, () => {
     is_shown_first = each(true, false)
     plans = [
       deleting(if is_shown_first { "a" } else { "ab" }) + "typo",
@@ -814,7 +815,7 @@ test "a failed scan shows no figure, and leaves the one before it standing" with
 }
 
 test "a change still has to be confirmed when it's marked to make up a shortfall" with scenarios {
-  with_abc(() => {
+  with_cache(abc, () => {
     plans = [deleting("a"), deleting("ac"), deleting("ac")]
     expect run_during(plans, () => write_file("cache/c", "yyyy"), "--free 7") == freed_two
     expect shown(3).ends_with("even one that only removes this note\n")
@@ -822,7 +823,7 @@ test "a change still has to be confirmed when it's marked to make up a shortfall
 }
 
 test "a run whose deletions another has made meanwhile is told that it falls short" with scenarios {
-  with_abc(() => {
+  with_cache(abc, () => {
     commands = ["ann", "bob"].map(user => "{saving([deleting("ab")], user)} --free 7")
     results = simulate(only: [], () => tasks.map(commands, command => run_command(command)))
 
@@ -833,16 +834,12 @@ test "a run whose deletions another has made meanwhile is told that it falls sho
   })
 }
 
-// Runs `scene` on a cache with a folder for each object. Only c.o is in use.
-fn with_objects(scene: fn()) {
-  samples = [("obj/3f/aa/a.o", 99), ("obj/3f/bb/b.o", 99), ("obj/7c/c.o", 2)].map(
-    ((name, age)) => Sample { name, size: 4, age }
-  )
-  scenarios.run(main, autostart: false, other_programs: _ => scripted_editor(), () => {
-    for path, contents in files_of(samples) { write_file(path, contents) }
-    scene()
-  })
-}
+// Each object has a folder of its own, and only c.o is in use.
+const built_objects: List<Sample> = [
+  Sample { name: "obj/3f/aa/a.o", size: 4, age: 99 },
+  Sample { name: "obj/3f/bb/b.o", size: 4, age: 99 },
+  Sample { name: "obj/7c/c.o", size: 4, age: 2 },
+]
 
 fn folders() -> List<Text> { main_host().run_function(() => fixtures.folders_in_cache()) }
 
@@ -854,7 +851,7 @@ const pruned_two = CommandResult {
 }
 
 test "--prune removes the folders that a cleanup empties, working upwards" with scenarios {
-  with_objects(() => {
+  with_cache(built_objects, () => {
     expect run_command("{saving([stale_objects])} --prune") == CommandResult {
       stdout: "Deleted 2 artifacts and freed 8 bytes. Empty folders removed: 3.\n",
     }
@@ -865,14 +862,14 @@ test "--prune removes the folders that a cleanup empties, working upwards" with 
 }
 
 test "every folder stays if the user quits, or doesn't give --prune" with scenarios {
-  with_objects(() => {
+  with_cache(built_objects, () => {
     expect run_command("{saving([])} --prune") == unchanged and folders() == object_folders
     expect run_command(saving([stale_objects], "bob")) == freed_two and folders() == object_folders
   })
 }
 
 test "--prune follows the plan that was saved, and not the proposal" with scenarios {
-  with_objects(() => {
+  with_cache(built_objects, () => {
     text = "delete obj/3f/aa/a.o\nkeep obj/3f/bb/b.o\ndelete obj/7c/c.o\n"
     expect run_command("{saving([text])} --prune") == pruned_two
     expect folders() == ["obj", "obj/3f", "obj/3f/bb"]
@@ -880,7 +877,7 @@ test "--prune follows the plan that was saved, and not the proposal" with scenar
 }
 
 test "--prune takes a missing artifact's folder, but not one that never had any" with scenarios {
-  with_objects(() => {
+  with_cache(built_objects, () => {
     remove_file("cache/obj/3f/aa/a.o")
     main_host().run_function(() => io.make_folders("cache/obj/3f/cc"))
     expect run_command("{saving([stale_objects])} --prune") == CommandResult {
@@ -892,7 +889,7 @@ test "--prune takes a missing artifact's folder, but not one that never had any"
 }
 
 test "a folder that can't be removed stays, with no message" with scenarios {
-  with_objects(() => {
+  with_cache(built_objects, () => {
     main_host().run_function(() => file_details.chmod("cache/obj", 0o555))
     expect run_command("{saving([stale_objects])} --prune") == pruned_two
     expect folders() == ["obj", "obj/3f", "obj/7c"]
@@ -901,11 +898,10 @@ test "a folder that can't be removed stays, with no message" with scenarios {
 }
 
 test "--prune leaves a cache with no artifacts alone" with scenarios {
-  scenarios.run(main, autostart: false, files: [("cache/obj/a", "123")], () => {
-    write_file("cache/manifest.json", manifest_of([]))
+  with_cache([], files: [("obj/a", 3)], () => {
     expect run_command("cache --prune")
       == CommandResult { stdout: "Deleted 0 artifacts and freed 0 bytes.\n" }
-    expect read_file("cache/obj/a") == "123"
+    expect read_file("cache/obj/a") == "xxx"
   })
 }
 
@@ -1022,7 +1018,7 @@ test "the proposal counts no folder that's an artifact, is missing or has an unl
 }
 
 test "whatever fails, no folder goes before the manifest's update" with scenarios {
-  with_objects(() => {
+  with_cache(built_objects, () => {
     command = "{saving([stale_objects])} --prune"
     result = simulate(() => run_command(command))
     power_loss()
@@ -1034,7 +1030,7 @@ test "whatever fails, no folder goes before the manifest's update" with scenario
 }
 
 test "the folders that were reported as removed don't come back after a power cut" with scenarios {
-  with_objects(() => {
+  with_cache(built_objects, () => {
     expect run_command("{saving([stale_objects])} --prune").exit_code == 0
     power_loss()
     expect folders() == ["obj", "obj/7c"]
@@ -1042,7 +1038,7 @@ test "the folders that were reported as removed don't come back after a power cu
 }
 
 test "two runs at once remove the folder that they empty between them, once" with scenarios {
-  with_objects(() => {
+  with_cache(built_objects, () => {
     commands = [("ann", "aa/a.o"), ("bob", "bb/b.o")].map(
       ((user, name)) => "{saving(["delete obj/3f/{name}\n"], user)} --prune"
     )
@@ -1057,14 +1053,11 @@ test "two runs at once remove the folder that they empty between them, once" wit
   })
 }
 
-// Runs `scene` on a cache where python3.11 is stale, and python3 is in use.
-fn with_pythons(scene: fn()) {
-  samples = [Sample { name: "python3.11", size: 9 }, Sample { name: "python3", size: 4, age: 0 }]
-  scenarios.run(main, autostart: false, other_programs: _ => scripted_editor(), () => {
-    for path, contents in files_of(samples) { write_file(path, contents) }
-    scene()
-  })
-}
+// python3.11 is stale, and python3 is in use.
+const pythons: List<Sample> = [
+  Sample { name: "python3.11", size: 9 },
+  Sample { name: "python3", size: 4, age: 0 },
+]
 
 // Runs the command for a user who saves the nth plan as `change(n, shown)`, which is a way to quit
 // if that's unchanged.
@@ -1085,7 +1078,7 @@ fn run_editing(change: fn(Int, Str) -> Text) -> CommandResult {
 const freed_python = CommandResult { stdout: "Deleted 1 artifact and freed 9 bytes.\n" }
 
 test "a plan that's cut short inside a name reopens, and can be mended" with scenarios {
-  with_pythons(() => {
+  with_cache(pythons, () => {
     is_mended = each(true, false)
     result = run_editing((round, text) => match round {
       1 => "{text.cut_text("delete python3").0}delete python3"
@@ -1105,7 +1098,7 @@ test "a plan that's cut short inside a name reopens, and can be mended" with sce
 }
 
 test "a plan that only lacks its final line break is accepted at the next save" with scenarios {
-  with_pythons(() => {
+  with_cache(pythons, () => {
     result = run_editing((round, text) => {
       copy if round == 1 { text.trim_suffix("\n") } else { text.cut('\n').1 else "" }
     })
@@ -1116,14 +1109,14 @@ test "a plan that only lacks its final line break is accepted at the next save" 
 }
 
 test "an emptied plan keeps everything" with scenarios {
-  with_pythons(() => {
+  with_cache(pythons, () => {
     expect run_command(saving([each("", "\u{feff}")]))
       == CommandResult { stdout: "Deleted 0 artifacts and freed 0 bytes.\n" }
   })
 }
 
 test "a plan that's cut short has its usual notes and figure, which count as shown" with scenarios {
-  with_abc(() => {
+  with_cache(abc, () => {
     plans: List<Text> = ["delete a\ndelete", "delete a\n"]
     expect run_during(plans, () => write_file("cache/a", "yyyy"), "--free 7") == freed_a
     expect shown(2).lines()[0].ends_with(`may be cut short. See the 2 notes marked "#! ^" below.`)
@@ -1134,28 +1127,21 @@ test "a plan that's cut short has its usual notes and figure, which count as sho
 }
 
 test "the heading says that a plan is cut short even if the scan fails" with scenarios {
-  with_pythons(() => {
+  with_cache(pythons, () => {
     expect run_during(["delete python3"], () => remove_file("cache/manifest.json")) == unchanged
     expect shown(2).contains("couldn't be scanned") and shown(2).contains("may be cut short")
   })
 }
 
-// Runs `scene` on a cache whose one artifact is the stale folder tools/go.
-fn with_toolchain(scene: fn()) {
-  scenarios.run(main, autostart: false, other_programs: _ => scripted_editor(), () => {
-    write_file("cache/manifest.json", manifest_of([Sample { name: "tools/go", size: 8 }]))
-    write_file("cache/tools/go/bin/go", "12345")
-    write_file("cache/tools/go/VERSION", "123")
-    scene()
-  })
-}
+const toolchain = Sample { name: "tools/go", size: 8 }
+const toolchain_files: List<(Text, Size)> = [("tools/go/bin/go", 5), ("tools/go/VERSION", 3)]
 
 fn is_toolchain_whole() -> Bool {
-  read_file("cache/tools/go/bin/go") == "12345" and read_file("cache/tools/go/VERSION") == "123"
+  toolchain_files.all(((name, size)) => read_file("cache/{name}") == "x".repeat(size))
 }
 
 test "a toolchain in a read-only folder is left whole, until that's writable" with scenarios {
-  with_toolchain(() => {
+  with_cache([toolchain], files: toolchain_files, () => {
     main_host().run_function(() => {
       file_details.chmod("cache/tools/go/bin", 0o555)
       file_details.chmod("cache/tools", 0o555)
@@ -1181,7 +1167,7 @@ test "a toolchain in a read-only folder is left whole, until that's writable" wi
 
 test "whichever change to the disk fails, what's left of an artifact is whole or is warned of"
     with scenarios {
-  with_toolchain(() => {
+  with_cache([toolchain], files: toolchain_files, () => {
     main_host().run_function(() => file_details.chmod("cache/tools/go/bin", 0o555))
     passed = each(0..=25)
     result = run_during(["delete tools/go\n"], () => {
@@ -1204,8 +1190,7 @@ test "whichever change to the disk fails, what's left of an artifact is whole or
 fn run_dropping_sdk(plans: [Text], check: fn(CommandResult)) {
   (app, lib) = (Sample { name: "app" }, Sample { name: "lib" })
   links: List<(Text, Text)> = [("app/sdk", "../sdk"), ("sdk/lib", "../lib")]
-  with_links([app, Sample { name: "sdk" }, lib], [], links, () => {
-    write_file("cache/lib/a", "1234")
+  with_cache([app, Sample { name: "sdk" }, lib], files: [("lib/a", 4)], links: links, () => {
     check(run_during(plans, () => write_file("cache/manifest.json", manifest_of([app, lib]))))
   })
 }
@@ -1213,8 +1198,8 @@ fn run_dropping_sdk(plans: [Text], check: fn(CommandResult)) {
 test "what a kept link reaches through a dropped artifact is protected" with scenarios {
   plans: List<Text> = ["keep app\ndelete sdk\ndelete lib\n", "keep app\ndelete sdk\nkeep lib\n"]
   run_dropping_sdk(plans, result => {
-    expect read_file("cache/lib/a") == "1234"
-    expect main_host().run_function(() => io.read_text("cache/app/sdk/lib/a")) == "1234"
+    expect read_file("cache/lib/a") == "xxxx"
+    expect main_host().run_function(() => io.read_text("cache/app/sdk/lib/a")) == "xxxx"
     expect shown(2).ends_with("""
       keep app
       delete sdk
@@ -1237,8 +1222,7 @@ test "a dropped artifact that nothing kept links into protects nothing" with sce
 
 test "a dropped artifact is only counted as missing if it's gone" with scenarios {
   samples = [("a", 4), ("b", 3), ("obj/c", 2)].map(((name, size)) => Sample { name, size })
-  with_links(samples, [], [], () => {
-    for path, contents in files_of(samples) { write_file(path, contents) }
+  with_cache(samples, () => {
     result = run_during(["delete a\ndelete b\ndelete obj/c\n"], () => {
       write_file("cache/manifest.json", manifest_of(samples[2..]))
       remove_file("cache/b")
@@ -1257,7 +1241,7 @@ const long_wait = "sweep: still waiting, because a build or another run holds th
   + "Or press Ctrl-C to give up, which deletes nothing and discards any edits.\n"
 
 test "a long wait for the lock says so once, and goes on for as long as it takes" with scenarios {
-  with_project(() => {
+  with_cache(project, () => {
     (held, stderr): (Duration, Text) = each((5s, ""), (15s, long_wait), (1h, long_wait))
     (option, is_after_save) = each(("--print", false), ("", false), ("", true))
     command = "{saving(["delete bundle\n"])} {option}"
