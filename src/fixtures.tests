@@ -8,21 +8,33 @@ import ./cache { Artifact, Artifacts }
 import ./editor { Editor }
 import ./manifest
 
-// An artifact as a test describes it. `age` is in days.
-pub data Sample { name: Text, size: Size = 1, age: Int = 100, inputs: List<Text> = [] }
+// An artifact as a test describes it.
+pub data Sample {
+  name: Text,
+  size: Size = 1,
+  used: LastUse = :days_ago(100),
+  inputs: List<Text> = [],
+}
+
+// A future hour is one on the first day of 2999, so a plan words it the same way on any day.
+pub type LastUse = days_ago(Int) | future_hour(Int)
 
 // `app` is in use, and needs `lib`, which needs `cc`. Nothing needs the other two.
 pub const project: List<Sample> = [
   Sample { name: "cc", size: 4000 },
   Sample { name: "obj/lib", size: 300, inputs: ["cc"] },
-  Sample { name: "app", size: 20, age: 1, inputs: ["obj/lib"] },
+  Sample { name: "app", size: 20, used: :days_ago(1), inputs: ["obj/lib"] },
   Sample { name: "obj/old", size: 7, inputs: ["cc"] },
   Sample { name: "bundle", size: 50, inputs: ["obj/old"] },
 ]
 
-// Ages count from the top of the hour, so that a test's own waits don't change its fixtures.
+// Days count from the top of the hour, so that a test's own waits don't change its fixtures.
 fn Sample.last_used(self) -> Moment {
-  Moment.from_seconds(Clock.now().seconds() / 3600 * 3600) - 24h * @age
+  match @used {
+    :days_ago(days) => Moment.from_seconds(Clock.now().seconds() / 3600 * 3600) - 24h * days
+    :future_hour(hour) =>
+      time.parse("2999-01-01T{hour.zero_pad(2)}:00:00Z") else panic("it's an hour of the day")
+  }
 }
 
 pub fn manifest_of(samples: [Sample]) -> Text {
@@ -74,7 +86,7 @@ pub fn samples_of(edges: [(Node, Node)], recent: [Node] = []) -> List<Sample> {
   Node.all.map(node => Sample {
     name: node.name,
     size: 1 << Int(node),
-    age: if recent.has(node) { 1 } else { 100 },
+    used: :days_ago(if recent.has(node) { 1 } else { 100 }),
     inputs: edges.filter(edge => edge.0 == node).map(edge => copy edge.1.name),
   })
 }
@@ -129,7 +141,8 @@ pub fn make_link(at: Str, target: Str) {
 
 // Lists the artifacts in the manifest, with no inputs.
 pub fn list_artifacts(recent: [Text], stale: [Text]) {
-  samples = recent.map(name => Sample { name, age: 0 }) + stale.map(name => Sample { name })
+  samples =
+    recent.map(name => Sample { name, used: :days_ago(0) }) + stale.map(name => Sample { name })
   io.Folder.open_or_create("cache").save("manifest.json", manifest_of(samples))
 }
 

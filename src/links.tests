@@ -424,7 +424,7 @@ test "pruning spares a folder that a kept link reaches through a dropped artifac
   make_link("app", "sdk")
   make_link("sdk/out", "../obj")
   list_artifacts(recent: ["app"], stale: ["sdk", "obj/old"])
-  listed = [Sample { name: "app", age: 0 }, Sample { name: "obj/old" }]
+  listed = [Sample { name: "app", used: :days_ago(0) }, Sample { name: "obj/old" }]
   (report, _) = sweep_as(SlowUser { plan: "delete sdk\ndelete obj/old\n", listed })
   expect report?.removed == ["obj/old"] and io.exists("cache/app/out")
 }

@@ -1,7 +1,6 @@
 // These tests run the real main on a simulated machine.
 import file_details
 import io
-import json
 import tasks
 import server/scenarios {
   CommandResult, main_host, power_loss, read_file, remove_file, run_command, start_command, wait,
@@ -121,7 +120,10 @@ test "a manifest with no artifacts needs no editor, and deletes no file" with sc
 test "an artifact is proposed after 30 days, or as many as --days says" with scenarios {
   with_cache(project, () => {
     (option, days) = each(("", 30), (" --days 7", 7))
-    samples = [Sample { name: "cc", age: days }, Sample { name: "app", age: days - 1 }]
+    samples = [
+      Sample { name: "cc", used: :days_ago(days) },
+      Sample { name: "app", used: :days_ago(days - 1) },
+    ]
     write_file("cache/manifest.json", manifest_of(samples))
     expect run_command("{saving([])}{option}") == unchanged
     expect shown(1).contains("\ndelete cc ") and shown(1).contains("\nkeep   app ")
@@ -153,7 +155,7 @@ test "an artifact that changes during the edit has to be confirmed" with scenari
       } else {
         write_file(
           "cache/manifest.json",
-          manifest_of(project[..4] + [Sample { ..project[4], age: 0 }]),
+          manifest_of(project[..4] + [Sample { ..project[4], used: :days_ago(0) }]),
         )
       }
     })
@@ -393,7 +395,7 @@ fn proposed() -> List<Text> {
 
 test "links and recorded inputs form one chain, which can be deleted as a whole" with scenarios {
   samples = [
-    Sample { name: "app", age: 0 },
+    Sample { name: "app", used: :days_ago(0) },
     Sample { name: "current" },
     Sample { name: "gcc-12", inputs: ["gmp"] },
     Sample { name: "gmp" },
@@ -431,7 +433,7 @@ test "links and recorded inputs form one chain, which can be deleted as a whole"
 
 test "links to a folder of artifacts, to themselves and out of the cache need nothing"
     with scenarios {
-  samples = [Sample { name: "app", age: 0 }, Sample { name: "tools/old" }]
+  samples = [Sample { name: "app", used: :days_ago(0) }, Sample { name: "tools/old" }]
   links: List<(Text, Text)> = [
     ("app/tools", "../tools"),
     ("app/loop", "loop"),
@@ -446,7 +448,7 @@ test "links to a folder of artifacts, to themselves and out of the cache need no
 
 test "a link that's made during the edit reopens the plan at each save" with scenarios {
   samples = [
-    Sample { name: "app", age: 0 },
+    Sample { name: "app", used: :days_ago(0) },
     Sample { name: "old.tar" },
     Sample { name: "older.tar" },
   ]
@@ -516,41 +518,19 @@ test "a dropped artifact whose name now leads through a link doesn't fail the sc
   })
 }
 
-// An artifact whose last use is at that hour of a day in the far future.
-data Future { name: Text, size: Size, hour: Int, inputs: List<Text> = [], is_missing: Bool = false }
-
-fn write_future_cache(artifacts: [Future]) {
-  entries = artifacts.map(artifact => {
-    json.object()
-      .put("name", artifact.name)
-      .put("size", artifact.size)
-      .put("last_used", "2999-01-01T{artifact.hour.zero_pad(2)}:00:00Z")
-      .put("inputs", artifact.inputs)
-      .finish()
-  })
-
-  write_file("cache/manifest.json", "\{\"artifacts\": [{entries.join(", ")}]}")
-  for artifact in artifacts {
-    if not artifact.is_missing {
-      write_file("cache/{artifact.name}", "x".repeat(artifact.size))
-    }
-  }
-}
-
-// Expects `--print` with these options to give `output` for that cache.
-fn expect_printed(artifacts: [Future], options: Str, output: Str) {
-  scenarios.run(main, autostart: false, () => {
-    write_future_cache(artifacts)
+// Expects `--print` with these options to give `output`, for a cache as `with_cache` makes it.
+fn expect_printed(samples: [Sample], options: Str, output: Str, files: List<(Text, Size)>? = none) {
+  with_cache(samples, files: files, () => {
     expect run_command("cache --print {options}") == CommandResult { stdout: "{output}\n" }
   })
 }
 
-const small_app: List<Future> = [
-  Future { name: "main.o", size: 5, hour: 1 },
-  Future { name: "a", size: 4, hour: 2 },
-  Future { name: "b", size: 4, hour: 3 },
-  Future { name: "c", size: 1, hour: 4 },
-  Future { name: "app", size: 3, hour: 9, inputs: ["main.o"] },
+const small_app: List<Sample> = [
+  Sample { name: "main.o", size: 5, used: :future_hour(1) },
+  Sample { name: "a", size: 4, used: :future_hour(2) },
+  Sample { name: "b", size: 4, used: :future_hour(3) },
+  Sample { name: "c", size: 1, used: :future_hour(4) },
+  Sample { name: "app", size: 3, used: :future_hour(9), inputs: ["main.o"] },
 ]
 
 test "--print prints the proposal without its instructions" with scenarios {
@@ -636,14 +616,14 @@ test "with a goal, --days protects all that it alone would keep" with scenarios 
 }
 
 test "a goal spares what a larger artifact makes unnecessary" with scenarios {
-  artifacts = [
-    Future { name: "a", size: 2, hour: 1 },
-    Future { name: "b", size: 3, hour: 2 },
-    Future { name: "big", size: 9, hour: 3 },
-    Future { name: "new", size: 1, hour: 4 },
+  samples = [
+    Sample { name: "a", size: 2, used: :future_hour(1) },
+    Sample { name: "b", size: 3, used: :future_hour(2) },
+    Sample { name: "big", size: 9, used: :future_hour(3) },
+    Sample { name: "new", size: 1, used: :future_hour(4) },
   ]
   expect_printed(
-    artifacts,
+    samples,
     "--free 10",
     """
       # As proposed, it deletes 2 of 4 and frees 11 B.
@@ -658,16 +638,16 @@ test "a goal spares what a larger artifact makes unnecessary" with scenarios {
 }
 
 test "a goal takes an input's users with it, even a missing one" with scenarios {
-  artifacts = [
-    Future { name: "gcc", size: 9, hour: 1, inputs: ["gmp"] },
-    Future { name: "gmp", size: 3, hour: 0 },
-    Future { name: "junk", size: 2, hour: 2 },
-    Future { name: "x.o", size: 1, hour: 3, inputs: ["gcc"] },
-    Future { name: "gone.o", size: 6, hour: 4, inputs: ["gcc"], is_missing: true },
-    Future { name: "new", size: 8, hour: 5 },
+  samples = [
+    Sample { name: "gcc", size: 9, used: :future_hour(1), inputs: ["gmp"] },
+    Sample { name: "gmp", size: 3, used: :future_hour(0) },
+    Sample { name: "junk", size: 2, used: :future_hour(2) },
+    Sample { name: "x.o", size: 1, used: :future_hour(3), inputs: ["gcc"] },
+    Sample { name: "gone.o", size: 6, used: :future_hour(4), inputs: ["gcc"] },
+    Sample { name: "new", size: 8, used: :future_hour(5) },
   ]
   expect_printed(
-    artifacts,
+    samples,
     "--free 9",
     """
       # As proposed, it deletes 3 of 6 and frees 10 B.
@@ -680,22 +660,23 @@ test "a goal takes an input's users with it, even a missing one" with scenarios 
       keep   gmp                              # 3 B, last use is in the future
       keep   new                              # 8 B, last use is in the future
       """,
+    files: [("gcc", 9), ("gmp", 3), ("junk", 2), ("x.o", 1), ("new", 8)],
   )
 }
 
 test "a goal takes a cycle as one, and breaks ties by size and then by name" with scenarios {
-  artifacts = [
-    Future { name: "p", size: 2, hour: 1, inputs: ["q"] },
-    Future { name: "q", size: 2, hour: 5, inputs: ["p"] },
-    Future { name: "r", size: 3, hour: 5 },
-    Future { name: "s", size: 3, hour: 5 },
-    Future { name: "t", size: 1, hour: 3 },
-    Future { name: "u", size: 1, hour: 8, inputs: ["v"] },
-    Future { name: "v", size: 1, hour: 6, inputs: ["w"] },
-    Future { name: "w", size: 7, hour: 0 },
+  samples = [
+    Sample { name: "p", size: 2, used: :future_hour(1), inputs: ["q"] },
+    Sample { name: "q", size: 2, used: :future_hour(5), inputs: ["p"] },
+    Sample { name: "r", size: 3, used: :future_hour(5) },
+    Sample { name: "s", size: 3, used: :future_hour(5) },
+    Sample { name: "t", size: 1, used: :future_hour(3) },
+    Sample { name: "u", size: 1, used: :future_hour(8), inputs: ["v"] },
+    Sample { name: "v", size: 1, used: :future_hour(6), inputs: ["w"] },
+    Sample { name: "w", size: 7, used: :future_hour(0) },
   ]
   expect_printed(
-    artifacts,
+    samples,
     "--free 4",
     """
       # As proposed, it deletes 2 of 8 and frees 4 B.
@@ -721,9 +702,9 @@ test "a goal that isn't a whole number of bytes above 0 exits with 2" with scena
 }
 
 const abc: List<Sample> = [
-  Sample { name: "a", size: 4, age: 20 },
-  Sample { name: "b", size: 4, age: 10 },
-  Sample { name: "c", size: 4, age: 2 },
+  Sample { name: "a", size: 4, used: :days_ago(20) },
+  Sample { name: "b", size: 4, used: :days_ago(10) },
+  Sample { name: "c", size: 4, used: :days_ago(2) },
 ]
 
 // A plan for a, b and c that deletes those whose names are in `deleted`.
@@ -836,9 +817,9 @@ test "a run whose deletions another has made meanwhile is told that it falls sho
 
 // Each object has a folder of its own, and only c.o is in use.
 const built_objects: List<Sample> = [
-  Sample { name: "obj/3f/aa/a.o", size: 4, age: 99 },
-  Sample { name: "obj/3f/bb/b.o", size: 4, age: 99 },
-  Sample { name: "obj/7c/c.o", size: 4, age: 2 },
+  Sample { name: "obj/3f/aa/a.o", size: 4, used: :days_ago(99) },
+  Sample { name: "obj/3f/bb/b.o", size: 4, used: :days_ago(99) },
+  Sample { name: "obj/7c/c.o", size: 4, used: :days_ago(2) },
 ]
 
 fn folders() -> List<Text> { main_host().run_function(() => fixtures.folders_in_cache()) }
@@ -905,10 +886,10 @@ test "--prune leaves a cache with no artifacts alone" with scenarios {
   })
 }
 
-const objects: List<Future> = [
-  Future { name: "obj/3f/aa/a.o", size: 4, hour: 1 },
-  Future { name: "obj/3f/bb/b.o", size: 4, hour: 2 },
-  Future { name: "obj/7c/c.o", size: 4, hour: 3 },
+const objects: List<Sample> = [
+  Sample { name: "obj/3f/aa/a.o", size: 4, used: :future_hour(1) },
+  Sample { name: "obj/3f/bb/b.o", size: 4, used: :future_hour(2) },
+  Sample { name: "obj/7c/c.o", size: 4, used: :future_hour(3) },
 ]
 
 test "the proposal counts the folder that a deletion would empty" with scenarios {
@@ -991,16 +972,19 @@ test "without --prune, the proposal has no count of folders" with scenarios {
 
 test "the proposal counts no folder that's an artifact, is missing or has an unlisted file"
     with scenarios {
-  scenarios.run(main, autostart: false, () => {
-    write_future_cache([
-      Future { name: "tools/x/gcc", size: 6, hour: 1, is_missing: true },
-      Future { name: "tools/y/old.tar", size: 3, hour: 2 },
-      Future { name: "top.o", size: 2, hour: 3 },
-      Future { name: "gone/deep/m.o", size: 1, hour: 4, is_missing: true },
-    ])
-    write_file("cache/tools/x/gcc/bin/cc", "xxxxxx")
-    write_file("cache/tools/y/.lock", "")
-
+  samples = [
+    Sample { name: "tools/x/gcc", size: 6, used: :future_hour(1) },
+    Sample { name: "tools/y/old.tar", size: 3, used: :future_hour(2) },
+    Sample { name: "top.o", size: 2, used: :future_hour(3) },
+    Sample { name: "gone/deep/m.o", size: 1, used: :future_hour(4) },
+  ]
+  files: List<(Text, Size)> = [
+    ("tools/x/gcc/bin/cc", 6),
+    ("tools/y/old.tar", 3),
+    ("tools/y/.lock", 0),
+    ("top.o", 2),
+  ]
+  with_cache(samples, files: files, () => {
     printed = """
       # As proposed, it deletes 4 of 4 and frees 11 B.
       # That's 9 B short of the goal of 20 B.
@@ -1056,7 +1040,7 @@ test "two runs at once remove the folder that they empty between them, once" wit
 // python3.11 is stale, and python3 is in use.
 const pythons: List<Sample> = [
   Sample { name: "python3.11", size: 9 },
-  Sample { name: "python3", size: 4, age: 0 },
+  Sample { name: "python3", size: 4, used: :days_ago(0) },
 ]
 
 // Runs the command for a user who saves the nth plan as `change(n, shown)`, which is a way to quit
@@ -1261,7 +1245,10 @@ test "a long wait for the lock says so once, and goes on for as long as it takes
 
 test "a name that begins another has a line of its own" with scenarios {
   expect_printed(
-    [Future { name: "python3.11", size: 9, hour: 1 }, Future { name: "python3", size: 4, hour: 2 }],
+    [
+      Sample { name: "python3.11", size: 9, used: :future_hour(1) },
+      Sample { name: "python3", size: 4, used: :future_hour(2) },
+    ],
     "--free 9",
     """
       # As proposed, it deletes 1 of 2 and frees 9 B.
@@ -1273,20 +1260,12 @@ test "a name that begins another has a line of its own" with scenarios {
   )
 }
 
-// Expects `--print` to give `output` for a cache that lists `artifacts` and has just these files,
-// by their sizes.
-fn expect_printed_with(artifacts: [Future], files: [(Text, Size)], options: Str, output: Str) {
-  scenarios.run(main, autostart: false, () => {
-    write_future_cache(artifacts.map(artifact => Future { ..artifact, is_missing: true }))
-    for (name, size) in files { write_file("cache/{name}", "x".repeat(size)) }
-    expect run_command("cache --print {options}") == CommandResult { stdout: "{output}\n" }
-  })
-}
-
 test "the proposal counts the folder above a toolchain, and none inside it" with scenarios {
-  expect_printed_with(
-    [Future { name: "tools/go", size: 8, hour: 1 }, Future { name: "z.tar", size: 2, hour: 2 }],
-    [("tools/go/bin/go", 5), ("tools/go/VERSION", 3), ("z.tar", 2)],
+  expect_printed(
+    [
+      Sample { name: "tools/go", size: 8, used: :future_hour(1) },
+      Sample { name: "z.tar", size: 2, used: :future_hour(2) },
+    ],
     "--free 8 --prune",
     """
       # As proposed, it deletes 1 of 2 and frees 8 B.
@@ -1296,13 +1275,16 @@ test "the proposal counts the folder above a toolchain, and none inside it" with
       delete tools/go                         # 8 B, last use is in the future
       keep   z.tar                            # 2 B, last use is in the future
       """,
+    files: [("tools/go/bin/go", 5), ("tools/go/VERSION", 3), ("z.tar", 2)],
   )
 }
 
 test "what an earlier build dropped isn't proposed, and keeps its folder" with scenarios {
-  expect_printed_with(
-    [Future { name: "deps/lib", size: 4, hour: 1 }, Future { name: "app", size: 3, hour: 2 }],
-    [("deps/lib/x", 4), ("deps/sdk/y", 6), ("app", 3)],
+  expect_printed(
+    [
+      Sample { name: "deps/lib", size: 4, used: :future_hour(1) },
+      Sample { name: "app", size: 3, used: :future_hour(2) },
+    ],
     "--free 10 --prune",
     """
       # As proposed, it deletes 2 of 2 and frees 7 B.
@@ -1312,17 +1294,22 @@ test "what an earlier build dropped isn't proposed, and keeps its folder" with s
       delete deps/lib                         # 4 B, last use is in the future
       delete app                              # 3 B, last use is in the future
       """,
+    files: [("deps/lib/x", 4), ("deps/sdk/y", 6), ("app", 3)],
   )
 }
 
 test "an input may be listed twice" with scenarios {
-  expect_printed_with(
+  expect_printed(
     [
-      Future { name: "obj/a.o", size: 4, hour: 1 },
-      Future { name: "obj/b.o", size: 2, hour: 2 },
-      Future { name: "app", size: 3, hour: 3, inputs: ["obj/a.o", "obj/b.o", "obj/a.o"] },
+      Sample { name: "obj/a.o", size: 4, used: :future_hour(1) },
+      Sample { name: "obj/b.o", size: 2, used: :future_hour(2) },
+      Sample {
+        name: "app",
+        size: 3,
+        used: :future_hour(3),
+        inputs: ["obj/a.o", "obj/b.o", "obj/a.o"],
+      },
     ],
-    [("obj/a.o", 4), ("obj/b.o", 2), ("app/run", 3)],
     "--free 5",
     """
       # As proposed, it deletes 2 of 3 and frees 7 B.
@@ -1332,5 +1319,6 @@ test "an input may be listed twice" with scenarios {
       delete app                              # 3 B, last use is in the future
       keep   obj/b.o                          # 2 B, last use is in the future
       """,
+    files: [("obj/a.o", 4), ("obj/b.o", 2), ("app/run", 3)],
   )
 }

@@ -20,19 +20,19 @@ test "each artifact gets a mark and a reason, with the largest deletions first" 
 }
 
 test "an artifact is stale after exactly that many days" {
-  var artifacts = artifacts_of([Sample { name: "a", age: 30 }])
+  var artifacts = artifacts_of([Sample { name: "a", used: :days_ago(30) }])
   expect decision_lines(artifacts) == ["delete a # 1 B, unused for 30 days"]
   artifacts["a"].last_used += 1ms
   expect decision_lines(artifacts) == ["keep a # 1 B, unused for 29 days"]
 }
 
 test "a last use in the future is never stale" {
-  artifacts = artifacts_of([Sample { name: "a", age: each(-1, -2_000_000) }])
+  artifacts = artifacts_of([Sample { name: "a", used: :days_ago(each(-1, -2_000_000)) }])
   expect decision_lines(artifacts, days: 0) == ["keep a # 1 B, last use is in the future"]
 }
 
 test "the reason says when the disk disagrees with the manifest" {
-  var artifacts = artifacts_of([Sample { name: "a", age: 0 }, Sample { name: "b" }])
+  var artifacts = artifacts_of([Sample { name: "a", used: :days_ago(0) }, Sample { name: "b" }])
   artifacts["a"].size = 2_500_000
   artifacts["b"] = Artifact { ..artifacts["b"], size: 0, fingerprint: none }
   expect decision_lines(artifacts) == [

@@ -15,25 +15,25 @@ fn chosen(samples: [Sample], bytes: Int) -> Text {
 
 test "an input waits for its users, and then goes by its own last use" {
   samples = [
-    Sample { name: "cc", age: 90 },
-    Sample { name: "new", age: 1 },
-    Sample { name: "app", age: 5, inputs: ["cc", "cc", "app"] },
-    Sample { name: "old", age: 9 },
+    Sample { name: "cc", used: :days_ago(90) },
+    Sample { name: "new", used: :days_ago(1) },
+    Sample { name: "app", used: :days_ago(5), inputs: ["cc", "cc", "app"] },
+    Sample { name: "old", used: :days_ago(9) },
   ]
   expect chosen(samples, 3) == "old* app* cc* new"
 }
 
 test "what a large artifact makes unnecessary is spared, unless it needs that one" {
   samples = [
-    Sample { name: "junk", age: 9 },
-    Sample { name: "a.o", age: 8, inputs: ["cc"] },
+    Sample { name: "junk", used: :days_ago(9) },
+    Sample { name: "a.o", used: :days_ago(8), inputs: ["cc"] },
     Sample { name: "cc", size: 50 },
   ]
   expect chosen(samples, 40) == "junk a.o* cc*"
 }
 
 test "an artifact of no size is spared once the goal is met, and only then" {
-  samples = [Sample { name: "empty", size: 0 }, Sample { name: "a", age: 1 }]
+  samples = [Sample { name: "empty", size: 0 }, Sample { name: "a", used: :days_ago(1) }]
   expect chosen(samples, 1) == "empty a*"
   expect chosen(samples, 2) == "empty* a*"
   expect chosen([], 1) == ""

@@ -350,7 +350,7 @@ fn build(work: Work, target: Str) {
   needing = project + [Sample { name: "new", inputs: [copy target] }]
   using = project.map(old_one => Sample {
     ..old_one,
-    age: if old_one.name == target { 0 } else { old_one.age },
+    used: if old_one.name == target { :days_ago(0) } else { old_one.used },
   })
 
   match work {
