@@ -1,6 +1,6 @@
-// These tests run the real main on a simulated machine.
+// Runs the real main on a simulated machine. The tests of its command line are here, and the rest
+// are in end_to_end/, by topic.
 import file_details
-import io
 import tasks
 import server/scenarios {
   CommandResult, main_host, power_loss, read_file, remove_file, run_command, start_command, wait,
@@ -30,7 +30,7 @@ fn scripted_editor() -> u8 {
 
 // Runs `scene` on a cache that lists `samples`. Each is a file of its recorded size, unless `files`
 // gives all the cache's files, with their sizes. Each of `links` is a link's path and its target.
-fn with_cache(
+pub fn with_cache(
   samples: [Sample],
   files: List<(Text, Size)>? = none,
   links: [(Text, Text)] = [],
@@ -48,14 +48,14 @@ fn with_cache(
 }
 
 // Returns the command line of a user who saves each of `plans` in turn.
-fn saving(plans: [Text], user: Str = "ann") -> Text {
+pub fn saving(plans: [Text], user: Str = "ann") -> Text {
   write_file("{user}/home", "")
   for at, text in plans { write_file("{user}/saved-{at + 1}", text) }
   "USER={user} EDITOR=ed cache"
 }
 
 // Runs the command, and calls `build` while the editor is first open.
-fn run_during(plans: [Text], build: fn(), options: Str = "") -> CommandResult {
+pub fn run_during(plans: [Text], build: fn(), options: Str = "") -> CommandResult {
   process = start_command("{saving(plans)} {options}")
   wait(30s)
   build()
@@ -63,15 +63,49 @@ fn run_during(plans: [Text], build: fn(), options: Str = "") -> CommandResult {
   CommandResult { exit_code, stdout: process.stdout(), stderr: process.stderr() }
 }
 
-fn shown(round: Int) -> Text { read_file("ann/shown-{round}") else "never shown" }
+// The plan as it was opened for that time, counting from 1.
+pub fn shown(round: Int) -> Text { read_file("ann/shown-{round}") else "never shown" }
 
-fn on_disk() -> List<Text> {
+// What the proposal marks `delete`.
+pub fn proposed() -> List<Text> {
+  plan.read(shown(1))
+    .filter_map(line => if line.meaning is :decision(:delete, name) { some(name) } else { none })
+}
+
+// What the heading says that the plan frees.
+pub fn figure(round: Int) -> Text? {
+  shown(round).lines().filter_map(line => line.strip_prefix("#! As it stands, it frees ")).first()
+}
+
+// The names in the manifest.
+pub fn listed() -> List<Text> {
+  source = read_file("cache/manifest.json") else panic("the manifest is never removed")
+  manifest.parse(source).keys()
+}
+
+pub fn folders() -> List<Text> { main_host().run_function(() => fixtures.folders_in_cache()) }
+
+// The artifacts of `project` that are still there.
+pub fn on_disk() -> List<Text> {
   project.map(sample => sample.name).filter(name => read_file("cache/{name}") is not none)
 }
 
-const everything: List<Text> = ["cc", "obj/lib", "app", "obj/old", "bundle"]
+pub const everything: List<Text> = ["cc", "obj/lib", "app", "obj/old", "bundle"]
 
-const unchanged = CommandResult {
+// All of `project` is in that folder, just as it was written.
+pub fn has_project(folder: Str) -> Bool {
+  files_of(project).all((path, contents) => {
+    read_file(path.replace("cache/", "{folder}/"))?.bytes == contents[..]
+  })
+}
+
+pub const abc: List<Sample> = [
+  Sample { name: "a", size: 4, used: :days_ago(20) },
+  Sample { name: "b", size: 4, used: :days_ago(10) },
+  Sample { name: "c", size: 4, used: :days_ago(2) },
+]
+
+pub const unchanged = CommandResult {
   exit_code: 1,
   stderr: "sweep: nothing was deleted: the plan was left unchanged\n",
 }
@@ -247,11 +281,6 @@ test "two runs at once count each artifact once" with scenarios {
   })
 }
 
-fn listed() -> List<Text> {
-  source = read_file("cache/manifest.json") else panic("the manifest is never removed")
-  manifest.parse(source).keys()
-}
-
 test "whatever fails, what's kept survives and a second run finishes the job" with scenarios {
   with_cache(project, () => {
     text = "delete obj/old\ndelete bundle\n"
@@ -313,12 +342,6 @@ test "a removal that fails exits with 3, and reports what was freed before it" w
       stdout: "Deleted 1 artifact and freed 50 bytes.\n",
       stderr: "sweep: the cleanup is incomplete: \"cache/obj/old\": access is denied\n",
     }
-  })
-}
-
-fn has_project(folder: Str) -> Bool {
-  files_of(project).all((path, contents) => {
-    read_file(path.replace("cache/", "{folder}/"))?.bytes == contents[..]
   })
 }
 
@@ -385,12 +408,6 @@ test "whenever the editor fails, the message leads to the plan that was last sav
     expect result.stderr.starts_with("sweep: nothing was deleted: the editor exited with 9")
     expect rescued(result) == plans.last().map(text => [copy text.trim()])
   })
-}
-
-// What the proposal marks `delete`.
-fn proposed() -> List<Text> {
-  plan.read(shown(1))
-    .filter_map(line => if line.meaning is :decision(:delete, name) { some(name) } else { none })
 }
 
 test "links and recorded inputs form one chain, which can be deleted as a whole" with scenarios {
@@ -518,182 +535,6 @@ test "a dropped artifact whose name now leads through a link doesn't fail the sc
   })
 }
 
-// Expects `--print` with these options to give `output`, for a cache as `with_cache` makes it.
-fn expect_printed(samples: [Sample], options: Str, output: Str, files: List<(Text, Size)>? = none) {
-  with_cache(samples, files: files, () => {
-    expect run_command("cache --print {options}") == CommandResult { stdout: "{output}\n" }
-  })
-}
-
-const small_app: List<Sample> = [
-  Sample { name: "main.o", size: 5, used: :future_hour(1) },
-  Sample { name: "a", size: 4, used: :future_hour(2) },
-  Sample { name: "b", size: 4, used: :future_hour(3) },
-  Sample { name: "c", size: 1, used: :future_hour(4) },
-  Sample { name: "app", size: 3, used: :future_hour(9), inputs: ["main.o"] },
-]
-
-test "--print prints the proposal without its instructions" with scenarios {
-  expect_printed(
-    small_app,
-    "",
-    """
-      # As proposed, it deletes 0 of 5 and frees 0 B.
-
-      keep   main.o                           # 5 B, last use is in the future
-      keep   a                                # 4 B, last use is in the future
-      keep   b                                # 4 B, last use is in the future
-      keep   app                              # 3 B, last use is in the future
-      keep   c                                # 1 B, last use is in the future
-      """,
-  )
-}
-
-test "--print prints a proposal even for a cache with no artifacts" with scenarios {
-  expect_printed([], "", "# As proposed, it deletes 0 of 0 and frees 0 B.\n")
-}
-
-test "--print opens no editor and changes nothing, and shows what a run would" with scenarios {
-  with_cache(project, () => {
-    printed = run_command("{saving(["delete bundle\n"])} --print")
-    expect printed.exit_code == 0 and shown(1) == "never shown" and has_project("cache")
-
-    expect run_command(saving(["delete bundle\n"])).exit_code == 0
-    expect printed.stdout.starts_with("# As proposed") and shown(1).ends_with(printed.stdout)
-  })
-}
-
-test "a goal spares what's old but needed, and says who needs it" with scenarios {
-  expect_printed(
-    small_app,
-    "--free 7",
-    """
-      # As proposed, it deletes 2 of 5 and frees 8 B.
-      # The goal is 7 B.
-
-      delete a                                # 4 B, last use is in the future
-      delete b                                # 4 B, last use is in the future
-      keep   c                                # 1 B, last use is in the future
-      keep   app                              # 3 B, last use is in the future
-      keep   main.o                           # 5 B, last use is in the future, but needed by app
-      """,
-  )
-}
-
-test "a goal that can't be met takes all that it can, and says how far short that is"
-    with scenarios {
-  expect_printed(
-    small_app,
-    "--free 0.02KB",
-    """
-      # As proposed, it deletes 5 of 5 and frees 17 B.
-      # That's 3 B short of the goal of 20 B.
-
-      delete main.o                           # 5 B, last use is in the future
-      delete a                                # 4 B, last use is in the future
-      delete b                                # 4 B, last use is in the future
-      delete app                              # 3 B, last use is in the future
-      delete c                                # 1 B, last use is in the future
-      """,
-  )
-}
-
-test "with a goal, --days protects all that it alone would keep" with scenarios {
-  expect_printed(
-    small_app,
-    "--free 7B --days 0",
-    """
-      # As proposed, it deletes 0 of 5 and frees 0 B.
-      # That's 7 B short of the goal of 7 B.
-
-      keep   main.o                           # 5 B, last use is in the future, but needed by app
-      keep   a                                # 4 B, last use is in the future
-      keep   b                                # 4 B, last use is in the future
-      keep   app                              # 3 B, last use is in the future
-      keep   c                                # 1 B, last use is in the future
-      """,
-  )
-}
-
-test "a goal spares what a larger artifact makes unnecessary" with scenarios {
-  samples = [
-    Sample { name: "a", size: 2, used: :future_hour(1) },
-    Sample { name: "b", size: 3, used: :future_hour(2) },
-    Sample { name: "big", size: 9, used: :future_hour(3) },
-    Sample { name: "new", size: 1, used: :future_hour(4) },
-  ]
-  expect_printed(
-    samples,
-    "--free 10",
-    """
-      # As proposed, it deletes 2 of 4 and frees 11 B.
-      # The goal is 10 B.
-
-      delete big                              # 9 B, last use is in the future
-      delete a                                # 2 B, last use is in the future
-      keep   b                                # 3 B, last use is in the future
-      keep   new                              # 1 B, last use is in the future
-      """,
-  )
-}
-
-test "a goal takes an input's users with it, even a missing one" with scenarios {
-  samples = [
-    Sample { name: "gcc", size: 9, used: :future_hour(1), inputs: ["gmp"] },
-    Sample { name: "gmp", size: 3, used: :future_hour(0) },
-    Sample { name: "junk", size: 2, used: :future_hour(2) },
-    Sample { name: "x.o", size: 1, used: :future_hour(3), inputs: ["gcc"] },
-    Sample { name: "gone.o", size: 6, used: :future_hour(4), inputs: ["gcc"] },
-    Sample { name: "new", size: 8, used: :future_hour(5) },
-  ]
-  expect_printed(
-    samples,
-    "--free 9",
-    """
-      # As proposed, it deletes 3 of 6 and frees 10 B.
-      # The goal is 9 B.
-
-      delete gcc                              # 9 B, last use is in the future
-      delete x.o                              # 1 B, last use is in the future
-      delete gone.o                           # missing from the disk, last use is in the future
-      keep   junk                             # 2 B, last use is in the future
-      keep   gmp                              # 3 B, last use is in the future
-      keep   new                              # 8 B, last use is in the future
-      """,
-    files: [("gcc", 9), ("gmp", 3), ("junk", 2), ("x.o", 1), ("new", 8)],
-  )
-}
-
-test "a goal takes a cycle as one, and breaks ties by size and then by name" with scenarios {
-  samples = [
-    Sample { name: "p", size: 2, used: :future_hour(1), inputs: ["q"] },
-    Sample { name: "q", size: 2, used: :future_hour(5), inputs: ["p"] },
-    Sample { name: "r", size: 3, used: :future_hour(5) },
-    Sample { name: "s", size: 3, used: :future_hour(5) },
-    Sample { name: "t", size: 1, used: :future_hour(3) },
-    Sample { name: "u", size: 1, used: :future_hour(8), inputs: ["v"] },
-    Sample { name: "v", size: 1, used: :future_hour(6), inputs: ["w"] },
-    Sample { name: "w", size: 7, used: :future_hour(0) },
-  ]
-  expect_printed(
-    samples,
-    "--free 4",
-    """
-      # As proposed, it deletes 2 of 8 and frees 4 B.
-      # The goal is 4 B.
-
-      delete p                                # 2 B, last use is in the future
-      delete q                                # 2 B, last use is in the future
-      keep   t                                # 1 B, last use is in the future
-      keep   r                                # 3 B, last use is in the future
-      keep   s                                # 3 B, last use is in the future
-      keep   u                                # 1 B, last use is in the future
-      keep   v                                # 1 B, last use is in the future, but needed by u
-      keep   w                                # 7 B, last use is in the future, but needed by u
-      """,
-  )
-}
-
 test "a goal that isn't a whole number of bytes above 0 exits with 2" with scenarios {
   with_cache(project, () => {
     result = run_command("cache --print --free {each("1.5", "0", "-1", "1GiB", "")}")
@@ -701,22 +542,11 @@ test "a goal that isn't a whole number of bytes above 0 exits with 2" with scena
   })
 }
 
-const abc: List<Sample> = [
-  Sample { name: "a", size: 4, used: :days_ago(20) },
-  Sample { name: "b", size: 4, used: :days_ago(10) },
-  Sample { name: "c", size: 4, used: :days_ago(2) },
-]
-
 // A plan for a, b and c that deletes those whose names are in `deleted`.
 fn deleting(deleted: Str) -> Text {
   ["a", "b", "c"]
     .map(name => "{if deleted.contains(name) { "delete" } else { "keep" }} {name}\n")
     .join("")
-}
-
-// What the heading says that the plan frees.
-fn figure(round: Int) -> Text? {
-  shown(round).lines().filter_map(line => line.strip_prefix("#! As it stands, it frees ")).first()
 }
 
 const freed_a = CommandResult { stdout: "Deleted 1 artifact and freed 4 bytes.\n" }
@@ -822,8 +652,6 @@ const built_objects: List<Sample> = [
   Sample { name: "obj/7c/c.o", size: 4, used: :days_ago(2) },
 ]
 
-fn folders() -> List<Text> { main_host().run_function(() => fixtures.folders_in_cache()) }
-
 const object_folders: List<Text> = ["obj", "obj/3f", "obj/3f/aa", "obj/3f/bb", "obj/7c"]
 const stale_objects = "delete obj/3f/aa/a.o\ndelete obj/3f/bb/b.o\n"
 
@@ -883,121 +711,6 @@ test "--prune leaves a cache with no artifacts alone" with scenarios {
     expect run_command("cache --prune")
       == CommandResult { stdout: "Deleted 0 artifacts and freed 0 bytes.\n" }
     expect read_file("cache/obj/a") == "xxx"
-  })
-}
-
-const objects: List<Sample> = [
-  Sample { name: "obj/3f/aa/a.o", size: 4, used: :future_hour(1) },
-  Sample { name: "obj/3f/bb/b.o", size: 4, used: :future_hour(2) },
-  Sample { name: "obj/7c/c.o", size: 4, used: :future_hour(3) },
-]
-
-test "the proposal counts the folder that a deletion would empty" with scenarios {
-  expect_printed(
-    objects,
-    "--free 4 --prune",
-    """
-      # As proposed, it deletes 1 of 3 and frees 4 B.
-      # The goal is 4 B.
-      # Empty folders to remove: 1.
-
-      delete obj/3f/aa/a.o                    # 4 B, last use is in the future
-      keep   obj/3f/bb/b.o                    # 4 B, last use is in the future
-      keep   obj/7c/c.o                       # 4 B, last use is in the future
-      """,
-  )
-}
-
-test "the proposal counts the folders that would go in turn" with scenarios {
-  expect_printed(
-    objects,
-    "--free 8 --prune",
-    """
-      # As proposed, it deletes 2 of 3 and frees 8 B.
-      # The goal is 8 B.
-      # Empty folders to remove: 3.
-
-      delete obj/3f/aa/a.o                    # 4 B, last use is in the future
-      delete obj/3f/bb/b.o                    # 4 B, last use is in the future
-      keep   obj/7c/c.o                       # 4 B, last use is in the future
-      """,
-  )
-}
-
-test "the proposal doesn't count the cache's own folder, or any towards a goal" with scenarios {
-  expect_printed(
-    objects,
-    "--prune --free 13",
-    """
-      # As proposed, it deletes 3 of 3 and frees 12 B.
-      # That's 1 B short of the goal of 13 B.
-      # Empty folders to remove: 5.
-
-      delete obj/3f/aa/a.o                    # 4 B, last use is in the future
-      delete obj/3f/bb/b.o                    # 4 B, last use is in the future
-      delete obj/7c/c.o                       # 4 B, last use is in the future
-      """,
-  )
-}
-
-test "the proposal has a count of folders even if it's 0" with scenarios {
-  expect_printed(
-    objects,
-    "--prune",
-    """
-      # As proposed, it deletes 0 of 3 and frees 0 B.
-      # Empty folders to remove: 0.
-
-      keep   obj/3f/aa/a.o                    # 4 B, last use is in the future
-      keep   obj/3f/bb/b.o                    # 4 B, last use is in the future
-      keep   obj/7c/c.o                       # 4 B, last use is in the future
-      """,
-  )
-}
-
-test "without --prune, the proposal has no count of folders" with scenarios {
-  expect_printed(
-    objects,
-    "--free 8",
-    """
-      # As proposed, it deletes 2 of 3 and frees 8 B.
-      # The goal is 8 B.
-
-      delete obj/3f/aa/a.o                    # 4 B, last use is in the future
-      delete obj/3f/bb/b.o                    # 4 B, last use is in the future
-      keep   obj/7c/c.o                       # 4 B, last use is in the future
-      """,
-  )
-}
-
-test "the proposal counts no folder that's an artifact, is missing or has an unlisted file"
-    with scenarios {
-  samples = [
-    Sample { name: "tools/x/gcc", size: 6, used: :future_hour(1) },
-    Sample { name: "tools/y/old.tar", size: 3, used: :future_hour(2) },
-    Sample { name: "top.o", size: 2, used: :future_hour(3) },
-    Sample { name: "gone/deep/m.o", size: 1, used: :future_hour(4) },
-  ]
-  files: List<(Text, Size)> = [
-    ("tools/x/gcc/bin/cc", 6),
-    ("tools/y/old.tar", 3),
-    ("tools/y/.lock", 0),
-    ("top.o", 2),
-  ]
-  with_cache(samples, files: files, () => {
-    printed = """
-      # As proposed, it deletes 4 of 4 and frees 11 B.
-      # That's 9 B short of the goal of 20 B.
-      # Empty folders to remove: 1.
-
-      delete tools/x/gcc                      # 6 B, last use is in the future
-      delete tools/y/old.tar                  # 3 B, last use is in the future
-      delete top.o                            # 2 B, last use is in the future
-      delete gone/deep/m.o                    # missing from the disk, last use is in the future
-
-      """
-    expect run_command("cache --free 20 --prune --print") == CommandResult { stdout: printed }
-    expect folders() == ["tools", "tools/x", "tools/x/gcc", "tools/x/gcc/bin", "tools/y"]
   })
 }
 
@@ -1241,84 +954,4 @@ test "a long wait for the lock says so once, and goes on for as long as it takes
 
     expect process.wait_for_exit(10m) == 0 and process.stderr() == stderr
   })
-}
-
-test "a name that begins another has a line of its own" with scenarios {
-  expect_printed(
-    [
-      Sample { name: "python3.11", size: 9, used: :future_hour(1) },
-      Sample { name: "python3", size: 4, used: :future_hour(2) },
-    ],
-    "--free 9",
-    """
-      # As proposed, it deletes 1 of 2 and frees 9 B.
-      # The goal is 9 B.
-
-      delete python3.11                       # 9 B, last use is in the future
-      keep   python3                          # 4 B, last use is in the future
-      """,
-  )
-}
-
-test "the proposal counts the folder above a toolchain, and none inside it" with scenarios {
-  expect_printed(
-    [
-      Sample { name: "tools/go", size: 8, used: :future_hour(1) },
-      Sample { name: "z.tar", size: 2, used: :future_hour(2) },
-    ],
-    "--free 8 --prune",
-    """
-      # As proposed, it deletes 1 of 2 and frees 8 B.
-      # The goal is 8 B.
-      # Empty folders to remove: 1.
-
-      delete tools/go                         # 8 B, last use is in the future
-      keep   z.tar                            # 2 B, last use is in the future
-      """,
-    files: [("tools/go/bin/go", 5), ("tools/go/VERSION", 3), ("z.tar", 2)],
-  )
-}
-
-test "what an earlier build dropped isn't proposed, and keeps its folder" with scenarios {
-  expect_printed(
-    [
-      Sample { name: "deps/lib", size: 4, used: :future_hour(1) },
-      Sample { name: "app", size: 3, used: :future_hour(2) },
-    ],
-    "--free 10 --prune",
-    """
-      # As proposed, it deletes 2 of 2 and frees 7 B.
-      # That's 3 B short of the goal of 10 B.
-      # Empty folders to remove: 0.
-
-      delete deps/lib                         # 4 B, last use is in the future
-      delete app                              # 3 B, last use is in the future
-      """,
-    files: [("deps/lib/x", 4), ("deps/sdk/y", 6), ("app", 3)],
-  )
-}
-
-test "an input may be listed twice" with scenarios {
-  expect_printed(
-    [
-      Sample { name: "obj/a.o", size: 4, used: :future_hour(1) },
-      Sample { name: "obj/b.o", size: 2, used: :future_hour(2) },
-      Sample {
-        name: "app",
-        size: 3,
-        used: :future_hour(3),
-        inputs: ["obj/a.o", "obj/b.o", "obj/a.o"],
-      },
-    ],
-    "--free 5",
-    """
-      # As proposed, it deletes 2 of 3 and frees 7 B.
-      # The goal is 5 B.
-
-      delete obj/a.o                          # 4 B, last use is in the future
-      delete app                              # 3 B, last use is in the future
-      keep   obj/b.o                          # 2 B, last use is in the future
-      """,
-    files: [("obj/a.o", 4), ("obj/b.o", 2), ("app/run", 3)],
-  )
 }
