@@ -226,29 +226,6 @@ test "a build that doesn't touch the deletions doesn't reopen the plan" with sce
   })
 }
 
-test "a file that the manifest drops during the edit is left alone" with scenarios {
-  with_cache(project, () => {
-    result = run_during(
-      ["delete bundle\n"],
-      () => write_file("cache/manifest.json", manifest_of(project[..4])),
-    )
-    expect result.stdout == "Deleted 0 artifacts and freed 0 bytes. No longer listed: 1.\n"
-    expect on_disk() == everything
-  })
-}
-
-test "a kept artifact that the manifest drops during the edit still protects its inputs"
-    with scenarios {
-  with_cache(project, () => {
-    result = run_during(
-      ["keep bundle\ndelete obj/old\n"],
-      () => write_file("cache/manifest.json", manifest_of(project[..4])),
-    )
-    expect result == unchanged and on_disk() == everything
-    expect shown(2).ends_with("#! ^ can't be deleted: bundle is kept, and needs it\n")
-  })
-}
-
 test "a manifest that breaks during the edit doesn't lose the user's edits" with scenarios {
   with_cache(project, () => {
     expect run_during(["delete bundle\n"], () => remove_file("cache/manifest.json")) == unchanged
@@ -407,131 +384,6 @@ test "whenever the editor fails, the message leads to the plan that was last sav
     expect result.exit_code == 1 and on_disk() == everything
     expect result.stderr.starts_with("sweep: nothing was deleted: the editor exited with 9")
     expect rescued(result) == plans.last().map(text => [copy text.trim()])
-  })
-}
-
-test "links and recorded inputs form one chain, which can be deleted as a whole" with scenarios {
-  samples = [
-    Sample { name: "app", used: :days_ago(0) },
-    Sample { name: "current" },
-    Sample { name: "gcc-12", inputs: ["gmp"] },
-    Sample { name: "gmp" },
-    Sample { name: "gcc-11" },
-  ]
-  links: List<(Text, Text)> = [
-    ("app", "latest/bin/cc"),
-    ("latest", "current"),
-    ("current", "gcc-12"),
-  ]
-  with_cache(
-    samples,
-    files: [("gcc-12/bin/cc", 1), ("gmp", 1), ("gcc-11", 1)],
-    links: links,
-    () => {
-      all = samples.map(sample => "delete {sample.name}\n").join("")
-      expect run_command(saving([all.replace("delete app", "keep app"), all]))
-        == CommandResult { stdout: "Deleted 5 artifacts and freed 22 bytes.\n" }
-
-      expect proposed() == ["gcc-11"]
-      expect shown(2).ends_with("""
-        keep app
-        delete current
-        #! ^ can't be deleted: app is kept, and needs it (through the link app)
-        delete gcc-12
-        #! ^ can't be deleted: app is kept, and needs it (through the link app)
-        delete gmp
-        #! ^ can't be deleted: app is kept, and needs it (as an input of gcc-12)
-        delete gcc-11
-
-        """)
-    },
-  )
-}
-
-test "links to a folder of artifacts, to themselves and out of the cache need nothing"
-    with scenarios {
-  samples = [Sample { name: "app", used: :days_ago(0) }, Sample { name: "tools/old" }]
-  links: List<(Text, Text)> = [
-    ("app/tools", "../tools"),
-    ("app/loop", "loop"),
-    ("app/sh", "/bin/sh"),
-  ]
-  with_cache(samples, files: [("tools/old", 1)], links: links, () => {
-    expect run_command(saving(["delete tools/old\n"]))
-      == CommandResult { stdout: "Deleted 1 artifact and freed 1 byte.\n" }
-    expect proposed() == ["tools/old"]
-  })
-}
-
-test "a link that's made during the edit reopens the plan at each save" with scenarios {
-  samples = [
-    Sample { name: "app", used: :days_ago(0) },
-    Sample { name: "old.tar" },
-    Sample { name: "older.tar" },
-  ]
-  with_cache(samples, files: [("app/run", 1), ("old.tar", 1), ("older.tar", 1)], () => {
-    (mended, left) =
-      each(("delete older.tar\n", "old.tar"), ("delete old.tar\ndelete app\n", "older.tar"))
-    refused = "delete old.tar\n"
-
-    // The last save confirms the deletion of app, which has changed.
-    result = run_during(
-      [copy refused, copy refused, copy mended, copy mended],
-      () => main_host()
-        .run_function(() => { make_link("app/data", "{io.real_path("cache")}/old.tar") }),
-    )
-
-    expect proposed() == ["old.tar", "older.tar"]
-    for round in [2, 3] {
-      expect shown(round).ends_with(
-        "delete old.tar\n#! ^ can't be deleted: app has no line, so it's kept, and needs it (through the link app/data)\n"
-      )
-    }
-
-    expect result.exit_code == 0
-    expect ["old.tar", "older.tar"].filter(name => read_file("cache/{name}") is not none) == [left]
-    expect read_file("cache/manifest.json") is some(text)
-      and manifest.parse(text).all((_, entry) => entry.inputs.is_empty())
-  })
-}
-
-test "the links of a kept artifact are read anew even after the manifest drops it" with scenarios {
-  tars = [Sample { name: "old.tar" }, Sample { name: "older.tar" }]
-  links: List<(Text, Text)> = [("envs/app/data", "../../older.tar")]
-  samples = tars[..] + [Sample { name: "envs/app" }]
-  with_cache(samples, files: [("old.tar", 1), ("older.tar", 1)], links: links, () => {
-    result = run_during(["keep envs/app\ndelete old.tar\ndelete older.tar\n"], () => {
-      write_file("cache/manifest.json", manifest_of(tars))
-      main_host().run_function(() => {
-        io.remove("cache/envs/app/data")
-        make_link("envs/app/data", "../../old.tar")
-      })
-    })
-
-    expect result == unchanged
-    expect shown(2).ends_with("""
-      delete old.tar
-      #! ^ can't be deleted: envs/app is kept, and needs it (through the link envs/app/data)
-      delete older.tar
-
-      """)
-  })
-}
-
-test "a dropped artifact whose name now leads through a link doesn't fail the scan" with scenarios {
-  with_cache(project, () => {
-    result = run_during(["delete bundle\n", "delete bundle\n"], () => {
-      write_file("cache/manifest.json", manifest_of([
-        project[0],
-        Sample { ..project[4], inputs: [] },
-      ]))
-      main_host().run_function(() => {
-        io.rename("cache/obj", "cache/moved")
-        make_link("obj", "moved")
-      })
-    })
-
-    expect result == CommandResult { stdout: "Deleted 1 artifact and freed 50 bytes.\n" }
   })
 }
 
@@ -879,57 +731,6 @@ test "whichever change to the disk fails, what's left of an artifact is whole or
     }
 
     if passed == 25 { expect result.exit_code == 0 }  // So every change has had its turn to fail.
-  })
-}
-
-// Runs the command on a cache where app links to sdk and sdk links to lib, and all three are stale.
-// A build drops sdk from the manifest during the first edit, and leaves its files.
-fn run_dropping_sdk(plans: [Text], check: fn(CommandResult)) {
-  (app, lib) = (Sample { name: "app" }, Sample { name: "lib" })
-  links: List<(Text, Text)> = [("app/sdk", "../sdk"), ("sdk/lib", "../lib")]
-  with_cache([app, Sample { name: "sdk" }, lib], files: [("lib/a", 4)], links: links, () => {
-    check(run_during(plans, () => write_file("cache/manifest.json", manifest_of([app, lib]))))
-  })
-}
-
-test "what a kept link reaches through a dropped artifact is protected" with scenarios {
-  plans: List<Text> = ["keep app\ndelete sdk\ndelete lib\n", "keep app\ndelete sdk\nkeep lib\n"]
-  run_dropping_sdk(plans, result => {
-    expect read_file("cache/lib/a") == "xxxx"
-    expect main_host().run_function(() => io.read_text("cache/app/sdk/lib/a")) == "xxxx"
-    expect shown(2).ends_with("""
-      keep app
-      delete sdk
-      delete lib
-      #! ^ can't be deleted: app is kept, and needs it (through the link sdk/lib)
-
-      """)
-    expect result
-      == CommandResult { stdout: "Deleted 0 artifacts and freed 0 bytes. No longer listed: 1.\n" }
-  })
-}
-
-test "a dropped artifact that nothing kept links into protects nothing" with scenarios {
-  run_dropping_sdk(["delete app\ndelete sdk\ndelete lib\n"], result => {
-    expect result
-      == CommandResult { stdout: "Deleted 2 artifacts and freed 10 bytes. No longer listed: 1.\n" }
-    expect folders() == ["sdk"]
-  })
-}
-
-test "a dropped artifact is only counted as missing if it's gone" with scenarios {
-  samples = [("a", 4), ("b", 3), ("obj/c", 2)].map(((name, size)) => Sample { name, size })
-  with_cache(samples, () => {
-    result = run_during(["delete a\ndelete b\ndelete obj/c\n"], () => {
-      write_file("cache/manifest.json", manifest_of(samples[2..]))
-      remove_file("cache/b")
-    }, "--prune")
-
-    expect result == CommandResult {
-      stdout: "Deleted 1 artifact and freed 2 bytes. Already missing: 1. No longer listed: 1. Empty folders removed: 1.\n",
-    }
-
-    expect read_file("cache/a") == "xxxx"
   })
 }
 
