@@ -1,10 +1,8 @@
 // Runs the real main on a simulated machine. The tests of its command line are here, and the rest
 // are in end_to_end/, by topic.
-import file_details
 import tasks
 import server/scenarios {
-  CommandResult, main_host, power_loss, read_file, remove_file, run_command, start_command, wait,
-  write_file,
+  CommandResult, main_host, read_file, run_command, start_command, wait, write_file,
 }
 import ./fixtures { Sample, files_of, make_link, manifest_of, project }
 
@@ -153,193 +151,9 @@ test "an artifact is proposed after 30 days, or as many as --days says" with sce
   })
 }
 
-test "whatever fails, what's kept survives and a second run finishes the job" with scenarios {
-  with_cache(project, () => {
-    text = "delete obj/old\ndelete bundle\n"
-    command = saving([text])
-    first = simulate(() => run_command(command))
-    power_loss()
-
-    expect on_disk().starts_with(["cc", "obj/lib", "app"])
-    expect on_disk().all(name => listed().has(name))
-    if first.exit_code == 0 {
-      expect first.stdout == "Deleted 2 artifacts and freed 57 bytes.\n"
-      expect listed() == on_disk()
-    }
-
-    if listed() == everything {
-      expect run_command(saving([text], user: "bob")).exit_code == 0
-    }
-
-    power_loss()
-    expect on_disk() == ["cc", "obj/lib", "app"] and listed() == on_disk()
-  })
-}
-
-test "a removal that fails exits with 3, and reports what was freed before it" with scenarios {
-  with_cache(project, () => {
-    main_host().run_function(() => file_details.chmod("cache/obj", 0o555))
-    expect run_command(saving(["delete obj/old\ndelete bundle\n"])) == CommandResult {
-      exit_code: 3,
-      stdout: "Deleted 1 artifact and freed 50 bytes.\n",
-      stderr: "sweep: the cleanup is incomplete: \"cache/obj/old\": access is denied\n",
-    }
-  })
-}
-
-// The plan in the file that a failed run's message names, without its annotations.
-fn rescued(result: CommandResult) -> List<Text>? {
-  path = try result.stderr.cut_text("and left your edits in ").1
-  plan.read(try read_file(path.trim())).map(line => line.text)
-}
-
-test "an editor that fails on a reopened plan doesn't lose the edits" with scenarios {
-  with_cache(project, () => {
-    write_file("ann/fails-2", "")
-    expect rescued(run_command(saving(["delete cc # an hour's work\n"])))
-      == ["delete cc # an hour's work"]
-  })
-}
-
-test "whenever the editor fails, the message leads to the plan that was last saved" with scenarios {
-  with_cache(project, () => {
-    round = each(1..=3)
-    saves = each(round - 1, round)
-    is_scannable = each(true, false)
-    write_file("ann/fails-{round}", "")
-    plans = List.filled_by(saves, at => "delete cc # save {at + 1}\n")
-    result = run_during(plans, () => if not is_scannable { remove_file("cache/manifest.json") })
-
-    expect result.exit_code == 1 and on_disk() == everything
-    expect result.stderr.starts_with("sweep: nothing was deleted: the editor exited with 9")
-    expect rescued(result) == plans.last().map(text => [copy text.trim()])
-  })
-}
-
 test "a goal that isn't a whole number of bytes above 0 exits with 2" with scenarios {
   with_cache(project, () => {
     result = run_command("cache --print --free {each("1.5", "0", "-1", "1GiB", "")}")
     expect result.exit_code == 2 and result.stdout == "" and result.stderr.contains("--free")
-  })
-}
-
-// python3.11 is stale, and python3 is in use.
-const pythons: List<Sample> = [
-  Sample { name: "python3.11", size: 9 },
-  Sample { name: "python3", size: 4, used: :days_ago(0) },
-]
-
-// Runs the command for a user who saves the nth plan as `change(n, shown)`, which is a way to quit
-// if that's unchanged.
-fn run_editing(change: fn(Int, Str) -> Text) -> CommandResult {
-  process = start_command(saving([]))
-  wait(30s)
-  var round = 1
-  while process.exit_code() is none {
-    write_file("ann/saved-{round}", change(round, shown(round)))
-    wait(1m)
-    round += 1
-  }
-
-  exit_code = process.exit_code() else panic("it has ended")
-  CommandResult { exit_code, stdout: process.stdout(), stderr: process.stderr() }
-}
-
-const freed_python = CommandResult { stdout: "Deleted 1 artifact and freed 9 bytes.\n" }
-
-test "a plan that's cut short inside a name reopens, and can be mended" with scenarios {
-  with_cache(pythons, () => {
-    is_mended = each(true, false)
-    result = run_editing((round, text) => match round {
-      1 => "{text.cut_text("delete python3").0}delete python3"
-      _ if is_mended => text.replace("delete python3\n", "delete python3.11\n")
-      else => copy text
-    })
-
-    expect result == if is_mended { freed_python } else { unchanged }
-    expect read_file("cache/python3") == "xxxx"
-    expect (read_file("cache/python3.11") is none) == is_mended
-    expect shown(2).ends_with("\ndelete python3\n") and shown(2).starts_with("""
-      #! Nothing has been deleted yet. The plan's final line break is missing, so its last line may be cut short.
-      #! Check that line. To accept the plan as it stands, delete this line and save. Or change it, or quit without changes to give up.
-      # To accept this plan
-      """)
-  })
-}
-
-test "a plan that only lacks its final line break is accepted at the next save" with scenarios {
-  with_cache(pythons, () => {
-    result = run_editing((round, text) => {
-      copy if round == 1 { text.trim_suffix("\n") } else { text.cut('\n').1 else "" }
-    })
-
-    expect result == freed_python
-    expect shown(2).contains("may be cut short") and shown(2).ends_with(shown(1))
-  })
-}
-
-test "an emptied plan keeps everything" with scenarios {
-  with_cache(pythons, () => {
-    expect run_command(saving([each("", "\u{feff}")]))
-      == CommandResult { stdout: "Deleted 0 artifacts and freed 0 bytes.\n" }
-  })
-}
-
-test "the heading says that a plan is cut short even if the scan fails" with scenarios {
-  with_cache(pythons, () => {
-    expect run_during(["delete python3"], () => remove_file("cache/manifest.json")) == unchanged
-    expect shown(2).contains("couldn't be scanned") and shown(2).contains("may be cut short")
-  })
-}
-
-const toolchain = Sample { name: "tools/go", size: 8 }
-const toolchain_files: List<(Text, Size)> = [("tools/go/bin/go", 5), ("tools/go/VERSION", 3)]
-
-fn is_toolchain_whole() -> Bool {
-  toolchain_files.all(((name, size)) => read_file("cache/{name}") == "x".repeat(size))
-}
-
-test "a toolchain in a read-only folder is left whole, until that's writable" with scenarios {
-  with_cache([toolchain], files: toolchain_files, () => {
-    main_host().run_function(() => {
-      file_details.chmod("cache/tools/go/bin", 0o555)
-      file_details.chmod("cache/tools", 0o555)
-    })
-
-    expect run_command(saving(["delete tools/go\n"])) == CommandResult {
-      exit_code: 3,
-      stdout: "Deleted 0 artifacts and freed 0 bytes.\n",
-      stderr: "sweep: the cleanup is incomplete: \"cache/tools/go\": access is denied\n",
-    }
-
-    expect is_toolchain_whole()
-    main_host().run_function(() => {
-      expect file_details.metadata("cache/tools/go/bin", false)?.mode == 0o555
-      expect file_details.metadata("cache/tools", false)?.mode == 0o555
-      file_details.chmod("cache/tools", 0o755)
-    })
-
-    expect run_command(saving(["delete tools/go\n"], "bob"))
-      == CommandResult { stdout: "Deleted 1 artifact and freed 8 bytes.\n" }
-  })
-}
-
-test "whichever change to the disk fails, what's left of an artifact is whole or is warned of"
-    with scenarios {
-  with_cache([toolchain], files: toolchain_files, () => {
-    main_host().run_function(() => file_details.chmod("cache/tools/go/bin", 0o555))
-    passed = each(0..=25)
-    result = run_during(["delete tools/go\n"], () => {
-      main_host().edit_disk(disk => disk.failing_changes = [passed])
-    })
-
-    is_warned_of = result.stderr.ends_with(", and tools/go may be partly removed\n")
-    if result.stdout.starts_with("Deleted 1 artifact") {
-      expect folders() == ["tools"] and not is_warned_of
-    } else if not is_toolchain_whole() {
-      expect is_warned_of and result.exit_code == 3 and listed() == ["tools/go"]
-    }
-
-    if passed == 25 { expect result.exit_code == 0 }  // So every change has had its turn to fail.
   })
 }
