@@ -61,7 +61,7 @@ pub fn run_during(plans: [Text], build: fn(), options: Str = "") -> CommandResul
   CommandResult { exit_code, stdout: process.stdout(), stderr: process.stderr() }
 }
 
-// The plan as it was opened for that time, counting from 1.
+// The plan that the editor was given in that round, counting from 1.
 pub fn shown(round: Int) -> Text { read_file("ann/shown-{round}") else "never shown" }
 
 // What the proposal marks `delete`.
@@ -127,6 +127,34 @@ test "an input that isn't listed, or an artifact inside another, exits with 2" w
   with_cache(samples, files: names.map(name => (name, Size(1))), () => {
     expect run_command("cache")
       == CommandResult { exit_code: 2, stderr: "sweep: manifest.json: {problem}\n" }
+  })
+}
+
+test "a name that leaves the cache exits with 2" with scenarios {
+  with_cache([Sample { name: "../precious" }], files: [], () => {
+    write_file("precious", "x")
+    expect run_command("cache") == CommandResult {
+      exit_code: 2,
+      stderr: "sweep: manifest.json: \"../precious\" isn't a plain path inside the cache\n",
+    }
+
+    expect read_file("precious") == "x"
+  })
+}
+
+test "a name that's listed twice exits with 2" with scenarios {
+  with_cache([Sample { name: "a.o" }, Sample { name: "a.o" }], () => {
+    expect run_command("cache --print")
+      == CommandResult { exit_code: 2, stderr: "sweep: manifest.json: \"a.o\" is listed twice\n" }
+  })
+}
+
+test "an entry whose inputs are misspelled exits with 2" with scenarios {
+  samples = [Sample { name: "a.o" }]
+  with_cache(samples, () => {
+    write_file("cache/manifest.json", manifest_of(samples).replace(`"inputs"`, `"input"`))
+    result = run_command("cache --print")
+    expect result.exit_code == 2 and result.stdout == "" and result.stderr.contains("inputs")
   })
 }
 

@@ -1,5 +1,5 @@
 // What --print prints.
-import server/scenarios { CommandResult, run_command }
+import server/scenarios { CommandResult, run_command, write_file }
 import ../fixtures { Sample, project }
 import ../main { folders, has_project, saving, shown, with_cache }
 
@@ -67,6 +67,26 @@ test "a name that begins another has a line of its own" with scenarios {
 
       delete python3.11                       # 9 B, last use is in the future
       keep   python3                          # 4 B, last use is in the future
+      """,
+  )
+}
+
+test "an awkward name is quoted, and a long one pushes its reason along" with scenarios {
+  expect_printed(
+    [
+      Sample { name: "my app", size: 4, used: :future_hour(1) },
+      Sample { name: "a#1", size: 3, used: :future_hour(1) },
+      Sample { name: "tab\there", size: 2, used: :future_hour(1) },
+      Sample { name: "toolchains/x86_64-unknown-linux-gnu/gcc", size: 1, used: :future_hour(1) },
+    ],
+    "",
+    """
+      # As proposed, it deletes 0 of 4 and frees 0 B.
+
+      keep   "my app"                         # 4 B, last use is in the future
+      keep   "a#1"                            # 3 B, last use is in the future
+      keep   "tab\\there"                      # 2 B, last use is in the future
+      keep   toolchains/x86_64-unknown-linux-gnu/gcc # 1 B, last use is in the future
       """,
   )
 }
@@ -229,6 +249,54 @@ test "a goal takes a cycle as one, and breaks ties by size and then by name" wit
   )
 }
 
+test "a goal goes by the sizes on the disk, and shows the manifest's where they differ"
+    with scenarios {
+  expect_printed(
+    [
+      Sample { name: "shrunk", size: 2_500_000, used: :future_hour(1) },
+      Sample { name: "grown", size: 1, used: :future_hour(2) },
+      Sample { name: "new", size: 9, used: :future_hour(3) },
+    ],
+    "--free 5",
+    """
+      # As proposed, it deletes 2 of 3 and frees 5 B.
+      # The goal is 5 B.
+
+      delete grown                            # 3 B (the manifest says 1 B), last use is in the future
+      delete shrunk                           # 2 B (the manifest says 2.5 MB), last use is in the future
+      keep   new                              # 9 B, last use is in the future
+      """,
+    files: [("shrunk", 2), ("grown", 3), ("new", 9)],
+  )
+}
+
+test "a goal compares last uses to the microsecond and across zones, and ignores other fields"
+    with scenarios {
+  with_cache([], files: [("a", 1), ("b", 1), ("c", 1)], () => {
+    write_file(
+      "cache/manifest.json",
+      """
+        \{"version": 3, "artifacts": [
+          \{"name": "a", "size": 1, "last_used": "2999-01-01T01:00:00.000001Z", "inputs": [], "sha": "9f"},
+          \{"name": "b", "size": 1, "last_used": "2999-01-01T01:00:00Z", "inputs": []},
+          \{"name": "c", "size": 1, "last_used": "2999-01-01T02:30:00+02:00", "inputs": []}
+        ]}
+        """,
+    )
+
+    printed = """
+      # As proposed, it deletes 1 of 3 and frees 1 B.
+      # The goal is 1 B.
+
+      delete c                                # 1 B, last use is in the future
+      keep   b                                # 1 B, last use is in the future
+      keep   a                                # 1 B, last use is in the future
+
+      """
+    expect run_command("cache --free 1 --print") == CommandResult { stdout: printed }
+  })
+}
+
 // With --prune
 
 test "the proposal counts the folder that a deletion would empty" with scenarios {
@@ -375,5 +443,19 @@ test "what an earlier build dropped isn't proposed, and keeps its folder" with s
       delete app                              # 3 B, last use is in the future
       """,
     files: [("deps/lib/x", 4), ("deps/sdk/y", 6), ("app", 3)],
+  )
+}
+
+test "the proposal for a cache with no artifacts has its shortfall and its count" with scenarios {
+  expect_printed(
+    [],
+    "--free 2kB --prune",
+    """
+      # As proposed, it deletes 0 of 0 and frees 0 B.
+      # That's 2.0 kB short of the goal of 2.0 kB.
+      # Empty folders to remove: 0.
+
+      """,
+    files: [("obj/a", 3)],
   )
 }
