@@ -126,6 +126,16 @@ pub fn annotated(text: Str) -> Set<Text> {
   found
 }
 
+// Makes these 1-byte files in the folder "cache", and the folders above them. A name that ends with
+// "/" is an empty folder.
+pub fn make_files(names: [Text]) {
+  cache = io.Folder.open_or_create("cache")
+  for name in names {
+    for above in manifest.folders_above(name) { cache.make_folders(above) }
+    if not name.ends_with("/") { cache.save(name, "x") }
+  }
+}
+
 // Makes a link with exactly this target. `at` is its path in the folder "cache".
 pub fn make_link(at: Str, target: Str) {
   cache = io.Folder.open_or_create("cache")
@@ -151,6 +161,34 @@ pub data AgreeableUser {}
 
 pub AgreeableUser is Editor {
   fn open(self, text: Str) -> Editor.open { :closed(text.replace("# To accept", "#")) }
+}
+
+// A user during whose edit a build replaces the manifest with one that has just `listed`, and
+// removes the files of `gone`. They save `plan`, and confirm whatever has changed, but give up if
+// it reopens for any other reason. `noted` has the artifacts that got a note.
+pub data SlowUser {
+  plan: Text,
+  listed: List<Sample>,
+  gone: List<Text> = [],
+  noted: Set<Text> = Set(),
+}
+
+pub SlowUser is Editor {
+  fn open(edit self, text: Str) -> Editor.open {
+    if not text.starts_with("#!") {
+      @build() catch e { panic("{e}") }
+      return :closed(@plan)
+    }
+
+    @noted.add_all(annotated(text))
+    can_confirm = text.contains("was used or changed") and not text.contains("can't be deleted")
+    :closed(if can_confirm { @plan } else { copy text })
+  }
+}
+
+fn SlowUser.build(self) {
+  io.save("cache/manifest.json", manifest_of(@listed))
+  for name in @gone { io.remove_tree("cache/{name}") }
 }
 
 // The path of each folder in the folder "cache", in order.

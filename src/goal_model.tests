@@ -5,11 +5,11 @@ import ./fixtures { Node, linked_artifacts_of, with_all_inputs }
 // There are few sizes and times, so that ties are common. One of no size is missing.
 type Few = Int where 0 <= it <= 3
 pub data Facts { size: Few, days_unused: Few, is_a_moment_later: Bool }
-pub type Edges = List<(Node, Node)> where it.size <= 5
-pub data World { facts: [Facts; 6], recorded: Edges, linked: Edges }
+pub type SparseEdges = List<(Node, Node)> where it.size <= 5
+pub data World { facts: [Facts; 6], recorded: SparseEdges, linked: SparseEdges }
 
 // This reaches past the total of any World.
-pub type GoalBytes = Int where 1 <= it <= 19
+pub type WorldGoal = Int where 1 <= it <= 19
 
 pub const now = Moment.from_seconds(1_800_000_000)
 
@@ -43,7 +43,8 @@ fn World.cycle_of(self, node: Node) -> List<Node> {
   @with_needs([node]).filter(other => @with_needs([other]).has(node))
 }
 
-// Step 1.
+// The order in which the unprotected artifacts are given up, with each cycle as one. Next comes the
+// least recently used of those that none still to be placed needs.
 pub fn World.order(self, protected: [Node]) -> List<List<Node>> {
   var left = Node.all.filter(node => not protected.has(node)), order = List<List<Node>>()
   while not left.is_empty() {
@@ -63,7 +64,8 @@ pub fn World.order(self, protected: [Node]) -> List<List<Node>> {
   order
 }
 
-// Steps 2 and 3.
+// They're taken in that order until the goal is met. Then, last first, each is spared if the goal
+// is still met without it, and nothing that it needs is still taken.
 pub fn World.deleted(self, protected: [Node], goal: Int) -> List<Node> {
   var taken = List<List<Node>>()
   for cycle in @order(protected) {

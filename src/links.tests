@@ -6,17 +6,13 @@ import ./cache { Cache }
 import ./editor { Editor, NotSaved }
 import ./deletion { Report }
 import ./fixtures {
-  AgreeableUser, Node, Sample, annotated, list_artifacts, make_link, manifest_of, names_of,
-  samples_of, with_all_inputs,
+  AgreeableUser, Node, Sample, SlowUser, list_artifacts, make_files, make_link, manifest_of,
+  names_of, samples_of, with_all_inputs,
 }
 import ./manifest
 import ./session
 
 with Editor = AgreeableUser {}, Fs, Disk, FileInfo, FileControl = FakeDisk.new()
-
-fn add_files(names: [Text]) {
-  for name in names { Fs.write_file("cache/{name}", "x") }
-}
 
 // Accepts the proposal, and returns what it deletes.
 fn sweep(path: Path = "cache") -> List<Text> {
@@ -26,14 +22,14 @@ fn sweep(path: Path = "cache") -> List<Text> {
 }
 
 test "a link in a kept folder keeps its target" {
-  add_files(["python-3.11/bin/python", "old.tar"])
+  make_files(["python-3.11/bin/python", "old.tar"])
   make_link("venv/bin/python", "../../python-3.11/bin/python")
   list_artifacts(recent: ["venv"], stale: ["python-3.11", "old.tar"])
   expect sweep() == ["old.tar"]
 }
 
 test "a kept artifact that's a link keeps its target" {
-  add_files(["gcc-11/cc", "gcc-12/cc"])
+  make_files(["gcc-11/cc", "gcc-12/cc"])
   make_link("gcc", "gcc-12")
   list_artifacts(recent: ["gcc"], stale: ["gcc-11", "gcc-12"])
   expect sweep() == ["gcc-11"]
@@ -46,7 +42,7 @@ fn needed_by(name: Str, path: Path = "cache") -> List<Text> {
 
 // What's needed by the link app/bin/it, in a cache whose real path is /here/cache.
 fn needed_for(target: Str, path: Path = "cache") -> Text {
-  add_files(["gcc/bin/cc", "tools/old", "tools/ld", "unlisted/file"])
+  make_files(["gcc/bin/cc", "tools/old", "tools/ld", "unlisted/file"])
   make_link("current", "gcc/bin")
   make_link("latest", "current")
   make_link("top", ".")
@@ -134,7 +130,7 @@ test "a relative cache also counts with the working folder in front" {
 }
 
 test "following stops at a folder that can't be entered" {
-  add_files(["private/file", "gcc/cc"])
+  make_files(["private/file", "gcc/cc"])
   make_link("app", "gcc/../private/file")
   list_artifacts(recent: ["app"], stale: ["gcc"])
   file_details.chmod("cache/private", 0)
@@ -150,7 +146,7 @@ test "a link that can't be read fails the scan, and isn't taken to need nothing"
 
 test "a chain of links is followed for as long as the system follows it" {
   length = each(40, 41)
-  add_files(["gcc"])
+  make_files(["gcc"])
   for at in 1..=length {
     make_link("{at}", if at == length { "gcc" } else { "{at + 1}" })
   }
@@ -163,7 +159,7 @@ test "a link and its target needn't be UTF-8" {
   odd = system.decode_file_name([0xff])
   make_link("app/{odd}", "../{odd}")
   make_link(odd, "gcc")
-  add_files(["gcc"])
+  make_files(["gcc"])
   list_artifacts(recent: ["app"], stale: ["gcc"])
   expect needed_by("app") == ["gcc"]
 }
@@ -252,7 +248,7 @@ fn Target.text(self, at: Site) -> Text {
 type Targets = [Target; 7]  // one for each Site
 
 fn make_cache(targets: Targets) {
-  add_files(files)
+  make_files(files)
   file_details.make_symlink("/here/cache", typed)
   for site in Site.all { make_link(site.path, targets[Int(site)].text(site)) }
 }
@@ -299,41 +295,21 @@ test "a link that leads somewhere needs just the artifacts that it would miss" (
   }
 }
 
-// A user who saves `plan`, and gives up if it reopens. During the edit, a build replaces the
-// manifest with one that lists `listed`, and removes the files of `gone`.
-type SlowUser { plan: Text, listed: List<Sample>, gone: List<Text> = [], reopened: Text = "" }
-
-SlowUser is Editor {
-  fn open(edit self, text: Str) -> Editor.open {
-    if text.starts_with("#!") {
-      @reopened = text
-      return :closed(copy text)
-    }
-
-    Fs.write_file("cache/manifest.json", manifest_of(@listed))
-    for name in @gone {
-      io.remove_tree("cache/{name}") catch e { panic("{e}") }
-    }
-
-    :closed(@plan)
-  }
-}
-
-// Returns the report, or none if the plan reopened, and the artifacts that got a note.
+// Returns the report, or none if the user gave up, and the artifacts that got a note.
 fn sweep_as(take user: SlowUser) -> (Report?, Set<Text>) {
   var slow = user
   report = with Editor = edit slow {
     some(session.run(Cache("cache"), 30, prune: true)) catch NotSaved(_) { none }
   }
 
-  (report, annotated(slow.reopened))
+  (report, slow.noted)
 }
 
 // What becomes of an artifact during the edit.
 type Fate = listed | dropped | dropped_and_removed
 
-data Edit { fates: [Fate; 6], inputs: Edges, linked: Edges, kept: List<Node> }
-type Edges = List<(Node, Node)> where it.size <= 8
+data Edit { fates: [Fate; 6], inputs: DenseEdges, linked: DenseEdges, kept: List<Node> }
+type DenseEdges = List<(Node, Node)> where it.size <= 8
 
 fn Edit.fate(self, node: Node) -> Fate { @fates[Int(node)] }
 
@@ -345,7 +321,7 @@ fn Edit.recorded(self) -> List<(Node, Node)> {
 // Each artifact is a folder with a 1-byte file, and its links are named after their targets.
 fn Edit.play(self) -> (Report?, Set<Text>) {
   samples = samples_of(@recorded())
-  add_files(samples.map(sample => "{sample.name}/file"))
+  make_files(samples.map(sample => "{sample.name}/file"))
   for (user, target) in Set.of(@linked) {
     make_link("{user.name}/{target.name}", "../{target.name}")
   }
@@ -404,7 +380,7 @@ test "by whatever route a kept link enters a dropped artifact, that one protects
     ("box/sdk/app", "box/sdk/app/it", "../bin"),
   )
 
-  add_files(["lib", "input", "obj/old"])
+  make_files(["lib", "input", "obj/old"])
   make_link(at, target)
   make_link("latest", "box/sdk")
   make_link("box/sdk/bin/lib", "../../../lib")
@@ -420,11 +396,11 @@ test "by whatever route a kept link enters a dropped artifact, that one protects
 }
 
 test "pruning spares a folder that a kept link reaches through a dropped artifact" {
-  add_files(["obj/old"])
+  make_files(["obj/old"])
   make_link("app", "sdk")
   make_link("sdk/out", "../obj")
   list_artifacts(recent: ["app"], stale: ["sdk", "obj/old"])
   listed = [Sample { name: "app", used: :days_ago(0) }, Sample { name: "obj/old" }]
-  (report, _) = sweep_as(SlowUser { plan: "delete sdk\ndelete obj/old\n", listed })
-  expect report?.removed == ["obj/old"] and io.exists("cache/app/out")
+  (report, noted) = sweep_as(SlowUser { plan: "delete sdk\ndelete obj/old\n", listed })
+  expect report?.removed == ["obj/old"] and noted.is_empty() and io.exists("cache/app/out")
 }

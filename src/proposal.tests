@@ -1,5 +1,5 @@
 import ./fixtures { Node, Sample, artifacts_of, project, samples_of, with_all_inputs }
-import ./goal_model { GoalBytes, World, now }
+import ./goal_model { WorldGoal, World, now }
 
 fn decision_lines(artifacts: Artifacts, days: Size = 30) -> List<Text> {
   plan.read(propose(artifacts, Clock.now(), days).text())
@@ -75,7 +75,7 @@ fn protected_by(world: World, days: Days?) -> List<Node> {
   world.with_needs(Node.all.filter(node => now - world.last_used(node) < 24h * limit))
 }
 
-test "the lines for a goal match a simple model" (world: World, days: Days?, bytes: GoalBytes) {
+test "the lines for a goal match a simple model" (world: World, days: Days?, bytes: WorldGoal) {
   protected = protected_by(world, days)
   deleted = world.deleted(protected, bytes).sorted_by(node => (-world.size([node]), node.name))
   kept = world.order(protected).flat_map(cycle => cycle).filter(node => not deleted.has(node))
@@ -96,7 +96,7 @@ test "the lines for a goal match a simple model" (world: World, days: Days?, byt
 test "a proposal meets the goal if any plan can, and nothing in it could be spared" (
   world: World,
   days: Days?,
-  bytes: GoalBytes,
+  bytes: WorldGoal,
 ) {
   kept =
     lines_for_goal(world, days, bytes).filter(line => line.mark == :keep).map(line => line.node)

@@ -1,5 +1,5 @@
 import ./fixtures { Node, Sample, artifacts_of, names_of }
-import ./goal_model { GoalBytes, World }
+import ./goal_model { WorldGoal, World }
 
 // The names in order, with a star on each group that's deleted.
 fn chosen(samples: [Sample], bytes: Int) -> Text {
@@ -42,7 +42,7 @@ test "an artifact of no size is spared once the goal is met, and only then" {
 test "the order and the choice match a simple model" (
   world: World,
   pinned: Node?,
-  bytes: GoalBytes,
+  bytes: WorldGoal,
 ) {
   protected = world.with_needs(Node.all.filter(node => node == pinned))
   groups = in_order(world.artifacts(), names_of(Node.all.filter(node => not protected.has(node))))

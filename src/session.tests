@@ -3,7 +3,8 @@ import io
 import system { FakeDisk }
 import ./editor { Editor, NotSaved }
 import ./fixtures {
-  Node, Sample, annotated, artifacts_of, files_of, names_of, project, samples_of, with_all_inputs,
+  Node, Sample, SlowUser, annotated, artifacts_of, files_of, names_of, project, samples_of,
+  with_all_inputs,
 }
 import ./goal_model
 
@@ -229,11 +230,11 @@ test "whole sessions match a simple model" (
 }
 
 // This reaches past the total of a generated cache.
-type GoalBytes = Int where 1 <= it <= 70
+type SessionGoal = Int where 1 <= it <= 70
 
 test "whole sessions with a goal match a simple model" (
-  edges: goal_model.Edges,
-  bytes: GoalBytes,
+  edges: goal_model.SparseEdges,
+  bytes: SessionGoal,
   rounds: Rounds,
 ) with Editor = Flipper {} {
   samples = samples_of(edges)
@@ -390,21 +391,10 @@ test "a manifest that a build changes after the last removal isn't overwritten" 
   expect listed().has("new")
 }
 
-// A user during whose edit a build replaces the manifest. They save `plan`, and confirm whatever
-// has changed, but give up if something is needed.
-type SlowUser { manifest: Text, plan: Text }
-
-SlowUser is Editor {
-  fn open(edit self, text: Str) -> Editor.open {
-    Fs.write_file("cache/manifest.json", @manifest)
-    :closed(if text.contains("can't be deleted") { copy text } else { @plan })
-  }
-}
-
 test "a kept file isn't deleted with a folder that takes its place in the manifest" {
   Fs.files = files_of([Sample { name: "tools/cc" }])
-  manifest = fixtures.manifest_of([Sample { name: "tools" }])
-  with Editor = SlowUser { manifest, plan: "keep tools/cc\ndelete tools\n" } {
+  user = SlowUser { plan: "keep tools/cc\ndelete tools\n", listed: [Sample { name: "tools" }] }
+  with Editor = take user {
     _ = run(Cache("cache"), 30) catch NotSaved(_) {}
   }
 
@@ -420,8 +410,8 @@ test "however the manifest is regrouped, a deletion is refused just if it would 
   for name in files { Fs.files["cache/{name}"] = "x".bytes }
   Fs.write_file("cache/manifest.json", fixtures.manifest_of([Sample { name: earlier }]))
 
-  manifest = fixtures.manifest_of([Sample { name: later }])
-  with Editor = SlowUser { manifest, plan: "{mark} {earlier}\ndelete {later}\n" } {
+  user = SlowUser { plan: "{mark} {earlier}\ndelete {later}\n", listed: [Sample { name: later }] }
+  with Editor = take user {
     _ = run(Cache("cache"), 30) catch NotSaved(_) {}
   }
 
