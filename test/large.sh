@@ -2,7 +2,7 @@
 # Runs the built program, $PROGRAM, on a cache of 50,000 artifacts that form one chain, with a
 # sparse 300 GB toolchain at its far end. It starts in an empty folder.
 set -eu
-unset VISUAL
+. "$(dirname "$0")/helpers.sh"
 
 mkdir -p cache/obj
 dd if=/dev/null of=cache/obj/0 bs=1 seek=300000000000 2> /dev/null
@@ -28,9 +28,9 @@ else
   sed '/^keep *obj\/49999 /!s/^keep/delete/' shown > "$1"
 fi
 END
-EDITOR='sh editor.sh' "$PROGRAM" cache > out
+sweep 0 'sh editor.sh' cache
 
 test "$(grep -c "^#! ^ can't be deleted: obj/49999 is kept" shown)" = 49999
-test "$(cat out)" = 'Deleted 50,000 artifacts and freed 300.0 GB (300,000,000,000 bytes).'
+expect_output 'Deleted 50,000 artifacts and freed 300.0 GB (300,000,000,000 bytes).'
 test -z "$(ls cache/obj)"
 test "$(tr -d ' \n' < cache/manifest.json)" = '{"artifacts":[]}'

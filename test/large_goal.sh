@@ -2,7 +2,7 @@
 # Runs the built program, $PROGRAM, with a goal on a cache of 300,000 artifacts that form one chain.
 # Each needs the one before it, and every thousandth has 1 byte. It starts in an empty folder.
 set -eu
-unset VISUAL
+. "$(dirname "$0")/helpers.sh"
 
 mkdir -p cache/obj
 awk 'BEGIN {
@@ -29,7 +29,7 @@ cat > editor.sh <<'END'
 cp "$1" shown
 sed '/^#!/d; s/^delete obj\/298000 /keep obj\/298000 /' shown > "$1"
 END
-EDITOR='sh editor.sh' "$PROGRAM" cache --free 2 > out
+sweep 0 'sh editor.sh' cache --free 2
 
 grep -qxF "#! As it stands, it frees 1 B. That's 1 B short of the goal of 2 B." shown
-test "$(cat out)" = 'Deleted 1,999 artifacts and freed 1 byte.'
+expect_output 'Deleted 1,999 artifacts and freed 1 byte.'

@@ -2,7 +2,7 @@
 # Runs the built program, $PROGRAM, on a cache of 50,000 stale artifacts, all but one of which a
 # kept folder links to, by way of an unlisted link. It starts in an empty folder.
 set -eu
-unset VISUAL
+. "$(dirname "$0")/helpers.sh"
 
 mkdir -p cache/obj cache/app
 ln -s obj cache/latest
@@ -20,9 +20,8 @@ awk 'BEGIN {
 }' > cache/manifest.json
 xargs sh -c 'ln -s "$@" cache/app' sh < targets
 
-echo 'sed 1d "$1" > accepted; cp accepted "$1"' > accepts.sh
-EDITOR='sh accepts.sh' "$PROGRAM" cache > out
+sweep 0 'sh accepts.sh' cache
 
 test "$(grep -c 'but needed by app$' accepted)" = 49999
-test "$(cat out)" = 'Deleted 1 artifact and freed 0 bytes.'
+expect_output 'Deleted 1 artifact and freed 0 bytes.'
 test ! -e cache/obj/0

@@ -2,7 +2,7 @@
 # Runs the built program, $PROGRAM, with --prune on a cache of 20,000 stale objects, each in a folder
 # of its own. It starts in an empty folder.
 set -eu
-unset VISUAL
+. "$(dirname "$0")/helpers.sh"
 
 awk 'BEGIN { for (n = 0; n < 20000; n++) print "cache/obj/" n % 200 "/" n }' > folders
 xargs mkdir -p < folders
@@ -23,11 +23,10 @@ ln -s obj/0/0 cache/app
 touch cache/obj/1/1/.lock
 mkdir cache/obj/2/empty
 
-echo 'sed 1d "$1" > accepted; cp accepted "$1"' > accepts.sh
-EDITOR='sh accepts.sh' "$PROGRAM" cache --prune > out
+sweep 0 'sh accepts.sh' cache --prune
 
 grep -qx '# Empty folders to remove: 20,195.' accepted
-test "$(cat out)" = 'Deleted 20,000 artifacts and freed 0 bytes. Empty folders removed: 20,195.'
+expect_output 'Deleted 20,000 artifacts and freed 0 bytes. Empty folders removed: 20,195.'
 test -d cache/app
 test "$(cd cache && find obj | LC_ALL=C sort | tr '\n' ' ')" \
   = 'obj obj/0 obj/0/0 obj/1 obj/1/1 obj/1/1/.lock obj/2 obj/2/empty '

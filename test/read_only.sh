@@ -2,30 +2,18 @@
 # Runs the built program, $PROGRAM, on a real cache with read-only folders. It starts in an empty
 # folder.
 set -eu
-unset VISUAL
+. "$(dirname "$0")/helpers.sh"
 trap 'chmod -R u+w cache' EXIT
 
 # No mode stops root, so the program is run without that power.
-plainly=
 mkdir cache
 if [ "$(id -u)" = 0 ]; then
-  plainly='setpriv --bounding-set=-dac_override,-dac_read_search,-fowner'
-  if ! $plainly true; then
+  run_under='setpriv --bounding-set=-dac_override,-dac_read_search,-fowner'
+  if ! $run_under true; then
     echo "root can't give up its power to ignore modes here" > "$SKIP_FILE"
     exit 0
   fi
 fi
-
-# Runs the program with the given editor, and checks its exit code and what it prints. An option may
-# follow those.
-sweep() {
-  code=0
-  EDITOR=$1 $plainly "$PROGRAM" cache ${4-} > out 2> err || code=$?
-  if [ "$code" != "$2" ] || [ "$(cat out)" != "$3" ]; then
-    echo "with '$1': got exit code $code: $(cat out err)"
-    exit 1
-  fi
-}
 
 expect_mode() {
   test -n "$(find "$1" -prune -perm "$2")" || { echo "expected mode $2: $(ls -ld "$1")"; exit 1; }
@@ -41,8 +29,6 @@ list() {
 END
 }
 
-echo 'sed 1d "$1" > accepted; cp accepted "$1"' > accepts.sh
-
 mkdir -p cache/app/lib cache/go/pkg
 printf 12345 > cache/app/data
 printf 123 > cache/go/a
@@ -52,11 +38,13 @@ chmod 444 cache/app/data
 chmod 555 cache/app/lib cache/go/pkg cache/go
 list go
 
-sweep true 1 ''
+sweep 1 true cache
+expect_output ''
 expect_mode cache/go 555
 expect_mode cache/go/pkg 555
 
-sweep 'sh accepts.sh' 0 'Deleted 1 artifact and freed 18 bytes.'
+sweep 0 'sh accepts.sh' cache
+expect_output 'Deleted 1 artifact and freed 18 bytes.'
 test ! -e cache/go
 expect_mode cache/app/data 444
 expect_mode cache/app/lib 555
@@ -66,7 +54,8 @@ mkdir -p cache/obj/3f/aa
 touch cache/obj/3f/aa/a.o
 chmod 555 cache/obj
 list obj/3f/aa/a.o
-sweep 'sh accepts.sh' 0 'Deleted 1 artifact and freed 0 bytes. Empty folders removed: 1.' --prune
+sweep 0 'sh accepts.sh' cache --prune
+expect_output 'Deleted 1 artifact and freed 0 bytes. Empty folders removed: 1.'
 test ! -s err
 test -d cache/obj/3f
 expect_mode cache/obj 555
@@ -77,13 +66,15 @@ printf 12345 > cache/tools/go/bin/go
 printf 123 > cache/tools/go/VERSION
 chmod 555 cache/tools/go/bin cache/tools/go cache/tools
 list tools/go
-sweep 'sh accepts.sh' 3 'Deleted 0 artifacts and freed 0 bytes.'
+sweep 3 'sh accepts.sh' cache
+expect_output 'Deleted 0 artifacts and freed 0 bytes.'
 test "$(cat err)" = 'sweep: the cleanup is incomplete: "cache/tools/go": access is denied'
 test "$(cat cache/tools/go/bin/go cache/tools/go/VERSION)" = 12345123
 for folder in tools tools/go tools/go/bin; do expect_mode "cache/$folder" 555; done
 
 chmod 755 cache/tools
-sweep 'sh accepts.sh' 0 'Deleted 1 artifact and freed 8 bytes.'
+sweep 0 'sh accepts.sh' cache
+expect_output 'Deleted 1 artifact and freed 8 bytes.'
 
 # Someone else's folder inside it stops the run too, though too late. Only root can set that up.
 mkdir -p cache/go/pkg
@@ -92,7 +83,8 @@ if [ "$(id -u)" = 0 ] && chown 12345 cache/go/pkg; then
   list go
   for mode in 555 755; do
     chmod $mode cache/go/pkg
-    sweep 'sh accepts.sh' 3 'Deleted 0 artifacts and freed 0 bytes.'
+    sweep 3 'sh accepts.sh' cache
+    expect_output 'Deleted 0 artifacts and freed 0 bytes.'
     grep -q ', and go may be partly removed$' err
     expect_mode cache/go/pkg $mode
   done
@@ -105,6 +97,7 @@ chmod 1777 cache/shared
 chmod 777 cache/shared/go
 if [ "$(id -u)" = 0 ] && chown 12345 cache/shared cache/shared/go; then
   list shared/go
-  sweep 'sh accepts.sh' 3 'Deleted 0 artifacts and freed 0 bytes.'
+  sweep 3 'sh accepts.sh' cache
+  expect_output 'Deleted 0 artifacts and freed 0 bytes.'
   test -e cache/shared/go/a
 fi

@@ -2,27 +2,9 @@
 # Runs the built program, $PROGRAM, on a real cache, with scripts for editors. It starts in an empty
 # folder.
 set -eu
-unset VISUAL EDITOR
+. "$(dirname "$0")/helpers.sh"
 mkdir drafts
 export TMPDIR="$PWD/drafts"
-
-# Runs the program with the given editor, saves what it prints in out and err, and checks its exit
-# code.
-sweep() {
-  expected_code=$1
-  editor=$2
-  shift 2
-  code=0
-  EDITOR=$editor "$PROGRAM" "$@" > out 2> err || code=$?
-  if [ "$code" != "$expected_code" ]; then
-    echo "with '$editor': expected exit code $expected_code, but got $code: $(cat err)"
-    exit 1
-  fi
-}
-
-expect_text() {
-  grep -qF -- "$2" "$1" || { echo "expected '$2' in $1, but got: $(cat "$1")"; exit 1; }
-}
 
 mkdir -p cache/gcc/bin cache/clang/bin cache/obj outside
 printf 12345 > cache/gcc/bin/cc
@@ -73,7 +55,6 @@ test -e cache/gcc/bin/cc
 test -e outside/precious
 
 # With --days 0 everything is proposed, and removing the first line accepts that.
-echo 'sed 1d "$1" > accepted; cp accepted "$1"' > accepts.sh
 sweep 0 'sh accepts.sh' cache --days 0
 expect_text out 'Deleted 3 artifacts and freed 9 bytes.'
 test "$(find cache -type f | sort | tr '\n' ' ')" = 'cache/manifest.json cache/unlisted '
