@@ -4,8 +4,8 @@
 // and "tools/cc" is inside "Tools". Each disk has its own rules, so this compares files, not names.
 import io
 import json
-import system
 import ./manifest
+import ./paths { last_name, parent_of }
 
 // A file's device and inode.
 pub type FileId = (Int, Int)
@@ -39,7 +39,7 @@ pub fn index(cache: io.Folder, names: [Text], may_overlap: Bool = false) -> Inde
 
   var folders = Map<Text, FileId>()
   for name in names + [copy manifest.file_name] {
-    for above in manifest.folders_above(name) + [""] {
+    for above in paths.folders_above(name) + [""] {
       if folders.has(above) { continue }
       stat = cache.stat(above) else continue
       if owners.get(id_of(stat)) is some(outer) and not may_overlap { fail overlap(name, outer) }
@@ -57,7 +57,7 @@ pub fn index(cache: io.Folder, names: [Text], may_overlap: Bool = false) -> Inde
 // different folders, or if their folder lists each of them.
 fn Index.refuse_unless_hard_links(edit self, cache: io.Folder, groups: [List<Text>]) {
   for group in groups {
-    for _, siblings in group.group_by(name => @folders.get(split(name).0)) {
+    for _, siblings in group.group_by(name => @folders.get(parent_of(name))) {
       if siblings.size == 1 { continue }
       var seen = Map<Text, Text>()
       for at, name in siblings {
@@ -80,8 +80,8 @@ pub fn Index.artifacts_at(edit self, cache: io.Folder, path: Str, stat: io.Stat)
   if @owners.get(id_of(stat)) is some(owner) { return [owner] }
 
   alike = @files.get(id_of(stat)) else return []
-  folder = cache.stat(split(path).0).map(parent => id_of(parent))
-  siblings = alike.filter(name => @names.has(name) and @folders.get(split(name).0) == folder)
+  folder = cache.stat(parent_of(path)).map(parent => id_of(parent))
+  siblings = alike.filter(name => @names.has(name) and @folders.get(parent_of(name)) == folder)
   siblings.filter(name => {
     last_name(name) == last_name(path) or not @is_listed(cache, name) or not @is_listed(cache, path)
   })
@@ -90,25 +90,14 @@ pub fn Index.artifacts_at(edit self, cache: io.Folder, path: Str, stat: io.Stat)
 // The artifacts that `path` is inside, by name.
 pub fn Index.artifacts_around(self, path: Str) -> List<Text> {
   if @names.is_empty() { return [] }  // That's usual, and a deep path has many folders above it.
-  manifest.folders_above(path).filter(above => @names.has(above))
+  paths.folders_above(path).filter(above => @names.has(above))
 }
 
 // Whether its folder lists the last name of `path` just as it's spelled.
 fn Index.is_listed(edit self, cache: io.Folder, path: Str) -> Bool {
-  parent = split(path).0
+  parent = parent_of(path)
   if not @listings.has(parent) { @listings[parent] = Set.of(cache.list_names(parent)) }
   @listings[parent].has(last_name(path))
-}
-
-// This is escaped as it would be in a listing.
-fn last_name(path: Str) -> Text {
-  system.decode_file_name(system.raw_name_bytes(split(path).1))
-}
-
-// Returns "a/b" and "c" for "a/b/c".
-fn split(name: Str) -> (Str, Str) {
-  (parent, some(last)) = name.cut_last('/') else return ("", name)
-  (parent, last)
 }
 
 fn overlap(name: Str, other: Str) -> manifest.Invalid {

@@ -6,6 +6,7 @@ import ./aliases { FileId }
 import ./links { Links }
 import ./manifest
 import ./permissions
+import ./paths
 
 pub data Artifact {
   size: Size,         // as measured on the disk, and 0 if it's missing
@@ -70,10 +71,10 @@ pub fn Scan.remember(edit self, earlier: Artifacts) {
 // For each of `dropped`, the listed artifacts that it's inside, or that are inside it.
 fn overlaps_of(dropped: [Text], listed: Artifacts) -> Map<Text, List<Text>> {
   var overlaps =
-    Map.of(dropped, name => (name, manifest.folders_above(name).filter(outer => listed.has(outer))))
+    Map.of(dropped, name => (name, paths.folders_above(name).filter(outer => listed.has(outer))))
 
   for name, _ in listed {
-    for outer in manifest.folders_above(name) {
+    for outer in paths.folders_above(name) {
       if edit overlaps.get(outer) is some(inside) { inside.push(name) }
     }
   }
@@ -213,10 +214,10 @@ pub fn Locked.scan(self, earlier: [Text] = []) -> Scan {
   Scan { artifacts, source, left_behind }
 }
 
-fn add_link_paths(edit paths: Map<Text, List<Text>>, artifact: Str, files: [io.Entry]) {
+fn add_link_paths(edit link_paths: Map<Text, List<Text>>, artifact: Str, files: [io.Entry]) {
   for file in files {
     if file.stat.kind == :link {
-      paths.get_or_insert(artifact, []).push(path_of(file, artifact))
+      link_paths.get_or_insert(artifact, []).push(paths.join(artifact, file.name))
     }
   }
 }
@@ -264,7 +265,7 @@ pub fn Locked.remove(self, name: Str, scanned: Artifact) {
   }
 
   claim before permissions.make_writable(_, path) {
-    is_within(path, name) and @has_passed_last_checks(name, scanned) and is_just_not_empty()
+    paths.is_within(path, name) and @has_passed_last_checks(name, scanned) and is_just_not_empty()
   }
 
   claim succeeds == (io.Folder.remove returned _ or io.Folder.remove_tree returned _)
@@ -285,7 +286,9 @@ pub fn Locked.remove(self, name: Str, scanned: Artifact) {
 
 fn Locked.remove_full_folder(self, name: Str, files: [io.Entry]) {
   for file in files {
-    if file.stat.kind == :folder { permissions.make_writable(@folder, path_of(file, name)) }
+    if file.stat.kind == :folder {
+      permissions.make_writable(@folder, paths.join(name, file.name))
+    }
   }
 
   @folder.remove_tree(name, durable: false)
@@ -304,10 +307,6 @@ spec fn Locked.has_passed_last_checks(self, name: Str, scanned: Artifact) -> Boo
     and (after Locked.tree returned _ { Locked.check_manifest returned _ })
     and last io.stat returned now
     and now == @manifest_stat
-}
-
-pub spec fn is_within(path: [u8], artifact: [u8]) -> Bool {
-  path == artifact or path.starts_with(artifact + "/")
 }
 
 // Drops artifacts that have been removed from the manifest, unless it has changed since `source`
@@ -338,7 +337,7 @@ pub fn Locked.forget(self, source: [u8], names: Set<Text>) {
 
 // Makes the removal of `names` durable.
 pub fn Locked.sync_parents(self, names: [Text]) {
-  parents = Set.of(names.map(name => manifest.parent_of(name)))
+  parents = Set.of(names.map(name => copy paths.parent_of(name)))
   file_changes.sync_reachable(@folder, parents.keys())
 }
 
@@ -371,11 +370,6 @@ fn Locked.tree(self, name: Str) -> List<io.Entry> {
   stat = @folder.stat(name) else return []
   top = io.Entry { name: "", stat }
   if stat.kind == :folder { @folder.walk(name, _ => true) + [top] } else { [top] }
-}
-
-// The path in the cache of a file from that artifact's tree.
-fn path_of(file: io.Entry, artifact: Str) -> Text {
-  if file.name == "" { copy artifact } else { "{artifact}/{file.name}" }
 }
 
 // Every file counts, and not just the latest, since archives and builds set dates of their own.

@@ -1,6 +1,7 @@
 import file_details
 import system { FakeDisk }
 import ./fixtures { Sample, files_of }
+import ./paths
 
 with Fs, Disk, FileInfo, FileControl = FakeDisk.new()
 
@@ -113,7 +114,7 @@ test "two artifacts are refused just when removing one would take the other" {
 
   folder = io.Folder.open_or_create("cache")
   for name in [kept, stale] {
-    for above in manifest.folders_above(name) { folder.make_folders(above) }
+    for above in paths.folders_above(name) { folder.make_folders(above) }
   }
 
   // Where the names are different files, they're as alike as two files can be.

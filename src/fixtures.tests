@@ -6,7 +6,7 @@ import time
 import unix { FileControl }
 import ./cache { Artifact, Artifacts }
 import ./editor { Editor }
-import ./manifest
+import ./paths
 
 // An artifact as a test describes it.
 pub data Sample {
@@ -131,7 +131,7 @@ pub fn annotated(text: Str) -> Set<Text> {
 pub fn make_files(names: [Text]) {
   cache = io.Folder.open_or_create("cache")
   for name in names {
-    for above in manifest.folders_above(name) { cache.make_folders(above) }
+    for above in paths.folders_above(name) { cache.make_folders(above) }
     if not name.ends_with("/") { cache.save(name, "x") }
   }
 }
@@ -139,7 +139,7 @@ pub fn make_files(names: [Text]) {
 // Makes a link with exactly this target. `at` is its path in the folder "cache".
 pub fn make_link(at: Str, target: Str) {
   cache = io.Folder.open_or_create("cache")
-  for above in manifest.folders_above(at) { cache.make_folders(above) }
+  for above in paths.folders_above(at) { cache.make_folders(above) }
   cache.with_parent(at, (parent, name) => {
     expect FileControl.any_link_in(
       system.raw_name_bytes(target),

@@ -5,6 +5,7 @@ import file_details
 import io
 import system
 import ./aliases { FileId }
+import ./paths { names_in }
 
 // What an artifact's links pass through or end at.
 pub data Links {
@@ -27,18 +28,21 @@ type Follower {
   seen: Map<Text, Found?> = Map(),
 }
 
-// `paths` has the paths of each artifact's links, in the cache that was opened as `typed`.
+// `link_paths` has the paths of each artifact's links, in the cache that was opened as `typed`.
 pub fn follow(
   cache: io.Folder,
   typed: Path,
   take listed: aliases.Index,
   take dropped: aliases.Index,
-  paths: Map<Text, List<Text>>,
+  link_paths: Map<Text, List<Text>>,
 ) -> Map<Text, Links> {
-  if paths.is_empty() { return Map() }
+  if link_paths.is_empty() { return Map() }
 
   var follower = Follower { cache, tops: tops_of(typed), listed, dropped }
-  Map.of(paths.keys(), artifact => (artifact, follower.links_of(artifact, paths[artifact])))
+  Map.of(
+    link_paths.keys(),
+    artifact => (artifact, follower.links_of(artifact, link_paths[artifact])),
+  )
 }
 
 // The cache's real path, and the path as it was typed, after the working folder if it's relative.
@@ -54,9 +58,9 @@ fn tops_of(typed: Path) -> List<List<Text>> {
   [real, working + names, working[..max(working.size - ups, 0)] + names[ups..]]
 }
 
-fn Follower.links_of(edit self, artifact: Str, paths: [Text]) -> Links {
+fn Follower.links_of(edit self, artifact: Str, link_paths: [Text]) -> Links {
   var links = Links {}
-  for path in paths {
+  for path in link_paths {
     for needed in @route(path, edit links.folders) {
       if needed != artifact and not links.artifacts.has(needed) { links.artifacts[needed] = path }
     }
@@ -138,9 +142,4 @@ fn read_target(cache: io.Folder, path: Str) -> Text? {
   }
 
   system.decode_file_name(target)
-}
-
-// Returns "a", ".." and "b" for "/a/./..//b/".
-fn names_in(path: Str) -> List<Text> {
-  path.split('/').filter(name => name is not "" | ".").map(name => copy name)
 }

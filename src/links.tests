@@ -9,8 +9,8 @@ import ./fixtures {
   AgreeableUser, Node, Sample, SlowUser, list_artifacts, make_files, make_link, manifest_of,
   names_of, samples_of, with_all_inputs,
 }
-import ./manifest
 import ./session
+import ./paths
 
 with Editor = AgreeableUser {}, Fs, Disk, FileInfo, FileControl = FakeDisk.new()
 
@@ -180,7 +180,7 @@ test "however it's spelled, a target is needed just when removing the artifact w
 
   folder = io.Folder.open_or_create("cache")
   for name in [target, stale] {
-    for above in manifest.folders_above(name) { folder.make_folders(above) }
+    for above in paths.folders_above(name) { folder.make_folders(above) }
   }
 
   // Where the names are different files, they're as alike as two files can be.

@@ -18,6 +18,7 @@ import ./plan
 import ./pruning
 import ./review
 import ./session
+import ./paths
 
 // Opens a cleanup plan for a build cache in your editor, and deletes what you accept.
 data Options {
@@ -132,7 +133,7 @@ claim never uses permissions.make_writable except [Locked.remove]
 
 claim before permissions.make_writable(_, path) {
   last review.review returned :accepted(accepted)
-    and any name in accepted.deleted { cache.is_within(path, name) }
+    and any name in accepted.deleted { paths.is_within(path, name) }
 }
 
 // Folders go last, and only those that the accepted plan allows.

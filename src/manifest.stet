@@ -1,6 +1,7 @@
 // The manifest: the JSON file in which a build records each artifact of its cache.
 import json { Json }
 import system
+import ./paths
 
 pub const file_name = "manifest.json"
 
@@ -46,7 +47,10 @@ pub fn parse(source: [u8]) -> Map<Text, Entry> {
     invariant every done in document.artifacts[..at] { entries.get(done.name) == done }
     invariant every name, listed in entries { listed.name == name }
 
-    if not is_plain_path(entry.name) { fail invalid(entry, "isn't a plain path inside the cache") }
+    if not paths.is_plain_path(entry.name) {
+      fail invalid(entry, "isn't a plain path inside the cache")
+    }
+
     if entry.name.lower_ascii() == file_name { fail invalid(entry, "is the manifest itself") }
     if entries.has(entry.name) { fail invalid(entry, "is listed twice") }
     entries[entry.name] = entry
@@ -60,7 +64,7 @@ pub fn parse(source: [u8]) -> Map<Text, Entry> {
     }
 
     // Deleting the outer one would take the inner one with it, whatever the plan said.
-    if folders_above(entry.name).first_where(folder => entries.has(folder)) is some(outer) {
+    if paths.folders_above(entry.name).first_where(folder => entries.has(folder)) is some(outer) {
       fail invalid(entry, "is inside the artifact {json.quote(outer)}")
     }
   }
@@ -76,33 +80,6 @@ pub spec fn is_outermost(entries: Map<Text, Entry>, name: Text) -> Bool {
 fn invalid(entry: Entry, problem: Str) -> Invalid {
   Invalid { reason: "{json.quote(entry.name)} {problem}" }
 }
-
-// A plain path can't leave the cache, and is the only way to spell its file.
-fn is_plain_path(name: Str) -> Bool {
-  not name.has('\0') and name.split('/').all(part => part is not "" | "." | "..")
-}
-
-// Returns "a" and "a/b" for "a/b/c".
-pub fn folders_above(name: Str) -> List<Text> {
-  claim every outer: Text {
-    if name.bytes.starts_with(outer.bytes + "/") { result.has(outer) }
-  }
-
-  claim every outer in result { name.bytes.starts_with(outer.bytes + "/") }
-  claim every at in 0..result.size {
-    every later in at + 1..result.size { result[at].size < result[later].size }
-  }
-
-  var folders = List<Text>()
-  for at, byte in name.bytes {
-    if byte == '/' { folders.push(name[..at]) }
-  }
-
-  folders
-}
-
-// Returns "a/b" for "a/b/c", and "" for "a".
-pub fn parent_of(name: Str) -> Text { folders_above(name).last() else "" }
 
 // Returns a manifest that `parse` has accepted, less the entries for `names`. It belongs to the
 // build, so whatever else it records is written back as it was. This runs after the removals, and

@@ -5,8 +5,8 @@ import unix { FakeProcess, FileControl, FileInfo, Process }
 import ./cache { Cache }
 import ./editor { Editor, NotSaved }
 import ./fixtures { AgreeableUser, list_artifacts, make_link }
-import ./manifest
 import ./session
+import ./paths
 
 with Editor = AgreeableUser {},
   Process = FakeProcess.new(),
@@ -96,7 +96,7 @@ test "whatever an artifact is, it's left as it was if the folder that holds it i
   name = each("go", "go/a", "go/empty", "go/pkg", "go/pkg/soft", "go/pkg/deep", "box/tc/lib")
   list_artifacts(recent: [], stale: [name])
   cache = io.Folder.open_to_edit("cache")
-  file_details.set_metadata(cache, manifest.parent_of(name), mode: each(0o555, 0o577))
+  file_details.set_metadata(cache, paths.parent_of(name), mode: each(0o555, 0o577))
   before = all_modes()
 
   expect session.run(Cache("cache"), 30).failure is some(io.Error { reason: :denied, .. })

@@ -3,8 +3,8 @@ import file_changes
 import io
 import ./aliases { FileId }
 import ./cache { Artifacts, Locked }
-import ./manifest
 import ./review { Accepted }
+import ./paths
 
 // `path` is above a deleted artifact, and losing it takes nothing from a kept one.
 pub spec fn may_go(path: Text, artifacts: Artifacts, deleted: Set<Text>) -> Bool {
@@ -13,7 +13,7 @@ pub spec fn may_go(path: Text, artifacts: Artifacts, deleted: Set<Text>) -> Bool
 
 spec fn is_above_just_deleted(path: Text, artifacts: Artifacts, deleted: Set<Text>) -> Bool {
   (any name in deleted { name.bytes.starts_with(path.bytes + "/") })
-    and every name, _ in artifacts { deleted.has(name) or not cache.is_within(path, name) }
+    and every name, _ in artifacts { deleted.has(name) or not paths.is_within(path, name) }
 }
 
 spec fn is_linked(path: Text, artifacts: Artifacts, deleted: Set<Text>) -> Bool {
@@ -49,7 +49,7 @@ pub fn count_emptied(cache: Locked, artifacts: Artifacts, deleted: Set<Text>) ->
   var leaving = Map<FileId, Int>()
   for name in deleted {
     if artifacts[name].is_missing() { continue }
-    if folders.get(manifest.parent_of(name)) is some(parent) { leaving.increment(parent) }
+    if folders.get(paths.parent_of(name)) is some(parent) { leaving.increment(parent) }
   }
 
   var emptied = Set<FileId>()
@@ -59,7 +59,7 @@ pub fn count_emptied(cache: Locked, artifacts: Artifacts, deleted: Set<Text>) ->
     if entries > (leaving.get(id) else 0) { continue }
 
     emptied.add(id)
-    if folders.get(manifest.parent_of(path)) is some(parent) { leaving.increment(parent) }
+    if folders.get(paths.parent_of(path)) is some(parent) { leaving.increment(parent) }
   }
 
   emptied.size
@@ -88,7 +88,7 @@ fn above_deleted(artifacts: Artifacts, deleted: Set<Text>) -> Set<Text> {
 
   var folders = Set<Text>()
   for name in deleted {
-    for path in manifest.folders_above(name) {
+    for path in paths.folders_above(name) {
       if artifacts.has(path) and not deleted.has(path) { break }
       folders.add(path)
     }

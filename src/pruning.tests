@@ -9,6 +9,7 @@ import ./fixtures {
   AgreeableUser, Sample, SlowUser, folders_in_cache, list_artifacts, make_files, make_link,
 }
 import ./session
+import ./paths
 
 with Editor = AgreeableUser {}, Fs, Disk, FileInfo, FileControl = FakeDisk.new()
 
@@ -196,7 +197,7 @@ fn make_generated(contents: [Content; 7], target: TargetIndex?) {
     match contents[at] {
       :stale_file | :kept_file | :unlisted_file => make_files([name])
       :stale_folder | :kept_folder | :unlisted_folder => make_files(["{name}/"])
-      :stale_but_missing => make_files(manifest.folders_above(name).map(above => "{above}/"))
+      :stale_but_missing => make_files(paths.folders_above(name).map(above => "{above}/"))
       :nothing | :missing_with_its_folder => {}
     }
 
