@@ -26,7 +26,7 @@ pub fn remove_files(cache: Locked, accepted: Accepted) -> Report {
       and artifact.fingerprint is not none
   }
 
-  claim result.freed == result.removed.sum(name => size_of(accepted, name))
+  claim result.freed == result.removed.sum(name => artifact_size(accepted, name))
   claim every name in result.removed { Locked.remove(_, name, _) returned _ }
   claim every Locked.remove(_, name, _) returned _ { result.removed.has(name) }
   claim every Locked.remove(_, name, _) returned _ { accepted.deleted.has(name) }
@@ -74,7 +74,7 @@ pub fn remove_files(cache: Locked, accepted: Accepted) -> Report {
   report
 }
 
-spec fn size_of(accepted: Accepted, name: Text) -> Int {
+spec fn artifact_size(accepted: Accepted, name: Text) -> Int {
   if accepted.artifacts.get(name) is some(artifact) { artifact.size } else { 0 }
 }
 

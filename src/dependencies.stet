@@ -36,10 +36,11 @@ pub spec data Chain { names: List<Text> }
 
 // `name` is `first` itself, or is one of its inputs, directly or through others.
 pub spec fn leads_to(artifacts: Artifacts, first: Text, name: Text) -> Bool {
-  any chain: Chain { links(artifacts, chain, first, name) }
+  any chain: Chain { connects(artifacts, chain, first, name) }
 }
 
-pub spec fn links(artifacts: Artifacts, chain: Chain, first: Text, name: Text) -> Bool {
+// `chain` starts at `first` and ends at `name`.
+pub spec fn connects(artifacts: Artifacts, chain: Chain, first: Text, name: Text) -> Bool {
   chain.names.size > 0
     and chain.names[0] == first
     and chain.names[chain.names.size - 1] == name

@@ -38,7 +38,7 @@ pub fn review(
       and are_deletions(lines, artifacts, accepted.deleted)
       and is_asked_for(lines, accepted.deleted)
       and not accepted.deleted.has_any(changed)
-      and size_of(artifacts, accepted.deleted) >= at_least
+      and total_size(artifacts, accepted.deleted) >= at_least
   }
 
   // A plan is accepted unless it's cut short, it frees too little or a line is at fault. Just those
@@ -49,7 +49,7 @@ pub fn review(
       and every at in 0..lines.size { not is_at_fault(lines, at, artifacts, changed) })
   claim if result is :refused(_, _, frees) {
     frees >= 0 and any deleted: Set<Text> {
-      are_deletions(lines, artifacts, deleted) and frees == size_of(artifacts, deleted)
+      are_deletions(lines, artifacts, deleted) and frees == total_size(artifacts, deleted)
     }
   }
 
@@ -159,7 +159,7 @@ pub spec fn is_held(lines: [Line], artifacts: Artifacts, name: Text) -> Bool {
     }
 }
 
-pub spec fn size_of(artifacts: Artifacts, names: Set<Text>) -> Int {
+pub spec fn total_size(artifacts: Artifacts, names: Set<Text>) -> Int {
   names.keys().sum(name => if artifacts.get(name) is some(artifact) { artifact.size } else { 0 })
 }
 

@@ -22,7 +22,7 @@ pub fn run(cache: Cache, days: Size?, goal: Goal? = none, prune: Bool = false) -
 
   // No plan that falls short is carried out before the user has been shown a shortfall as large.
   claim before deletion.remove_files(_, accepted) {
-    freed = review.size_of(accepted.artifacts, accepted.deleted)
+    freed = review.total_size(accepted.artifacts, accepted.deleted)
     if goal is some(wanted) { freed >= wanted.bytes or was_told_at_most(freed, wanted) }
   }
 

@@ -22,7 +22,7 @@ spec fn is_finished(artifacts: Artifacts, deleted: Set<Text>, found: Map<Text, N
 pub proof fn leads_to_itself(artifacts: Artifacts, name: Text) {
   claim leads_to(artifacts, name, name)
 
-  prove links(artifacts, Chain { names: [name] }, name, name)
+  prove connects(artifacts, Chain { names: [name] }, name, name)
 }
 
 proof fn reason_leads_to(artifacts: Artifacts, deleted: Set<Text>, name: Text, need: Need) {
@@ -30,9 +30,9 @@ proof fn reason_leads_to(artifacts: Artifacts, deleted: Set<Text>, name: Text, n
   claim leads_to(artifacts, need.kept, name)
 
   prove every chain: Chain {
-    if links(artifacts, chain, need.kept, need.user) { leads_to(artifacts, need.kept, name) }
+    if connects(artifacts, chain, need.kept, need.user) { leads_to(artifacts, need.kept, name) }
   } by {
-    prove links(artifacts, Chain { names: chain.names + [name] }, need.kept, name)
+    prove connects(artifacts, Chain { names: chain.names + [name] }, need.kept, name)
   }
 }
 
