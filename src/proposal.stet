@@ -59,19 +59,16 @@ pub fn no_pruning(_deleted: [Text]) -> Size? { none }
 // Deletes what has been unused for `days`, unless something that's kept needs it.
 fn rows_by_age(artifacts: Artifacts, now: Moment, days: Size) -> List<Row> {
   (unused, needs) = unused_for(artifacts, now, days)
-  var rows = artifacts.map((name, artifact) => {
-    row_of(
-      if unused.has(name) { :delete } else { :keep },
-      name,
-      artifact,
-      now,
-      needs.get(name)?.kept,
-    )
-  })
+  var deleted = List<Row>(), kept = List<Row>()
+  for name, artifact in artifacts {
+    if unused.has(name) {
+      deleted.push(row_of(:delete, name, artifact, now, none))
+    } else {
+      kept.push(row_of(:keep, name, artifact, now, needs.get(name)?.kept))
+    }
+  }
 
-  // The lines that most deserve a second look come first.
-  rows.sort_by(row => (row.mark == :keep, -row.size, row.name[..]))
-  rows
+  largest_first(deleted) + largest_first(kept)
 }
 
 // The kept lines are in the order that they'd go in, so that the user can mark the next few.
@@ -88,15 +85,19 @@ fn rows_for_goal(artifacts: Artifacts, now: Moment, days: Size?, goal: Goal) -> 
     if is_deleted { deleted.extend(groups[at].names) } else { spared.extend(groups[at].names) }
   }
 
-  kept =
-    spared + largest_first(artifacts, artifacts.keys().filter(name => not unprotected.has(name)))
-  users = dependencies.later_users(artifacts, kept)
-  largest_first(artifacts, deleted).map(name => row_of(:delete, name, artifacts[name], now, none))
-    + kept.map(name => row_of(:keep, name, artifacts[name], now, users.get(name)))
+  protected = artifacts.keys().filter(name => not unprotected.has(name))
+  users = dependencies.later_users(artifacts, spared + protected)
+  largest_first(deleted.map(name => row_of(:delete, name, artifacts[name], now, none)))
+    + spared.map(name => row_of(:keep, name, artifacts[name], now, users.get(name)))
+    + largest_first(
+      protected.map(name => row_of(:keep, name, artifacts[name], now, users.get(name)))
+    )
 }
 
-fn largest_first(artifacts: Artifacts, names: [Text]) -> List<Text> {
-  names.map(name => (-artifacts[name].size, name)).sorted().map(((_, name)) => name)
+// The lines that most deserve a second look come first.
+fn largest_first(take rows: List<Row>) -> List<Row> {
+  rows.sort_by(row => (-row.size, row.name[..]))
+  rows
 }
 
 // Returns what's stale and can go, and why each of the other stale artifacts can't.
