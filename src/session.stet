@@ -1,10 +1,10 @@
 // One run of the command: propose a plan, reopen it until it's accepted, and carry it out.
 import io
-import printf
 import ./cache { Artifact, Artifacts, Cache, Locked, Scan }
 import ./deletion { Report }
 import ./editor
 import ./goal { Goal }
+import ./heading
 import ./plan
 import ./proposal { Proposal }
 import ./pruning
@@ -50,7 +50,7 @@ pub fn run(cache: Cache, days: Size?, goal: Goal? = none, prune: Bool = false) -
     // Builds go on while the editor is open, so the plan is checked against a new scan. The lock
     // lasts until the files are removed, and is released before the editor opens again.
     var (locked, scan) = scan_again(cache, shown) catch e {
-      text = plan.annotate(lines, scan_failure_heading("{e}", is_cut_short), [])
+      text = plan.annotate(lines, heading.for_failed_scan("{e}", is_cut_short), [])
       continue
     }
 
@@ -65,8 +65,8 @@ pub fn run(cache: Cache, days: Size?, goal: Goal? = none, prune: Bool = false) -
     match review.review(lines, scan.artifacts, changed, at_least, is_cut_short) {
       :accepted(accepted) => return carry_out(locked, accepted, scan.source, prune)
       :refused(annotations, warned, frees) => {
-        heading = refusal_heading(annotations.size, goal, frees, is_cut_short)
-        text = plan.annotate(lines, heading, annotations)
+        above = heading.for_refusal(annotations.size, goal, frees, is_cut_short)
+        text = plan.annotate(lines, above, annotations)
         figure = frees
         unwarned = changed.difference(warned)
       }
@@ -132,9 +132,9 @@ pub spec fn tells_at_most(text: Str, bytes: Int, goal: Goal) -> Bool {
   (any proposal.propose(_, _, _, given) returned proposed {
     given == goal and proposed.frees <= bytes and text == proposed.text()
   })
-    or any refusal_heading(_, given, frees) returned heading {
+    or any heading.for_refusal(_, given, frees) returned worded {
       given == goal and frees <= bytes and any plan.annotate(_, above, _) returned reopened {
-        above == heading and text == reopened
+        above == worded and text == reopened
       }
     }
 }
@@ -183,45 +183,4 @@ fn carry_out(cache: Locked, accepted: Accepted, source: [u8], prune: Bool = fals
   if prune and report.failure is none { report.pruned = pruning.remove_folders(cache, accepted) }
 
   report
-}
-
-// A reopened plan ends with a line break, so every heading has to say if the saved one didn't.
-const cut_warning = "The plan's final line break is missing, so its last line may be cut short."
-
-fn refusal_heading(problem_count: Size, goal: Goal?, frees: Int, is_cut_short: Bool) -> List<Text> {
-  notes = problem_count.with_noun("note", "notes")
-  cut = if is_cut_short { " {cut_warning}" } else { "" }
-  var heading: List<Text> = if problem_count > 0 {
-    [
-      "Nothing has been deleted yet.{cut} See the {notes} marked \"#! ^\" below.",
-      "Change the plan and save it again, or quit without changes to give up.",
-    ]
-  } else if is_cut_short {
-    [
-      "Nothing has been deleted yet.{cut}",
-      "Check that line. To accept the plan as it stands, delete this line and save. Or change it, or quit without changes to give up.",
-    ]
-  } else {
-    [
-      "Nothing has been deleted yet, because this plan doesn't free enough.",
-      "To accept it anyway, delete this line and save. Or change it, or quit without changes to give up.",
-    ]
-  }
-
-  if goal is some(wanted) {
-    size = printf.format_size(frees, :decimal)
-    heading.insert(1, "As it stands, it frees {size}. {wanted.describe(frees)}")
-  }
-
-  heading
-}
-
-fn scan_failure_heading(reason: Str, is_cut_short: Bool) -> List<Text> {
-  var heading: List<Text> = [
-    "Nothing has been deleted yet, because the cache couldn't be scanned: {reason}",
-    "To try again, delete this line and save. Quit without changes to give up.",
-  ]
-
-  if is_cut_short { heading.insert(1, cut_warning) }
-  heading
 }
