@@ -7,6 +7,9 @@ import unix { FileControl }
 import ./cache { Artifact, Artifacts }
 import ./editor { Editor }
 import ./paths
+import ./plan { Line }
+import ./request { Request }
+import ./review { Verdict }
 
 // An artifact as a test describes it.
 pub data Sample {
@@ -75,6 +78,14 @@ pub fn artifacts_of(samples: [Sample]) -> Artifacts {
       },
     ),
   )
+}
+
+pub const by_age = Request { days: 30, goal: none, prune: false }
+pub const with_pruning = Request { ..by_age, prune: true }
+
+// The verdict on a whole plan with no goal, if nothing has changed during the edit.
+pub fn verdict_on(lines: [Line], artifacts: Artifacts) -> Verdict {
+  review.review(lines, artifacts, changed: Set(), at_least: 0, is_cut_short: false)
 }
 
 // Generated caches have few artifacts, so that chains, diamonds and cycles are all common.

@@ -6,8 +6,8 @@ import ./cache { Cache }
 import ./editor { Editor, NotSaved }
 import ./deletion { Report }
 import ./fixtures {
-  AgreeableUser, Node, Sample, SlowUser, list_artifacts, make_files, make_link, manifest_of,
-  names_of, samples_of, with_all_inputs,
+  AgreeableUser, Node, Sample, SlowUser, by_age, list_artifacts, make_files, make_link, manifest_of,
+  names_of, samples_of, with_all_inputs, with_pruning,
 }
 import ./session
 import ./paths
@@ -16,7 +16,7 @@ with Editor = AgreeableUser {}, Fs, Disk, FileInfo, FileControl = FakeDisk.new()
 
 // Accepts the proposal, and returns what it deletes.
 fn sweep(path: Path = "cache") -> List<Text> {
-  report = session.run(Cache(path), 30)
+  report = session.run(Cache(path), by_age)
   expect report.failure is none
   report.removed.sorted()
 }
@@ -299,7 +299,7 @@ test "a link that leads somewhere needs just the artifacts that it would miss" (
 fn sweep_as(take user: SlowUser) -> (Report?, Set<Text>) {
   var slow = user
   report = with Editor = edit slow {
-    some(session.run(Cache("cache"), 30, prune: true)) catch NotSaved(_) { none }
+    some(session.run(Cache("cache"), with_pruning)) catch NotSaved(_) { none }
   }
 
   (report, slow.noted)

@@ -16,6 +16,7 @@ import ./manifest
 import ./permissions
 import ./plan
 import ./pruning
+import ./request { Request }
 import ./review
 import ./session
 import ./paths
@@ -160,10 +161,8 @@ claim never uses files except [
   editor.save_draft,
 ]
 
-fn run(cache: Cache, options: Options) -> Report {
-  with Editor = UserEditor {} {
-    session.run(cache, options.days, options.free, options.prune)
-  }
+fn run(cache: Cache, request: Request) -> Report {
+  with Editor = UserEditor {} { session.run(cache, request) }
 }
 
 // Prints the message on standard error, with any control characters escaped, and returns the code.
@@ -200,21 +199,20 @@ fn main() -> u8 {
   }
 
   // A run's goal is the one that the user gave.
-  claim before session.run(_, _, goal) {
-    last cli.read<Options> returned given and goal == given.free
+  claim before session.run(_, asked) {
+    last cli.read<Options> returned given and asked.goal == given.free
   }
 
   options = cli.read<Options>("sweep") catch e { return cli.report(e) }
   cache = Cache(options.cache.path())
+  request = Request { days: options.days, goal: options.free, prune: options.prune }
   report = {
     if options.print {
-      Console.print(
-        session.preview(cache, options.days, options.free, options.prune).trim_suffix("\n")
-      )
+      Console.print(session.preview(cache, request).trim_suffix("\n"))
       return 0
     }
 
-    run(cache, options)
+    run(cache, request)
   } catch failure {
     return match failure {
       NotSaved(e) => report_error(1, "nothing was deleted: {e.reason}")

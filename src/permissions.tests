@@ -4,7 +4,7 @@ import system { FakeDisk }
 import unix { FakeProcess, FileControl, FileInfo, Process }
 import ./cache { Cache }
 import ./editor { Editor, NotSaved }
-import ./fixtures { AgreeableUser, list_artifacts, make_link }
+import ./fixtures { AgreeableUser, by_age, list_artifacts, make_link }
 import ./session
 import ./paths
 
@@ -19,7 +19,7 @@ test "a toolchain with a read-only folder goes whole" {
 
   file_details.chmod("cache/go/pkg", 0o555)
   list_artifacts(recent: [], stale: ["go"])
-  report = session.run(Cache("cache"), 30)
+  report = session.run(Cache("cache"), by_age)
 
   expect report.summary() == "Deleted 1 artifact and freed 10 bytes."
   expect report.failure is none and not Fs.is_folder("cache/go")
@@ -72,7 +72,7 @@ test "whatever its folders' modes, an artifact goes whole, and no other mode cha
 ) {
   make_cache(modes)
   before = all_modes()
-  report = session.run(Cache("cache"), 30)
+  report = session.run(Cache("cache"), by_age)
 
   after = all_modes()
   expect after.filter((path, _) => not is_stale(path))
@@ -99,7 +99,7 @@ test "whatever an artifact is, it's left as it was if the folder that holds it i
   file_details.set_metadata(cache, paths.parent_of(name), mode: each(0o555, 0o577))
   before = all_modes()
 
-  expect session.run(Cache("cache"), 30).failure is some(io.Error { reason: :denied, .. })
+  expect session.run(Cache("cache"), by_age).failure is some(io.Error { reason: :denied, .. })
   expect all_modes() == before
 }
 
@@ -108,7 +108,7 @@ test "no mode changes unless a plan is accepted" (modes: [Mode; 9]) {
   before = all_modes()
   Editor.open.answer_next(each(:failed("quit"), :closed("delete go\ndelete ghost\n")))
 
-  expect session.run(Cache("cache"), 30) fails NotSaved { .. }
+  expect session.run(Cache("cache"), by_age) fails NotSaved { .. }
   expect all_modes() == before
 }
 

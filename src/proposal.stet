@@ -4,6 +4,7 @@ import ./cache { Artifact, Artifacts }
 import ./dependencies { Need }
 import ./goal { Goal }
 import ./plan { Mark }
+import ./request { Request }
 import ./selection
 
 const default_days = 30
@@ -23,26 +24,25 @@ pub fn Proposal.text(self) -> Text { "{instructions}\n{@body}" }
 
 data Row { mark: Mark, name: Text, size: Size, reason: Text }
 
-// `days` is as the user gave it. If they didn't, age protects nothing from a goal.
-// `count_emptied` says how many folders those deletions would empty, or none without --prune.
+// `count_emptied` says how many folders those deletions would empty.
 pub fn propose(
   artifacts: Artifacts,
   now: Moment,
-  days: Size?,
-  goal: Goal? = none,
-  count_emptied: fn([Text]) -> Size? = no_pruning,
+  request: Request,
+  count_emptied: fn([Text]) -> Size,
 ) -> Proposal {
-  rows = if goal is some(wanted) {
-    rows_for_goal(artifacts, now, days, wanted)
+  rows = if request.goal is some(goal) {
+    rows_for_goal(artifacts, now, request.days, goal)
   } else {
-    rows_by_age(artifacts, now, days else default_days)
+    rows_by_age(artifacts, now, request.days else default_days)
   }
 
   deleted = rows.filter(row => row.mark == :delete)
   frees = deleted.sum(row => row.size)
   var body = "# {summary(deleted.size, rows.size, frees)}\n"
-  if goal is some(wanted) { body.add("# {wanted.describe(frees)}\n") }
-  if count_emptied(deleted.map(row => row.name)) is some(count) {
+  if request.goal is some(goal) { body.add("# {goal.describe(frees)}\n") }
+  if request.prune {
+    count = count_emptied(deleted.map(row => row.name))
     body.add("# Empty folders to remove: {count.with_commas()}.\n")
   }
 
@@ -53,8 +53,6 @@ pub fn propose(
 
   Proposal { body, frees }
 }
-
-pub fn no_pruning(_deleted: [Text]) -> Size? { none }
 
 // Deletes what has been unused for `days`, unless something that's kept needs it.
 fn rows_by_age(artifacts: Artifacts, now: Moment, days: Size) -> List<Row> {

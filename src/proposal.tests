@@ -1,8 +1,16 @@
-import ./fixtures { Node, Sample, artifacts_of, project, samples_of, with_all_inputs }
+import ./fixtures {
+  Node, Sample, artifacts_of, by_age, project, samples_of, with_all_inputs, with_pruning,
+}
 import ./goal_model { WorldGoal, World, now }
 
+fn proposal_by_age(artifacts: Artifacts, days: Size = 30) -> Proposal {
+  propose(artifacts, Clock.now(), Request { ..by_age, days }, never_counted)
+}
+
+fn never_counted(_deleted: [Text]) -> Size { panic("folders are only counted with --prune") }
+
 fn decision_lines(artifacts: Artifacts, days: Size = 30) -> List<Text> {
-  plan.read(propose(artifacts, Clock.now(), days).text())
+  plan.read(proposal_by_age(artifacts, days).text())
     .filter(line => line.meaning != :comment)
     .map(line => line.text.words().list().join(" "))
 }
@@ -15,8 +23,7 @@ test "each artifact gets a mark and a reason, with the largest deletions first" 
     "keep obj/lib # 300 B, unused for 100 days, but needed by app",
     "keep app # 20 B, unused for 1 day",
   ]
-  expect propose(artifacts_of(project), Clock.now(), 30).body
-    .contains("deletes 2 of 5 and frees 57 B.")
+  expect proposal_by_age(artifacts_of(project)).body.contains("deletes 2 of 5 and frees 57 B.")
 }
 
 test "an artifact is stale after exactly that many days" {
@@ -45,7 +52,7 @@ test "it keeps just what's recent and what that needs" (
   edges: List<(Node, Node)>,
   recent: List<Node>,
 ) {
-  text = propose(artifacts_of(samples_of(edges, recent)), Clock.now(), 30).text()
+  text = proposal_by_age(artifacts_of(samples_of(edges, recent))).text()
   decisions = plan.read(text).map(line => line.meaning).filter(meaning => meaning != :comment)
 
   needed = with_all_inputs(edges, recent)
@@ -60,7 +67,8 @@ type Days = Int where 0 <= it <= 4
 data Listed { mark: Mark, node: Node, needed_by: Node? }
 
 fn lines_for_goal(world: World, days: Days?, bytes: Int) -> List<Listed> {
-  plan.read(propose(world.artifacts(), now, days, Goal { bytes }).text()).filter_map(line => {
+  request = Request { days, goal: Goal { bytes }, prune: false }
+  plan.read(propose(world.artifacts(), now, request, never_counted).text()).filter_map(line => {
     :decision(mark, name) = line.meaning else return none
     Listed {
       mark,
@@ -116,6 +124,6 @@ test "a proposal meets the goal if any plan can, and nothing in it could be spar
 }
 
 test "the count of empty folders has commas" {
-  expect propose(Map(), Clock.now(), 30, count_emptied: _ => 13_422).body
+  expect propose(Map(), Clock.now(), with_pruning, count_emptied: _ => 13_422).body
     == "# As proposed, it deletes 0 of 0 and frees 0 B.\n# Empty folders to remove: 13,422.\n\n"
 }

@@ -7,6 +7,7 @@ import ./deletion { Report }
 import ./editor { Editor }
 import ./fixtures {
   AgreeableUser, Sample, SlowUser, folders_in_cache, list_artifacts, make_files, make_link,
+  with_pruning,
 }
 import ./session
 import ./paths
@@ -14,7 +15,7 @@ import ./paths
 with Editor = AgreeableUser {}, Fs, Disk, FileInfo, FileControl = FakeDisk.new()
 
 fn prune() -> Report {
-  report = session.run(Cache("cache"), 30, prune: true)
+  report = session.run(Cache("cache"), with_pruning)
   expect report.failure is none
   report
 }
@@ -95,7 +96,7 @@ test "no folder goes if a removal fails" {
   make_files(["a/old", "b/old", "c/old"])
   list_artifacts(recent: [], stale: ["a/old", "b/old", "c/old"])
   file_details.chmod("cache/b", 0o555)
-  report = session.run(Cache("cache"), 30, prune: true)
+  report = session.run(Cache("cache"), with_pruning)
 
   expect report.removed.size == 1 and report.failure is some(io.Error { reason: :denied, .. })
   expect report.pruned == 0 and folders_in_cache() == ["a", "b", "c"]

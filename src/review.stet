@@ -29,8 +29,8 @@ pub fn review(
   lines: [Line],
   artifacts: Artifacts,
   changed: Set<Text>,
-  at_least: Int = 0,
-  is_cut_short: Bool = false,
+  at_least: Int,
+  is_cut_short: Bool,
 ) -> Verdict {
   claim if result is :accepted(accepted) {
     identical(accepted.artifacts, artifacts)
@@ -108,11 +108,12 @@ pub proof fn untouched_line_keeps_its_decision(
   artifacts: Artifacts,
   changed: Set<Text>,
   at_least: Int,
+  is_cut_short: Bool,
 ) {
   require saved.lines().has(line.text)
   claim if line.meaning is :decision(mark, name)
       and plan.read(saved) returns lines
-      and review(lines, artifacts, changed, at_least) returns :accepted(accepted) {
+      and review(lines, artifacts, changed, at_least, is_cut_short) returns :accepted(accepted) {
     accepted.marked.has(name) == (mark == :delete)
       and accepted.deleted.has(name) == (mark == :delete and not is_held(lines, artifacts, name))
   }

@@ -1,10 +1,10 @@
-import ./fixtures { Node, artifacts_of, names_of, project, samples_of, with_all_inputs }
+import ./fixtures { Node, artifacts_of, names_of, project, samples_of, verdict_on, with_all_inputs }
 import ./plan { Mark }
 
 // Returns the plan as it would be reopened, or else the names that it deletes.
 fn outcome(text: Str) -> Text {
   lines = plan.read(text)
-  match review(lines, artifacts_of(project), Set()) {
+  match verdict_on(lines, artifacts_of(project)) {
     :accepted(accepted) => "deletes {accepted.deleted.keys().join(" ")}"
     :refused(annotations, _, _) => plan.annotate(lines, [], annotations)
   }
@@ -34,7 +34,7 @@ test "the note names a link, unless the manifest explains the need too" {
     Map.of_pairs([("obj/lib", "app/lib"), ("bundle", "app/my bundle")])
   artifacts["obj/lib"].links.artifacts["obj/old"] = "obj/lib"
   lines = plan.read("keep app\ndelete obj/lib\ndelete bundle\ndelete obj/old\ndelete cc")
-  :refused(annotations, _, _) = review(lines, artifacts, Set()) else panic("app needs them all")
+  :refused(annotations, _, _) = verdict_on(lines, artifacts) else panic("app needs them all")
 
   expect plan.annotate(lines, [], annotations) == """
     keep app
@@ -82,7 +82,7 @@ test "verdicts match a simple model" (edges: List<(Node, Node)>, kept: List<Node
   deleted = Node.all.filter(node => not kept.has(node))
   needed = with_all_inputs(edges, kept)
   in_the_way = deleted.filter(node => needed.has(node))
-  match review(lines, artifacts_of(samples_of(edges)), Set()) {
+  match verdict_on(lines, artifacts_of(samples_of(edges))) {
     :accepted(accepted) => expect in_the_way.is_empty() and accepted.deleted == names_of(deleted)
     :refused(annotations, _, _) => expect not in_the_way.is_empty()
       and annotations.map(annotation => annotation.at).sorted() == in_the_way.map(node => Int(node))
@@ -91,8 +91,13 @@ test "verdicts match a simple model" (edges: List<(Node, Node)>, kept: List<Node
 
 test "the warning about a change says what really spares the artifact" {
   lines = plan.read("delete bundle")
-  :refused(annotations, _, _) =
-    review(lines, artifacts_of(project), Set.of(["bundle"])) else panic("bundle has changed")
+  :refused(annotations, _, _) = review(
+    lines,
+    artifacts_of(project),
+    Set.of(["bundle"]),
+    at_least: 0,
+    is_cut_short: false,
+  ) else panic("bundle has changed")
   reopened = plan.annotate(lines, [], annotations)
 
   expect outcome("{reopened}# The note is still there.") == "deletes bundle"
@@ -102,11 +107,13 @@ test "the warning about a change says what really spares the artifact" {
 
 test "a refusal says what the delete lines come to, with each artifact counted by its first line" {
   lines = plan.read("delete cc\ndelete cc\ndelete ghost\nkeep app\ndelete app\ndelete bundle")
-  expect review(lines, artifacts_of(project), Set()) is :refused(_, _, 4050)
+  expect verdict_on(lines, artifacts_of(project)) is :refused(_, _, 4050)
 }
 
 test "a plan that frees too little is refused, with no line annotated" {
   lines = plan.read("delete bundle")
-  expect review(lines, artifacts_of(project), Set(), at_least: 50) is :accepted(_)
-  expect review(lines, artifacts_of(project), Set(), at_least: 51) is :refused([], _, 50)
+  expect review(lines, artifacts_of(project), Set(), at_least: 50, is_cut_short: false)
+    is :accepted(_)
+  expect review(lines, artifacts_of(project), Set(), at_least: 51, is_cut_short: false)
+    is :refused([], _, 50)
 }

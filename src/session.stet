@@ -8,9 +8,10 @@ import ./heading
 import ./plan
 import ./proposal { Proposal }
 import ./pruning
+import ./request { Request }
 import ./review { Accepted }
 
-pub fn run(cache: Cache, days: Size?, goal: Goal? = none, prune: Bool = false) -> Report {
+pub fn run(cache: Cache, request: Request) -> Report {
   claim if deletion.remove_files called { succeeds and is_report_of_removals(result) }
 
   // A plan that's refused is reopened, and one that's accepted is carried out.
@@ -18,15 +19,15 @@ pub fn run(cache: Cache, days: Size?, goal: Goal? = none, prune: Bool = false) -
   claim after review.review returned :accepted(_) { deletion.remove_files called }
 
   // A plan is asked to free the goal, or what the latest figure said if that's less.
-  claim before review.review(_, _, _, at_least) { is_least_to_free(at_least, goal) }
+  claim before review.review(_, _, _, at_least) { is_least_to_free(at_least, request.goal) }
 
   // No plan that falls short is carried out before the user has been shown a shortfall as large.
   claim before deletion.remove_files(_, accepted) {
     freed = review.total_size(accepted.artifacts, accepted.deleted)
-    if goal is some(wanted) { freed >= wanted.bytes or was_told_at_most(freed, wanted) }
+    if request.goal is some(wanted) { freed >= wanted.bytes or was_told_at_most(freed, wanted) }
   }
 
-  var (shown, proposed) = first_proposal(cache, days, goal, prune)
+  var (shown, proposed) = first_proposal(cache, request)
   if shown.is_empty() { return Report {} }
 
   var text = proposed.text()
@@ -34,11 +35,14 @@ pub fn run(cache: Cache, days: Size?, goal: Goal? = none, prune: Bool = false) -
   var unwarned = Set<Text>()   // what has changed during the edit, and the user hasn't been told of
   loop {
     invariant Locked.remove never called
-    invariant if goal is some(wanted) {
+    invariant if request.goal is some(wanted) {
       was_told_at_most(figure, wanted) or tells_at_most(text, figure, wanted)
     }
 
-    invariant if goal is some(wanted) { is_least_to_free(min(wanted.bytes, figure), goal) }
+    invariant if request.goal is some(wanted) {
+      is_least_to_free(min(wanted.bytes, figure), request.goal)
+    }
+
     invariant every name, artifact in shown {
       artifact.fingerprint is none or unwarned.has(name) or was_shown(name, artifact)
     }
@@ -61,11 +65,11 @@ pub fn run(cache: Cache, days: Size?, goal: Goal? = none, prune: Bool = false) -
     }
 
     // It may only fall short by as much as the user has been shown.
-    at_least = if goal is some(wanted) { min(wanted.bytes, figure) } else { 0 }
+    at_least = if request.goal is some(wanted) { min(wanted.bytes, figure) } else { 0 }
     match review.review(lines, scan.artifacts, changed, at_least, is_cut_short) {
-      :accepted(accepted) => return carry_out(locked, accepted, scan.source, prune)
+      :accepted(accepted) => return carry_out(locked, accepted, scan.source, request.prune)
       :refused(annotations, warned, frees) => {
-        above = heading.for_refusal(annotations.size, goal, frees, is_cut_short)
+        above = heading.for_refusal(annotations.size, request.goal, frees, is_cut_short)
         text = plan.annotate(lines, above, annotations)
         figure = frees
         unwarned = changed.difference(warned)
@@ -77,11 +81,11 @@ pub fn run(cache: Cache, days: Size?, goal: Goal? = none, prune: Bool = false) -
 }
 
 // The proposal that a run would open with, less its instructions.
-pub fn preview(cache: Cache, days: Size?, goal: Goal? = none, prune: Bool = false) -> Text {
+pub fn preview(cache: Cache, request: Request) -> Text {
   claim never uses files except [files.read, io.Folder.open_to_edit, io.Folder.lock]
   claim never uses editor.Editor
 
-  first_proposal(cache, days, goal, prune).1.body
+  first_proposal(cache, request).1.body
 }
 
 // `report` is that of the removals, and has a failure unless the manifest was then updated.
@@ -129,8 +133,8 @@ pub spec fn was_told_at_most(bytes: Int, goal: Goal) -> Bool {
 }
 
 pub spec fn tells_at_most(text: Str, bytes: Int, goal: Goal) -> Bool {
-  (any proposal.propose(_, _, _, given) returned proposed {
-    given == goal and proposed.frees <= bytes and text == proposed.text()
+  (any proposal.propose(_, _, given) returned proposed {
+    given.goal == goal and proposed.frees <= bytes and text == proposed.text()
   })
     or any heading.for_refusal(_, given, frees) returned worded {
       given == goal and frees <= bytes and any plan.annotate(_, above, _) returned reopened {
@@ -141,7 +145,7 @@ pub spec fn tells_at_most(text: Str, bytes: Int, goal: Goal) -> Bool {
 
 // The user has seen the artifact in this state: in the proposal, or in a warning that it changed.
 pub spec fn was_shown(name: Text, artifact: Artifact) -> Bool {
-  (any proposal.propose(artifacts, _, _, _) returned _ {
+  (any proposal.propose(artifacts, _, _) returned _ {
     cache.is_unchanged(artifacts.get(name), artifact)
   })
     or any review.review(_, artifacts, _) returned :refused(_, warned, _) {
@@ -150,15 +154,11 @@ pub spec fn was_shown(name: Text, artifact: Artifact) -> Bool {
 }
 
 // The lock is held until the folders have been counted, so that they're as the scan found them.
-fn first_proposal(cache: Cache, days: Size?, goal: Goal?, prune: Bool) -> (Artifacts, Proposal) {
+fn first_proposal(cache: Cache, request: Request) -> (Artifacts, Proposal) {
   locked = cache.lock()
   artifacts = locked.scan().artifacts
-  proposed = proposal.propose(artifacts, Clock.now(), days, goal, deleted => {
-    if prune {
-      some(pruning.count_emptied(locked, artifacts, Set.of(deleted)))
-    } else {
-      none
-    }
+  proposed = proposal.propose(artifacts, Clock.now(), request, deleted => {
+    pruning.count_emptied(locked, artifacts, Set.of(deleted))
   })
 
   (artifacts, proposed)
@@ -172,7 +172,7 @@ fn scan_again(cache: Cache, shown: Artifacts) -> (Locked, Scan) {
 }
 
 // If this stops partway, the manifest is left as it was, and the next run finds what's missing.
-fn carry_out(cache: Locked, accepted: Accepted, source: [u8], prune: Bool = false) -> Report {
+fn carry_out(cache: Locked, accepted: Accepted, source: [u8], prune: Bool) -> Report {
   claim is_report_of_removals(result)
 
   var report = deletion.remove_files(cache, accepted)

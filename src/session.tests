@@ -3,8 +3,8 @@ import io
 import system { FakeDisk }
 import ./editor { Editor, NotSaved }
 import ./fixtures {
-  Node, Sample, SlowUser, annotated, artifacts_of, files_of, names_of, project, samples_of,
-  with_all_inputs,
+  Node, Sample, SlowUser, annotated, artifacts_of, by_age, files_of, names_of, project, samples_of,
+  verdict_on, with_all_inputs, with_pruning,
 }
 import ./goal_model
 
@@ -35,7 +35,7 @@ const accept: Turn = [("# To accept this plan as it stands, delete this line and
 fn play(turns: [Turn]) -> List<Text> {
   Fs.files = files_of(project)
   Editor.turns = copy turns
-  report = run(Cache("cache"), 30)
+  report = run(Cache("cache"), by_age)
   expect report.failure is none
   expect Set.of(report.removed) == gone() and listed() == names(project).difference(gone())
   expect report.freed == size_of(gone())
@@ -105,7 +105,7 @@ fn has_saved_a_good_plan() -> Bool {
   call = Editor.open.calls.last() else return false
   call.result is some(:closed(saved))
     and saved != call.args.text
-    and review.review(plan.read(saved), artifacts_of(project), Set()) is :accepted(_)
+    and verdict_on(plan.read(saved), artifacts_of(project)) is :accepted(_)
 }
 
 test "no file is removed before a plan is saved that passes the checks" {
@@ -124,7 +124,7 @@ test "a removal that fails spares that artifact's inputs, and isn't counted" {
   Fs.files = files_of(project)
   Editor.turns = [[("keep  ", "delete")]]
   file_details.chmod("cache/obj", 0o555)
-  report = run(Cache("cache"), 30)
+  report = run(Cache("cache"), by_age)
 
   expect report.failure is some(io.Error { reason: :denied, .. })
   expect not gone().is_empty() and not gone().has("cc")
@@ -138,7 +138,7 @@ test "a folder that's only partly removed isn't counted, and stays in the manife
   for name in ["a", "bin/b", "z"] { Fs.files["cache/tools/{name}"] = "123".bytes }
   Editor.turns = [accept]
   Fs.failing_changes = [4]  // By then some of its files have gone.
-  report = run(Cache("cache"), 30)
+  report = run(Cache("cache"), by_age)
 
   expect report.failure is some(io.Error { reason: :other, .. })
   expect report.partly_removed == "tools"
@@ -150,7 +150,7 @@ test "an artifact that was already missing frees nothing, and leaves the manifes
   Fs.files = files_of(project)
   Fs.files.swap_remove("cache/bundle")
   Editor.turns = [accept]
-  expect run(Cache("cache"), 30).summary()
+  expect run(Cache("cache"), by_age).summary()
     == "Deleted 1 artifact and freed 7 bytes. Already missing: 1."
   expect listed() == Set.of(["cc", "obj/lib", "app"])
 }
@@ -168,9 +168,9 @@ test "a manifest that a build changes during the deletions isn't overwritten" {
   newer = fixtures.manifest_of(project + [Sample { name: "new" }])
   io.save("cache/manifest.json", newer)
 
-  :accepted(accepted) = review.review(plan.read("delete bundle"), scan.artifacts, Set())
-    else panic("nothing needs bundle")
-  report = carry_out(locked, accepted, scan.source)
+  :accepted(accepted) =
+    verdict_on(plan.read("delete bundle"), scan.artifacts) else panic("nothing needs bundle")
+  report = carry_out(locked, accepted, scan.source, prune: false)
   expect report.freed == 0 and report.failure is some(io.Error { reason: :changed, .. })
   expect gone().is_empty()
   expect io.read_text("cache/manifest.json") == newer
@@ -207,7 +207,7 @@ test "whole sessions match a simple model" (
   samples = samples_of(edges, recent)
   Fs.files = files_of(samples)
   Editor.rounds = copy rounds
-  report = some(run(Cache("cache"), 30)) catch NotSaved(_) { none }
+  report = some(run(Cache("cache"), by_age)) catch NotSaved(_) { none }
 
   var kept = with_all_inputs(edges, recent)
   for round, flips in rounds {
@@ -240,7 +240,13 @@ test "whole sessions with a goal match a simple model" (
   samples = samples_of(edges)
   Fs.files = files_of(samples)
   Editor.rounds = copy rounds
-  report = some(run(Cache("cache"), none, Goal { bytes })) catch NotSaved(_) { none }
+  report = some(run(Cache("cache"), Request {
+    days: none,
+    goal: Goal { bytes },
+    prune: false,
+  })) catch NotSaved(_) {
+    none
+  }
 
   var deleted = Node.all.filter(node => shown(0).contains("\ndelete {node.name} "))
   var shortfall_shown = max(bytes - deleted.sum(node => 1 << Int(node)), 0)
@@ -303,7 +309,7 @@ test "a build that ends during the last scan keeps its input, and the plan reope
   Editor.turns = [accept]
   manifest = fixtures.manifest_of(project + [Sample { name: "new", inputs: ["bundle"] }])
   with Fs = BuildDuringScan { manifest } {
-    _ = run(Cache("cache"), 30) catch NotSaved(_) {}
+    _ = run(Cache("cache"), by_age) catch NotSaved(_) {}
   }
 
   expect gone().is_empty()
@@ -365,13 +371,13 @@ fn build(work: Work, target: Str) {
 test "what a build touches between two removals is neither removed nor counted" {
   Fs.files = files_of(project)
   Editor.turns = [[("keep  ", "delete")], [("keep  ", "delete")]]
-  order = run(Cache("cache"), 30).removed
+  order = run(Cache("cache"), by_age).removed
 
   Fs.files = files_of(project)
   done = each(1..project.size)
   (work, target) = (each(Work.all), each(order[done..]))
   report = with FileControl = BuildDuringRemovals { removals_left: done, work, target } {
-    run(Cache("cache"), 30)
+    run(Cache("cache"), by_age)
   }
 
   expect report.failure is some(io.Error { reason: :changed, .. })
@@ -384,7 +390,7 @@ test "a manifest that a build changes after the last removal isn't overwritten" 
   Fs.files = files_of(project)
   Editor.turns = [accept]
   report = with FileControl = BuildDuringRemovals { removals_left: 2, work: :needs, target: "cc" } {
-    run(Cache("cache"), 30)
+    run(Cache("cache"), by_age)
   }
 
   expect report.freed == 57 and report.failure is some(io.Error { reason: :changed, .. })
@@ -395,7 +401,7 @@ test "a kept file isn't deleted with a folder that takes its place in the manife
   Fs.files = files_of([Sample { name: "tools/cc" }])
   user = SlowUser { plan: "keep tools/cc\ndelete tools\n", listed: [Sample { name: "tools" }] }
   with Editor = take user {
-    _ = run(Cache("cache"), 30) catch NotSaved(_) {}
+    _ = run(Cache("cache"), by_age) catch NotSaved(_) {}
   }
 
   expect Fs.files.has("cache/tools/cc")
@@ -412,7 +418,7 @@ test "however the manifest is regrouped, a deletion is refused just if it would 
 
   user = SlowUser { plan: "{mark} {earlier}\ndelete {later}\n", listed: [Sample { name: later }] }
   with Editor = take user {
-    _ = run(Cache("cache"), 30) catch NotSaved(_) {}
+    _ = run(Cache("cache"), by_age) catch NotSaved(_) {}
   }
 
   kept = Set.of(files.filter(name => mark != "delete" and "{name}/".starts_with("{earlier}/")))
@@ -427,7 +433,7 @@ test "a plan that falls short reopens once, and says by how much" {
     [("delete bundle", "keep bundle"), ("delete obj/old", "keep obj/old")],
     [("#! To accept it anyway", "#!")],
   ]
-  expect run(Cache("cache"), 30, Goal { bytes: 55 }).removed == []
+  expect run(Cache("cache"), Request { ..by_age, goal: Goal { bytes: 55 } }).removed == []
   expect shown(1).starts_with("""
     #! Nothing has been deleted yet, because this plan doesn't free enough.
     #! As it stands, it frees 0 B. That's 55 B short of the goal of 55 B.
@@ -439,7 +445,7 @@ test "a plan that falls short reopens once, and says by how much" {
 test "the count of empty folders isn't updated when the plan reopens" {
   Fs.files = files_of([Sample { name: "obj/old" }])
   Editor.turns = [[("delete obj/old", "typo\nkeep obj/old")], [("typo\n", "")]]
-  expect run(Cache("cache"), 30, prune: true).summary() == "Deleted 0 artifacts and freed 0 bytes."
+  expect run(Cache("cache"), with_pruning).summary() == "Deleted 0 artifacts and freed 0 bytes."
   expect shown(1).lines().filter(line => line.contains("folders"))
     == ["# Empty folders to remove: 1."]
 }
@@ -448,7 +454,7 @@ test "no folder goes if the manifest's update fails" {
   Fs.files = files_of([Sample { name: "obj/old" }])
   Editor.turns = [accept]
   report = with FileControl = BuildDuringRemovals { removals_left: 1, work: :needs, target: "cc" } {
-    run(Cache("cache"), 30, prune: true)
+    run(Cache("cache"), with_pruning)
   }
 
   expect report.removed == ["obj/old"] and report.failure is some(io.Error { reason: :changed, .. })
@@ -460,7 +466,7 @@ test "wherever a save is cut, only whole lines are carried out" {
   whole = "# mine\ndelete abc # old\r\n#! ^ a note\nkeep a\n\ndelete \"ab\"\n"
   saved = whole[..each(0..=whole.size)]
   Editor.open.answer_next(:closed(saved))
-  report = some(run(Cache("cache"), 30)) catch NotSaved(_) { none }
+  report = some(run(Cache("cache"), by_age)) catch NotSaved(_) { none }
 
   removed = ["a", "ab", "abc"].filter(name => not Fs.files.has("cache/{name}"))
   if saved == "" or saved.ends_with("\n") {
