@@ -45,6 +45,20 @@ test "names that differ in case are refused only where they overlap" {
   if ignores_case { expect scan() fails manifest.Invalid { .. } } else { expect scan().size == 2 }
 }
 
+test "of several overlaps, the first to be found is named" {
+  Fs.ignores_case = true
+  fixtures.make_files(["a/bin/cc", "a/bin/ld", "b/cc", "f"])
+  (names, pair): (List<Text>, Text) = each(
+    (["a", "b", "B", "A"], `"b" and "B"`),
+    (["f", "F", "a", "A/bin", "B", "b"], `"B" and "b"`),
+    (["f", "F", "B", "a/bin/ld", "b/cc", "a/bin/cc", "A"], `"a/bin/ld" and "A"`),
+    (["F", "f"], `"F" and "f"`),
+  )
+
+  fixtures.list_artifacts(recent: [], stale: names)
+  expect scan() fails manifest.Invalid { reason: "{pair} overlap on this disk" }
+}
+
 test "a folder counts as changed when anything in it does, even at the same size" {
   Fs.files = files_of([Sample { name: "tools" }, Sample { name: "other" }])
   Fs.files.swap_remove("cache/tools")
