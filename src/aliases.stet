@@ -12,29 +12,23 @@ pub type FileId = (Int, Int)
 
 pub fn id_of(stat: io.Stat) -> FileId { (stat.device, stat.inode) }
 
-// A cache's artifacts, by what they are on the disk.
+// Some of a cache's artifacts, by what they are on the disk.
 pub type Index {
-  names: Set<Text>,
-  owners: Map<FileId, Text>,       // the artifacts that are folders
-  files: Map<FileId, List<Text>>,  // the others, and the manifest
-  folders: Map<Text, FileId>,      // those that lead to an artifact, with "" for the cache itself
+  pub readonly names: Set<Text>,
+  owners: Map<FileId, List<Text>>,  // the artifacts that are folders
+  files: Map<FileId, List<Text>>,   // the others, and the manifest
+  folders: Map<Text, FileId>,       // those that lead to an artifact, with "" for the cache itself
   listings: Map<Text, Set<Text>> = Map(),
 }
 
-// Fails if removing one of `names` would take another of them, or the manifest, unless they
-// `may_overlap`, as artifacts that are never removed can.
-pub fn index(cache: io.Folder, names: [Text], may_overlap: Bool = false) -> Index {
-  var owners = Map<FileId, Text>()
-  var files = Map<FileId, List<Text>>()
+pub fn index(cache: io.Folder, names: [Text]) -> Index {
+  claim if succeeds { result.names == Set.of(names) }
+
+  var owners = Map<FileId, List<Text>>(), files = Map<FileId, List<Text>>()
   for name in names + [copy manifest.file_name] {
     stat = cache.stat(name) else continue
-    if stat.kind != :folder {
-      files.get_or_insert(id_of(stat), []).push(name)
-      continue
-    }
-
-    if owners.get(id_of(stat)) is some(other) and not may_overlap { fail overlap(other, name) }
-    owners[id_of(stat)] = name
+    edit alike = if stat.kind == :folder { owners } else { files }
+    alike.get_or_insert(id_of(stat), []).push(name)
   }
 
   var folders = Map<Text, FileId>()
@@ -42,15 +36,38 @@ pub fn index(cache: io.Folder, names: [Text], may_overlap: Bool = false) -> Inde
     for above in paths.folders_above(name) + [""] {
       if folders.has(above) { continue }
       stat = cache.stat(above) else continue
-      if owners.get(id_of(stat)) is some(outer) and not may_overlap { fail overlap(name, outer) }
       folders[above] = id_of(stat)
     }
   }
 
-  groups = files.values().filter(alike => alike.size > 1)
-  var found = Index { names: Set.of(names), owners, files, folders }
-  if not may_overlap { found.refuse_unless_hard_links(cache, groups) }
-  found
+  Index { names: Set.of(names), owners, files, folders }
+}
+
+// Fails if removing one of the artifacts would take another of them, or the manifest.
+pub fn Index.refuse_overlaps(edit self, cache: io.Folder) {
+  @refuse_shared_folders()
+  @refuse_nested_artifacts()
+  @refuse_unless_hard_links(cache, shared(@files))
+}
+
+// Each group of several names for one file or folder.
+fn shared(names: Map<FileId, List<Text>>) -> List<List<Text>> {
+  names.filter_map((_, alike) => if alike.size > 1 { some(alike) } else { none })
+}
+
+// This names the first artifact that is the same folder as one before it.
+fn Index.refuse_shared_folders(self) {
+  first = shared(@owners).min_by(alike => @names.position(alike[1]) else @names.size) else return
+  fail overlap(first[0], first[1])
+}
+
+fn Index.refuse_nested_artifacts(self) {
+  for folder, id in @folders {
+    outer = @owners.get(id) else continue
+    inner = @names.keys().first_where(name => folder == "" or name.starts_with("{folder}/"))
+      else manifest.file_name
+    fail overlap(inner, outer[0])
+  }
 }
 
 // Each of `groups` has several names for one file. Those can be removed one at a time if they're in
@@ -77,7 +94,9 @@ fn Index.refuse_unless_hard_links(edit self, cache: io.Folder, groups: [List<Tex
 // spelling of one of several hard links in a folder, there's no telling which, so it's all of them.
 pub fn Index.artifacts_at(edit self, cache: io.Folder, path: Str, stat: io.Stat) -> List<Text> {
   if @names.has(path) { return [copy path] }
-  if @owners.get(id_of(stat)) is some(owner) { return [owner] }
+
+  // Only dropped artifacts can share a folder, and then the last of them stands for it.
+  if @owners.get(id_of(stat)) is some(owners) { return copy owners.last_items(1) }
 
   alike = @files.get(id_of(stat)) else return []
   folder = cache.stat(parent_of(path)).map(parent => id_of(parent))

@@ -198,8 +198,9 @@ pub fn Locked.scan(self, earlier: [Text] = []) -> Scan {
     add_link_paths(edit link_paths, name, files)
   }
 
-  dropped = aliases.index(@folder, left_behind.keys(), may_overlap: true)
-  index = aliases.index(@folder, artifacts.keys())
+  dropped = aliases.index(@folder, left_behind.keys())
+  var index = aliases.index(@folder, artifacts.keys())
+  index.refuse_overlaps(@folder)
   found = links.follow(@folder, @cache.path, index, dropped, link_paths)
   for name, needed in found {
     invariant every listed, _ in artifacts { entries.has(listed) }

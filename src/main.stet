@@ -77,9 +77,8 @@ claim before Locked.scan(_) {
 // Artifacts that overlap on the disk were looked for, among all that the scan found.
 claim before review.review(_, _, _) {
   last Locked.scan returned scan
-    and last aliases.index(_, names, may_overlap) returned _
-    and names == scan.artifacts.keys()
-    and not may_overlap
+    and last aliases.Index.refuse_overlaps(index, _) returned _
+    and index.names == Set.of(scan.artifacts.keys())
 }
 
 // An artifact is only removed if it's as it was when the plan was proposed, or as it was when a
