@@ -8,20 +8,23 @@ import ./manifest
 import ./permissions
 import ./paths
 
+// What a scan found of an artifact. A dropped one was listed earlier in the edit and no longer is,
+// but its files are still there. One whose files aren't is missing, whether or not it's listed.
+pub type State =
+  | present(fingerprint: u64)  // which changes when anything in it does
+  | missing
+  | dropped
+
 pub data Artifact {
-  size: Size,         // as measured on the disk, and 0 if it's missing
-  fingerprint: u64?,  // changes when anything in it does, and is none if it's missing
+  state: State,
+  size: Size,  // what deleting it frees: its size on the disk if it's present, and otherwise 0
   recorded_size: Size,
   last_used: Moment,
   inputs: List<Text>,
   links: Links = Links {},
-  // The manifest has dropped it during the edit, so it counts as missing, but its files are there.
-  is_left_behind: Bool = false,
 }
 
 pub type Artifacts = Map<Text, Artifact>
-
-pub fn Artifact.is_missing(self) -> Bool { @fingerprint is none }
 
 // The artifacts that it needs directly.
 pub fn Artifact.needs(self) -> List<Text> { @inputs + @links.artifacts.keys() }
@@ -40,7 +43,7 @@ pub data Scan {
 // `artifacts` has all that was scanned, just as it was found, and counts any others as missing.
 pub spec fn agrees_with(artifacts: Artifacts, scanned: Artifacts) -> Bool {
   (every name, artifact in scanned { identical(artifacts.get(name), some(artifact)) })
-    and every name, artifact in artifacts { scanned.has(name) or artifact.fingerprint is none }
+    and every name, artifact in artifacts { scanned.has(name) or artifact.state is not :present(_) }
 }
 
 // Carries over what the manifest has dropped since an earlier scan. The plan still has lines for
@@ -59,11 +62,10 @@ pub fn Scan.remember(edit self, earlier: Artifacts) {
     inputs = Set.of(artifact.inputs + (overlaps.get(name) else [])).keys()
     @artifacts[name] = Artifact {
       ..artifact,
+      state: if @left_behind.has(name) { :dropped } else { :missing },
       size: 0,
-      fingerprint: none,
       inputs,
       links: @left_behind.get(name) else Links {},
-      is_left_behind: @left_behind.has(name),
     }
   }
 }
@@ -88,13 +90,13 @@ pub fn Scan.changed_since(self, earlier: Artifacts, already: Set<Text>) -> Set<T
   claim every name: Text {
     result.has(name)
       == (@artifacts.get(name) is some(artifact)
-        and artifact.fingerprint is not none
+        and artifact.state is :present(_)
         and (already.has(name) or not is_unchanged(earlier.get(name), artifact)))
   }
 
   var changed = Set<Text>()
   for name, artifact in @artifacts {
-    if artifact.is_missing() { continue }
+    if artifact.state is not :present(_) { continue }
     expected = earlier.get(name).map(was => Artifact { ..was, links: artifact.links })
     if already.has(name) or expected != artifact { changed.add(name) }
   }
@@ -227,7 +229,7 @@ pub spec fn records(found: Artifact?, entry: manifest.Entry) -> Bool {
   found is some(artifact)
     and artifact.inputs == entry.inputs
     and artifact.last_used == entry.last_used
-    and not artifact.is_left_behind
+    and artifact.state != :dropped
 }
 
 pub spec fn has_links(
@@ -275,7 +277,7 @@ pub fn Locked.remove(self, name: Str, scanned: Artifact) {
   }
 
   files = @tree(name)
-  if fingerprint_of(files) != scanned.fingerprint { fail @folder.error(name, :changed) }
+  if state_of(files) != scanned.state { fail @folder.error(name, :changed) }
   @check_manifest()
 
   // The system decides whether this user may remove a folder before it looks inside. So one that
@@ -302,24 +304,23 @@ spec fn is_just_not_empty() -> Bool { io.Folder.remove failed io.Error { reason:
 spec fn Locked.has_passed_last_checks(self, name: Str, scanned: Artifact) -> Bool {
   last Locked.tree(_, walked) returned files
     and walked == name
-    and last fingerprint_of(hashed) returned fingerprint
+    and last state_of(hashed) returned state
     and hashed == files
-    and fingerprint == scanned.fingerprint
+    and state == scanned.state
     and (after Locked.tree returned _ { Locked.check_manifest returned _ })
     and last io.stat returned now
     and now == @manifest_stat
 }
 
-// Drops artifacts that have been removed from the manifest, unless it has changed since `source`
-// was read.
+// Takes the entries for `names` out of the manifest, unless it has changed since `source` was read.
 pub fn Locked.forget(self, source: [u8], names: Set<Text>) {
   claim never uses files except [file_changes.sync_reachable, Snapshot.replace_if_unchanged]
   claim before Snapshot.replace_if_unchanged(seen, _, saved, _) {
     seen.bytes is some(expected)
       and expected == source
-      and last manifest.without(original, dropped) returned text
+      and last manifest.without(original, forgotten) returned text
       and original == source
-      and dropped == names
+      and forgotten == names
       and saved == text
   }
 
@@ -358,8 +359,8 @@ pub fn Locked.remove_folder_if_empty(self, path: Str) -> Bool {
 fn Locked.measure(self, entry: manifest.Entry, files: [io.Entry]) -> Artifact {
   bytes = files.filter(file => file.stat.kind != :folder).sum(file => i128(file.stat.size))
   Artifact {
+    state: state_of(files),
     size: Size.of(bytes) else fail @folder.error(entry.name, :too_large),
-    fingerprint: fingerprint_of(files),
     recorded_size: entry.size,
     last_used: entry.last_used,
     inputs: entry.inputs,
@@ -373,13 +374,14 @@ fn Locked.tree(self, name: Str) -> List<io.Entry> {
   if stat.kind == :folder { @folder.walk(name, _ => true) + [top] } else { [top] }
 }
 
-// Every file counts, and not just the latest, since archives and builds set dates of their own.
-fn fingerprint_of(files: [io.Entry]) -> u64? {
-  if files.is_empty() { return none }
+// The state of a listed artifact with this tree. Every file counts towards its fingerprint, and not
+// just the latest, since archives and builds set dates of their own.
+fn state_of(files: [io.Entry]) -> State {
+  if files.is_empty() { return :missing }
   var hash = xxh.Xxh64.new()
   for file in files {
     hash.add("{file.name}\0{file.stat.size} {file.stat.modified} {file.stat.inode}\0")
   }
 
-  hash.digest()
+  :present(hash.digest())
 }

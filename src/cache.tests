@@ -15,7 +15,7 @@ test "sizes come from the disk" {
   Fs.files["cache/tools/bin/cc"] = "123".bytes
   Fs.files["cache/tools/README"] = "45".bytes
 
-  expect scan().map((_, found) => (found.size, found.recorded_size, found.is_missing()))
+  expect scan().map((_, found) => (found.size, found.recorded_size, found.state == :missing))
     == [(12, 9, false), (0, 9, true), (5, 9, false)]
 }
 

@@ -6,13 +6,13 @@ import ./dependencies
 import ./plan
 import ./review { Accepted }
 
-// What was really done. `absent` counts the artifacts that were already gone, and so freed nothing.
+// What was really done.
 pub data Report {
   removed: List<Text> = [],
   freed: Int = 0,
-  absent: Int = 0,
-  unlisted: Size = 0,  // the number marked `delete` that the manifest dropped, and whose files stay
-  pruned: Size = 0,    // the number of empty folders that were removed
+  missing: Int = 0,   // the number marked `delete` that were already gone, and so freed nothing
+  dropped: Size = 0,  // the number marked `delete` that the manifest dropped, whose files stay
+  pruned: Size = 0,   // the number of empty folders that were removed
   failure: io.Error? = none,
   partly_removed: Text? = none,  // the artifact whose removal had begun when it failed
 }
@@ -23,7 +23,7 @@ pub fn remove_files(cache: Locked, accepted: Accepted) -> Report {
   claim before Locked.remove(_, name, _) {
     accepted.deleted.has(name)
       and accepted.artifacts.get(name) is some(artifact)
-      and artifact.fingerprint is not none
+      and artifact.state is :present(_)
   }
 
   claim result.freed == result.removed.sum(name => artifact_size(accepted, name))
@@ -39,21 +39,20 @@ pub fn remove_files(cache: Locked, accepted: Accepted) -> Report {
 
   claim if result.failure is none {
     every name in accepted.deleted {
-      result.removed.has(name) or accepted.artifacts[name].fingerprint is none
+      result.removed.has(name) or accepted.artifacts[name].state is not :present(_)
     }
   }
 
-  unlisted = accepted.marked.count(name => accepted.artifacts[name].is_left_behind)
-  var report = Report { unlisted }
+  // These are counted from the marks, since one that's held isn't among the deletions.
+  dropped = accepted.marked.count(name => accepted.artifacts[name].state == :dropped)
+  var report = Report { dropped }
   order = dependencies.users_first(accepted.artifacts, accepted.deleted)
   for name in order {
     invariant report.removed.all_distinct(done => done)
 
     artifact = accepted.artifacts[name]
-    if artifact.is_missing() {
-      if not artifact.is_left_behind { report.absent += 1 }
-      continue
-    }
+    if artifact.state == :missing { report.missing += 1 }
+    if artifact.state is not :present(_) { continue }
 
     cache.remove(name, artifact) catch e {
       match e {
@@ -97,10 +96,10 @@ pub fn Report.summary(self) -> Text {
   count = @removed.size.with_noun("artifact", "artifacts")
   exact = @freed.with_noun("byte", "bytes")
   freed = if @freed < 1000 { exact } else { "{printf.format_size(@freed, :decimal)} ({exact})" }
-  absent = if @absent == 0 { "" } else { " Already missing: {@absent.with_commas()}." }
-  unlisted = if @unlisted == 0 { "" } else { " No longer listed: {@unlisted.with_commas()}." }
+  missing = if @missing == 0 { "" } else { " Already missing: {@missing.with_commas()}." }
+  dropped = if @dropped == 0 { "" } else { " No longer listed: {@dropped.with_commas()}." }
   pruned = if @pruned == 0 { "" } else { " Empty folders removed: {@pruned.with_commas()}." }
-  "Deleted {count} and freed {freed}.{absent}{unlisted}{pruned}"
+  "Deleted {count} and freed {freed}.{missing}{dropped}{pruned}"
 }
 
 // Why the cleanup is incomplete, if it is.

@@ -1,5 +1,5 @@
-fn summary(count: Size, freed: Int, absent: Int) -> Text {
-  Report { removed: List.filled_by(count, at => "{at}"), freed, absent }.summary()
+fn summary(count: Size, freed: Int, missing: Int) -> Text {
+  Report { removed: List.filled_by(count, at => "{at}"), freed, missing }.summary()
 }
 
 test summary {
@@ -11,11 +11,11 @@ test summary {
 }
 
 test "the folders that were removed come last, with commas" {
-  expect Report { absent: 1000, pruned: 13_422 }.summary()
+  expect Report { missing: 1000, pruned: 13_422 }.summary()
     == "Deleted 0 artifacts and freed 0 bytes. Already missing: 1,000. Empty folders removed: 13,422."
 }
 
 test "what's no longer listed comes between those, with commas" {
-  expect Report { absent: 1, unlisted: 1000, pruned: 2 }.summary()
+  expect Report { missing: 1, dropped: 1000, pruned: 2 }.summary()
     == "Deleted 0 artifacts and freed 0 bytes. Already missing: 1. No longer listed: 1,000. Empty folders removed: 2."
 }

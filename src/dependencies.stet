@@ -127,14 +127,12 @@ fn add_needs(edit found: Map<Text, Need>, inputs: [Text], deleted: Set<Text>, ne
   }
 }
 
-// `name` is left behind, and is linked into by an artifact that's kept or needed.
+// `name` is dropped, and is linked into by an artifact that's kept or needed.
 pub spec fn is_held(artifacts: Artifacts, marked: Set<Text>, name: Text) -> Bool {
-  artifacts.get(name) is some(dropped)
-    and dropped.is_left_behind
-    and any user, artifact in artifacts {
-      artifact.links.artifacts.has(name)
-        and (not marked.has(user) or is_needed(artifacts, marked, user))
-    }
+  artifacts.get(name)?.state == :dropped and any user, artifact in artifacts {
+    artifact.links.artifacts.has(name)
+      and (not marked.has(user) or is_needed(artifacts, marked, user))
+  }
 }
 
 // Returns what would be deleted, which is all that's `marked` and isn't held, and why any of that
@@ -152,7 +150,7 @@ pub fn settle(artifacts: Artifacts, marked: Set<Text>) -> (Set<Text>, Map<Text, 
 
   needed = needs(artifacts, marked)
   linked = linked_from(artifacts, marked, needed)
-  deleted = marked.filter(name => not (linked.has(name) and artifacts[name].is_left_behind))
+  deleted = marked.filter(name => not (linked.has(name) and artifacts[name].state == :dropped))
   proof holding_is_safe(artifacts, marked, needed, linked, deleted)
   (deleted, needed.filter((name, _) => deleted.has(name)))
 }

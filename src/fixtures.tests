@@ -70,8 +70,8 @@ pub fn artifacts_of(samples: [Sample]) -> Artifacts {
     sample => (
       sample.name,
       Artifact {
+        state: :present(0),
         size: sample.size,
-        fingerprint: 0,
         recorded_size: sample.size,
         last_used: sample.last_used(),
         inputs: sample.inputs,

@@ -27,7 +27,7 @@ pub fn World.artifacts(self) -> Artifacts {
     edit artifact = artifacts[node.name]
     artifact.size = @size([node])
     artifact.last_used = @last_used(node)
-    if artifact.size == 0 { artifact.fingerprint = none }
+    if artifact.size == 0 { artifact.state = :missing }
   }
 
   Map.of(artifacts.keys().reversed(), name => (name, artifacts[name]))

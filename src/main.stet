@@ -123,7 +123,7 @@ claim before Locked.forget(_, source, names) {
     and (every Locked.remove(_, name, _) returned _ { names.has(name) })
     and every name in names {
       Locked.remove(_, name, _) returned _
-        or accepted.artifacts.get(name) is some(artifact) and artifact.fingerprint is none
+        or accepted.artifacts.get(name) is some(artifact) and artifact.state is not :present(_)
     }
 }
 

@@ -137,7 +137,7 @@ fn reason(artifact: Artifact, now: Moment, needed_by: Str?) -> Text {
 }
 
 fn describe_size(artifact: Artifact) -> Text {
-  if artifact.is_missing() { return "missing from the disk" }
+  if artifact.state == :missing { return "missing from the disk" }
   measured = printf.format_size(artifact.size, :decimal)
   recorded = printf.format_size(artifact.recorded_size, :decimal)
   if measured == recorded { measured } else { "{measured} (the manifest says {recorded})" }

@@ -41,7 +41,7 @@ test "a last use in the future is never stale" {
 test "the reason says when the disk disagrees with the manifest" {
   var artifacts = artifacts_of([Sample { name: "a", used: :days_ago(0) }, Sample { name: "b" }])
   artifacts["a"].size = 2_500_000
-  artifacts["b"] = Artifact { ..artifacts["b"], size: 0, fingerprint: none }
+  artifacts["b"] = Artifact { ..artifacts["b"], size: 0, state: :missing }
   expect decision_lines(artifacts) == [
     "delete b # missing from the disk, unused for 100 days",
     "keep a # 2.5 MB (the manifest says 1 B), used in the last day",

@@ -48,7 +48,7 @@ pub fn count_emptied(cache: Locked, artifacts: Artifacts, deleted: Set<Text>) ->
   // The disk may spell a name in another way than the manifest, so entries are counted, not named.
   var leaving = Map<FileId, Int>()
   for name in deleted {
-    if artifacts[name].is_missing() { continue }
+    if artifacts[name].state is not :present(_) { continue }
     if folders.get(paths.parent_of(name)) is some(parent) { leaving.increment(parent) }
   }
 

@@ -68,10 +68,10 @@ pub fn review(
   }
 
   marks = read_marks(lines, artifacts)
-  (deleted, in_the_way) = dependencies.settle(artifacts, marks.deleted)
+  (deleted, in_the_way) = dependencies.settle(artifacts, marks.marked)
   proof held_by_lines(lines, artifacts, marks, deleted)
 
-  warned = marks.deleted.intersection(changed)
+  warned = marks.marked.intersection(changed)
   users = Set.of(in_the_way.map((_, need) => need.user))
   links = Map.of(users.keys(), user => (user, unrecorded_links(artifacts[user])))
   conflicts = in_the_way.map((name, need) => Annotation {
@@ -95,7 +95,7 @@ pub fn review(
   annotations = marks.problems + conflicts + warnings
   frees = deleted.keys().sum(name => artifacts[name].size)
   if annotations.is_empty() and frees >= at_least and not is_cut_short {
-    :accepted(Accepted { artifacts, marked: marks.deleted, deleted })
+    :accepted(Accepted { artifacts, marked: marks.marked, deleted })
   } else {
     :refused(annotations, warned, frees)
   }
@@ -121,12 +121,12 @@ pub proof fn untouched_line_keeps_its_decision(
   plan.line_is_read(saved, line)
 }
 
-// Each line is well formed and names a known artifact, which is deleted if the line says so, and
-// only then.
-pub spec fn follows(lines: [Line], artifacts: Artifacts, deleted: Set<Text>) -> Bool {
+// Each line is well formed and names a known artifact, which is `marked` if the line says to delete
+// it, and only then.
+pub spec fn follows(lines: [Line], artifacts: Artifacts, marked: Set<Text>) -> Bool {
   every line in lines {
     match line.meaning {
-      :decision(mark, name) => artifacts.has(name) and deleted.has(name) == (mark == :delete)
+      :decision(mark, name) => artifacts.has(name) and marked.has(name) == (mark == :delete)
       :comment => true
       :malformed => false
     }
@@ -150,14 +150,12 @@ pub spec fn is_wanted(lines: [Line], artifacts: Artifacts, name: Text) -> Bool {
   }
 }
 
-// The manifest has dropped the artifact and left its files, and a wanted one links into it. Its
-// files stay whatever its line says, so that line isn't at fault, and it counts as kept.
+// The artifact is dropped, and a wanted one links into it. Its files stay whatever its line says,
+// so that line isn't at fault, and it counts as kept.
 pub spec fn is_held(lines: [Line], artifacts: Artifacts, name: Text) -> Bool {
-  artifacts.get(name) is some(dropped)
-    and dropped.is_left_behind
-    and any user, artifact in artifacts {
-      artifact.links.artifacts.has(name) and is_wanted(lines, artifacts, user)
-    }
+  artifacts.get(name)?.state == :dropped and any user, artifact in artifacts {
+    artifact.links.artifacts.has(name) and is_wanted(lines, artifacts, user)
+  }
 }
 
 pub spec fn total_size(artifacts: Artifacts, names: Set<Text>) -> Int {
@@ -211,21 +209,21 @@ pub spec fn is_annotated(annotations: [Annotation], at: Int) -> Bool {
 
 data Marks {
   line_of: Map<Text, Int> = Map(),
-  deleted: Set<Text> = Set(),
+  marked: Set<Text> = Set(),  // the artifacts whose first line says `delete`
   problems: List<Annotation> = [],
 }
 
 fn read_marks(lines: [Line], artifacts: Artifacts) -> Marks {
-  claim is_asked_for(lines, result.deleted)
-  claim if result.problems.is_empty() { follows(lines, artifacts, result.deleted) }
+  claim is_asked_for(lines, result.marked)
+  claim if result.problems.is_empty() { follows(lines, artifacts, result.marked) }
   claim result.covers(lines, lines.size, artifacts)
-  claim every name, _ in artifacts { result.deleted.has(name) == is_marked_delete(lines, name) }
+  claim every name, _ in artifacts { result.marked.has(name) == is_marked_delete(lines, name) }
 
   var marks = Marks {}
   for at, line in lines {
     invariant marks.covers(lines, at, artifacts)
-    invariant if marks.problems.is_empty() { follows(lines[..at], artifacts, marks.deleted) }
-    invariant every name in marks.deleted { marks.line_of.has(name) }
+    invariant if marks.problems.is_empty() { follows(lines[..at], artifacts, marks.marked) }
+    invariant every name in marks.marked { marks.line_of.has(name) }
     invariant every earlier in lines[..at] {
       if marks.problems.is_empty() and earlier.meaning is :decision(_, name) {
         marks.line_of.has(name)
@@ -242,7 +240,7 @@ fn read_marks(lines: [Line], artifacts: Artifacts) -> Marks {
         marks.refuse(at, "{label(name)} already has a line above")
       :decision(mark, name) => {
         marks.line_of[name] = at
-        if mark == :delete { marks.deleted.add(name) }
+        if mark == :delete { marks.marked.add(name) }
       }
     }
   }

@@ -44,7 +44,7 @@ pub fn run(cache: Cache, request: Request) -> Report {
     }
 
     invariant every name, artifact in shown {
-      artifact.fingerprint is none or unwarned.has(name) or was_shown(name, artifact)
+      artifact.state is not :present(_) or unwarned.has(name) or was_shown(name, artifact)
     }
 
     saved = editor.saved_version(text)
@@ -61,7 +61,7 @@ pub fn run(cache: Cache, request: Request) -> Report {
     scan.remember(shown)
     changed = scan.changed_since(shown, already: unwarned)
     prove every name, artifact in scan.artifacts {
-      artifact.fingerprint is none or changed.has(name) or was_shown(name, artifact)
+      artifact.state is not :present(_) or changed.has(name) or was_shown(name, artifact)
     }
 
     // It may only fall short by as much as the user has been shown.

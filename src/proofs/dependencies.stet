@@ -75,10 +75,7 @@ proof fn holding_is_safe(
 
   require every name: Text {
     deleted.has(name)
-      == (marked.has(name)
-        and not (linked.has(name)
-          and artifacts.get(name) is some(artifact)
-          and artifact.is_left_behind))
+      == (marked.has(name) and not (linked.has(name) and artifacts.get(name)?.state == :dropped))
   }
 
   claim every name: Text {

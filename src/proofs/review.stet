@@ -9,11 +9,11 @@ spec fn Marks.covers(self, lines: [Line], count: Int, artifacts: Artifacts) -> B
     and (every at in 0..count {
       not is_unusable(lines, at, artifacts) or is_annotated(@problems, at)
     })
-    and (every name in @deleted { @line_of.has(name) })
+    and (every name in @marked { @line_of.has(name) })
     and (every name, at in @line_of {
       at < count
         and not is_unusable(lines, at, artifacts)
-        and says(lines, at, if @deleted.has(name) { :delete } else { :keep }, name)
+        and says(lines, at, if @marked.has(name) { :delete } else { :keep }, name)
     })
     and every at in 0..count {
       if lines.get(at) is some(line)
@@ -40,15 +40,15 @@ proof fn faults_are_annotated(
   warnings: [Annotation],
 ) {
   require marks.covers(lines, lines.size, artifacts)
-  require every name, _ in artifacts { marks.deleted.has(name) == is_marked_delete(lines, name) }
+  require every name, _ in artifacts { marks.marked.has(name) == is_marked_delete(lines, name) }
   require every name: Text {
     needed.has(name)
-      == (dependencies.is_needed(artifacts, marks.deleted, name)
+      == (dependencies.is_needed(artifacts, marks.marked, name)
         and not is_held(lines, artifacts, name))
   }
 
   require every name: Text {
-    warned.has(name) == (marks.deleted.has(name) and changed.has(name))
+    warned.has(name) == (marks.marked.has(name) and changed.has(name))
   }
 
   require marks.places(conflicts, needed), marks.places(warnings, warned)
@@ -62,7 +62,7 @@ proof fn faults_are_annotated(
     == every at in 0..lines.size { not is_at_fault(lines, at, artifacts, changed) }
 
   // Each annotation is on a line that's at fault.
-  prove every name in marks.deleted {
+  prove every name in marks.marked {
     marks.line_of.get(name) is some(at)
       and says(lines, at, :delete, name)
       and not is_unusable(lines, at, artifacts)
@@ -84,7 +84,7 @@ proof fn faults_are_annotated(
 
 // Going by the set of marks is the same as going by the lines.
 proof fn held_by_lines(lines: [Line], artifacts: Artifacts, marks: Marks, deleted: Set<Text>) {
-  spec marked = marks.deleted
+  spec marked = marks.marked
 
   require marks.covers(lines, lines.size, artifacts)
   require every name, _ in artifacts { marked.has(name) == is_marked_delete(lines, name) }
