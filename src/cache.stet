@@ -36,52 +36,7 @@ pub spec fn is_unchanged(earlier: Artifact?, artifact: Artifact) -> Bool {
 
 pub data Scan {
   artifacts: Artifacts,
-  source: List<u8>,                       // the manifest as it was read
-  left_behind: Map<Text, Links> = Map(),  // what it no longer lists, but is still on the disk
-}
-
-// `artifacts` has all that was scanned, just as it was found, and counts any others as missing.
-pub spec fn agrees_with(artifacts: Artifacts, scanned: Artifacts) -> Bool {
-  (every name, artifact in scanned { identical(artifacts.get(name), some(artifact)) })
-    and every name, artifact in artifacts { scanned.has(name) or artifact.state is not :present(_) }
-}
-
-// Carries over what the manifest has dropped since an earlier scan. The plan still has lines for
-// those, which aren't the user's mistake. They count as missing, so no file is removed for them.
-pub fn Scan.remember(edit self, earlier: Artifacts) {
-  claim agrees_with(@artifacts, old @artifacts) and @source == old @source
-  claim every name: Text {
-    @artifacts.has(name) == ((old @artifacts).has(name) or earlier.has(name))
-  }
-
-  overlaps = overlaps_of(earlier.keys().filter(name => not @artifacts.has(name)), @artifacts)
-  for name, artifact in earlier {
-    if @artifacts.has(name) { continue }
-
-    // Its files may now be another artifact's, which can't go while this one is kept.
-    inputs = Set.of(artifact.inputs + (overlaps.get(name) else [])).keys()
-    @artifacts[name] = Artifact {
-      ..artifact,
-      state: if @left_behind.has(name) { :dropped } else { :missing },
-      size: 0,
-      inputs,
-      links: @left_behind.get(name) else Links {},
-    }
-  }
-}
-
-// For each of `dropped`, the listed artifacts that it's inside, or that are inside it.
-fn overlaps_of(dropped: [Text], listed: Artifacts) -> Map<Text, List<Text>> {
-  var overlaps =
-    Map.of(dropped, name => (name, paths.folders_above(name).filter(outer => listed.has(outer))))
-
-  for name, _ in listed {
-    for outer in paths.folders_above(name) {
-      if edit overlaps.get(outer) is some(inside) { inside.push(name) }
-    }
-  }
-
-  overlaps
+  source: List<u8>,  // the manifest as it was read
 }
 
 // The artifacts on the disk that have been added, used or rebuilt since an earlier scan, or are
@@ -151,8 +106,11 @@ const long_wait_message =
     + "Builds that queue for it go first, so pause them until sweep has had its turn. "
     + "Or press Ctrl-C to give up, which deletes nothing and discards any edits."
 
+// The path of each symbolic link, by the artifact that holds it.
+type LinkPaths = Map<Text, List<Text>>
+
 // `earlier` are the artifacts of an earlier scan, which the user may be keeping, listed or not.
-pub fn Locked.scan(self, earlier: [Text] = []) -> Scan {
+pub fn Locked.scan(self, earlier: Artifacts = Map()) -> Scan {
   // The manifest is read anew by each scan.
   claim if succeeds {
     last io.Folder.read(_, name, _) returned bytes
@@ -160,25 +118,45 @@ pub fn Locked.scan(self, earlier: [Text] = []) -> Scan {
       and bytes == result.source
   }
 
-  // It has just the manifest's entries, each with all of its inputs.
+  // It has the manifest's entries, each with all of its inputs. Its only others are the earlier
+  // ones, and none of those counts as present.
   claim if succeeds {
     last manifest.parse(parsed) returned entries
       and parsed == result.source
-      and (every name, _ in result.artifacts { entries.has(name) })
-      and every name, entry in entries { records(result.artifacts.get(name), entry) }
+      and (every name, entry in entries { records(result.artifacts.get(name), entry) })
+      and (every name: Text {
+        result.artifacts.has(name) == (entries.has(name) or earlier.has(name))
+      })
+      and every name, artifact in result.artifacts {
+        entries.has(name) or artifact.state is not :present(_)
+      }
   }
 
   // Its links are followed anew too, and none that's found is left out.
   claim if succeeds {
-    last links.follow returned followed and every name, needed in followed {
-      has_links(result.artifacts, result.left_behind, name, needed)
-    }
+    last links.follow returned followed and has_links(result.artifacts, followed)
   }
 
   source = @folder.read(manifest.file_name)
-  var artifacts = Map<Text, Artifact>(), total: Size = 0
-  var link_paths = Map<Text, List<Text>>()
   entries = manifest.parse(source)
+  var link_paths = LinkPaths()
+  var artifacts = @measure_listed(entries, edit link_paths)
+  dropped = @carry_over(edit artifacts, earlier, edit link_paths)
+  set_links(edit artifacts, @follow_links(entries.keys(), dropped, link_paths))
+  Scan { artifacts, source }
+}
+
+fn Locked.measure_listed(
+  self,
+  entries: Map<Text, manifest.Entry>,
+  edit link_paths: LinkPaths,
+) -> Artifacts {
+  claim if succeeds {
+    (every name, _ in result { entries.has(name) })
+      and every name, entry in entries { records(result.get(name), entry) }
+  }
+
+  var artifacts = Artifacts(), total: Size = 0
   for name, entry in entries {
     invariant every done, listed in entries {
       _rest.has(done) or records(artifacts.get(done), listed)
@@ -193,31 +171,89 @@ pub fn Locked.scan(self, earlier: [Text] = []) -> Scan {
     artifacts[name] = artifact
   }
 
-  var left_behind = Map<Text, Links>()
-  for name in earlier.filter(name => not entries.has(name)) {
-    files = @tree(name) catch io.Error { reason: :link, .. } { [] }
-    if not files.is_empty() { left_behind[name] = Links {} }
-    add_link_paths(edit link_paths, name, files)
-  }
-
-  dropped = aliases.index(@folder, left_behind.keys())
-  var index = aliases.index(@folder, artifacts.keys())
-  index.refuse_overlaps(@folder)
-  found = links.follow(@folder, @cache.path, index, dropped, link_paths)
-  for name, needed in found {
-    invariant every listed, _ in artifacts { entries.has(listed) }
-    invariant every listed, entry in entries { records(artifacts.get(listed), entry) }
-    invariant every done, linked in found {
-      _rest.has(done) or has_links(artifacts, left_behind, done, linked)
-    }
-
-    if artifacts.has(name) { artifacts[name].links = needed } else { left_behind[name] = needed }
-  }
-
-  Scan { artifacts, source, left_behind }
+  artifacts
 }
 
-fn add_link_paths(edit link_paths: Map<Text, List<Text>>, artifact: Str, files: [io.Entry]) {
+// Adds the `earlier` artifacts that are no longer listed, as dropped or missing, and returns the
+// names of the dropped ones. The plan still has lines for them all, which aren't the user's
+// mistake.
+fn Locked.carry_over(
+  self,
+  edit artifacts: Artifacts,
+  earlier: Artifacts,
+  edit link_paths: LinkPaths,
+) -> List<Text> {
+  claim every name, artifact in old artifacts { identical(artifacts.get(name), some(artifact)) }
+  claim every name, artifact in artifacts {
+    (old artifacts).has(name) or artifact.state is not :present(_)
+  }
+
+  claim if succeeds {
+    every name: Text {
+      artifacts.has(name) == ((old artifacts).has(name) or earlier.has(name))
+    }
+  }
+
+  overlaps = overlaps_of(earlier.keys().filter(name => not artifacts.has(name)), artifacts)
+  var dropped = List<Text>()
+  for name, artifact in earlier {
+    if artifacts.has(name) { continue }
+    files = @tree(name) catch io.Error { reason: :link, .. } { [] }
+    add_link_paths(edit link_paths, name, files)
+    state: State = if files.is_empty() { :missing } else { :dropped }
+    if state == :dropped { dropped.push(name) }
+
+    // Its files may now be another artifact's, which can't go while this one is kept.
+    inputs = Set.of(artifact.inputs + (overlaps.get(name) else [])).keys()
+    artifacts[name] = Artifact { ..artifact, state, size: 0, inputs, links: Links {} }
+  }
+
+  dropped
+}
+
+// For each of `names`, the listed artifacts that it's inside, or that are inside it.
+fn overlaps_of(names: [Text], listed: Artifacts) -> Map<Text, List<Text>> {
+  if names.is_empty() { return Map() }  // That's usual, and saves going through all that's listed.
+  var overlaps =
+    Map.of(names, name => (name, paths.folders_above(name).filter(outer => listed.has(outer))))
+
+  for name, _ in listed {
+    for outer in paths.folders_above(name) {
+      if edit overlaps.get(outer) is some(inside) { inside.push(name) }
+    }
+  }
+
+  overlaps
+}
+
+// Fails if listed artifacts overlap on the disk. Dropped ones may, since they're never removed.
+fn Locked.follow_links(
+  self,
+  listed: [Text],
+  dropped: [Text],
+  link_paths: LinkPaths,
+) -> Map<Text, Links> {
+  dropped_index = aliases.index(@folder, dropped)
+  var listed_index = aliases.index(@folder, listed)
+  listed_index.refuse_overlaps(@folder)
+  links.follow(@folder, @cache.path, listed_index, dropped_index, link_paths)
+}
+
+fn set_links(edit artifacts: Artifacts, followed: Map<Text, Links>) {
+  claim has_links(artifacts, followed)
+  claim every name: Text { artifacts.has(name) == (old artifacts).has(name) }
+  claim every name, artifact in artifacts { is_unchanged((old artifacts).get(name), artifact) }
+
+  for name, needed in followed {
+    invariant every done, linked in followed {
+      _rest.has(done) or identical(artifacts.get(done)?.links, some(linked))
+    }
+
+    artifacts[name].links = needed
+  }
+}
+
+fn add_link_paths(edit link_paths: LinkPaths, artifact: Str, files: [io.Entry]) {
   for file in files {
     if file.stat.kind == :link {
       link_paths.get_or_insert(artifact, []).push(paths.join(artifact, file.name))
@@ -232,17 +268,8 @@ pub spec fn records(found: Artifact?, entry: manifest.Entry) -> Bool {
     and artifact.state != :dropped
 }
 
-pub spec fn has_links(
-  listed: Artifacts,
-  dropped: Map<Text, Links>,
-  name: Text,
-  needed: Links,
-) -> Bool {
-  if listed.get(name) is some(artifact) {
-    identical(artifact.links, needed)
-  } else {
-    identical(dropped.get(name), some(needed))
-  }
+pub spec fn has_links(artifacts: Artifacts, followed: Map<Text, Links>) -> Bool {
+  every name, needed in followed { identical(artifacts.get(name)?.links, some(needed)) }
 }
 
 // Fails if the manifest has been written since the lock was taken, by a build that doesn't take it.
@@ -377,6 +404,8 @@ fn Locked.tree(self, name: Str) -> List<io.Entry> {
 // The state of a listed artifact with this tree. Every file counts towards its fingerprint, and not
 // just the latest, since archives and builds set dates of their own.
 fn state_of(files: [io.Entry]) -> State {
+  claim result != :dropped
+
   if files.is_empty() { return :missing }
   var hash = xxh.Xxh64.new()
   for file in files {

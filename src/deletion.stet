@@ -20,9 +20,9 @@ pub data Report {
 // This stops at the first failure, since the artifact that's left may need those that come after
 // it.
 pub fn remove_files(cache: Locked, accepted: Accepted) -> Report {
-  claim before Locked.remove(_, name, _) {
+  claim before Locked.remove(_, name, artifact) {
     accepted.deleted.has(name)
-      and accepted.artifacts.get(name) is some(artifact)
+      and identical(accepted.artifacts.get(name), some(artifact))
       and artifact.state is :present(_)
   }
 

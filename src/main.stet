@@ -66,7 +66,7 @@ claim before editor.saved_version(text) { session.is_next_to_show(text) }
 claim before review.review(_, artifacts, _) {
   (after editor.saved_version returned _ { Locked.scan returned _ })
     and last Locked.scan returned scan
-    and cache.agrees_with(artifacts, scan.artifacts)
+    and identical(artifacts, scan.artifacts)
 }
 
 // No folder is kept open across an edit, during which another could take its name.
@@ -74,11 +74,13 @@ claim before Locked.scan(_) {
   after editor.saved_version returned _ { io.Folder.open_to_edit returned _ }
 }
 
-// Artifacts that overlap on the disk were looked for, among all that the scan found.
+// Artifacts that overlap on the disk were looked for, among all that the scanned manifest lists.
 claim before review.review(_, _, _) {
   last Locked.scan returned scan
+    and last manifest.parse(source) returned entries
+    and source == scan.source
     and last aliases.Index.refuse_overlaps(index, _) returned _
-    and index.names == Set.of(scan.artifacts.keys())
+    and index.names == Set.of(entries.keys())
 }
 
 // An artifact is only removed if it's as it was when the plan was proposed, or as it was when a

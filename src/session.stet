@@ -53,12 +53,11 @@ pub fn run(cache: Cache, request: Request) -> Report {
 
     // Builds go on while the editor is open, so the plan is checked against a new scan. The lock
     // lasts until the files are removed, and is released before the editor opens again.
-    var (locked, scan) = scan_again(cache, shown) catch e {
+    (locked, scan) = scan_again(cache, shown) catch e {
       text = plan.annotate(lines, heading.for_failed_scan("{e}", is_cut_short), [])
       continue
     }
 
-    scan.remember(shown)
     changed = scan.changed_since(shown, already: unwarned)
     prove every name, artifact in scan.artifacts {
       artifact.state is not :present(_) or changed.has(name) or was_shown(name, artifact)
@@ -166,7 +165,7 @@ fn first_proposal(cache: Cache, request: Request) -> (Artifacts, Proposal) {
 
 fn scan_again(cache: Cache, shown: Artifacts) -> (Locked, Scan) {
   locked = cache.lock()
-  scan = locked.scan(earlier: shown.keys())
+  scan = locked.scan(earlier: shown)
   locked.check_manifest()  // Each removal checks too, but by then the plan can't be reopened.
   (locked, scan)
 }
