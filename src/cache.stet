@@ -5,8 +5,8 @@ import xxh
 import ./aliases { FileId }
 import ./links { Links }
 import ./manifest
-import ./permissions
 import ./paths
+import ./permissions
 
 // What a scan found of an artifact. A dropped one was listed earlier in the edit and no longer is,
 // but its files are still there. One whose files aren't is missing, whether or not it's listed.

@@ -3,14 +3,14 @@ import io
 import system { FakeDisk }
 import unix { FileControl, FileInfo }
 import ./cache { Cache }
-import ./editor { Editor, NotSaved }
 import ./deletion { Report }
+import ./editor { Editor, NotSaved }
 import ./fixtures {
   AgreeableUser, Node, Sample, SlowUser, by_age, list_artifacts, make_files, make_link, manifest_of,
   names_of, samples_of, with_all_inputs, with_pruning,
 }
-import ./session
 import ./paths
+import ./session
 
 with Editor = AgreeableUser {}, Fs, Disk, FileInfo, FileControl = FakeDisk.new()
 

@@ -13,13 +13,13 @@ import ./deletion { Report }
 import ./editor { Editor, NotSaved, UserEditor }
 import ./goal { Goal }
 import ./manifest
+import ./paths
 import ./permissions
 import ./plan
 import ./pruning
 import ./request { Request }
 import ./review
 import ./session
-import ./paths
 
 // Opens a cleanup plan for a build cache in your editor, and deletes what you accept.
 data Options {

@@ -5,8 +5,8 @@ import unix { FakeProcess, FileControl, FileInfo, Process }
 import ./cache { Cache }
 import ./editor { Editor, NotSaved }
 import ./fixtures { AgreeableUser, by_age, list_artifacts, make_link }
-import ./session
 import ./paths
+import ./session
 
 with Editor = AgreeableUser {},
   Process = FakeProcess.new(),

@@ -3,8 +3,8 @@ import file_changes
 import io
 import ./aliases { FileId }
 import ./cache { Artifacts, Locked }
-import ./review { Accepted }
 import ./paths
+import ./review { Accepted }
 
 // `path` is above a deleted artifact, and losing it takes nothing from a kept one.
 pub spec fn may_go(path: Text, artifacts: Artifacts, deleted: Set<Text>) -> Bool {

@@ -9,8 +9,8 @@ import ./fixtures {
   AgreeableUser, Sample, SlowUser, folders_in_cache, list_artifacts, make_files, make_link,
   with_pruning,
 }
-import ./session
 import ./paths
+import ./session
 
 with Editor = AgreeableUser {}, Fs, Disk, FileInfo, FileControl = FakeDisk.new()
 
