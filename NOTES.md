@@ -76,12 +76,13 @@ While the editor is open
 - A change has to be confirmed even if its artifact is only marked `delete` after the plan has
   reopened. The next save that still marks it so confirms that, whether or not the note was removed.
   An artifact hasn't changed just because its links now lead elsewhere.
-- An artifact that the manifest drops is still a known name, and frees nothing. It's kept unless it's
-  marked `delete`, and even then if an artifact that's kept or needed links into it, as any link does
-  from a part of it that's now listed. While it's kept, so is any artifact that's inside it or around
-  it, by name. Its `delete` line only gets a note if it's needed in another way, such as by being
-  another dropped artifact's input. That line counts as "Already missing" if the name now leads
-  through a link, and "No longer listed" counts it even if the run stops early.
+- An artifact that the manifest drops is still a known name, and frees nothing. Marked `delete`, it
+  still counts as kept if a kept or needed artifact links into it, even from a part of it that the
+  manifest now lists. Its line then gets no note, though it does if it's only needed as an input. While
+  it's kept, so is any artifact that's inside it or around it, by name. The report counts its `delete`
+  line as "No longer listed" even if the run stops, but as "Already missing" if its name now leads
+  through a link.
+- Each wait for the lock has its own message after 10 seconds, on standard error.
 
 Deleting
 - The first failure stops the run, and so does a change to the artifact that's next to go. The
